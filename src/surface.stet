@@ -1,0 +1,207 @@
+// The inside of one compartment, hose or pump: what has been in it, how it has been washed since,
+// and so what it's fit for.
+import ./rules { Product, Rules, Strength, Wash, no_wash, weakest_wash }
+
+// What earlier loads of one product left. `product` is none for whatever came before the log.
+// `washed` is the strongest wash since then that was in date when another load went in.
+data Residue { product: Product?, washed: Strength = no_wash }
+
+data FinishedWash { strength: Strength, lapses: Moment }
+
+type Washing =
+  | idle
+  | running(strength: Strength, wash: Wash, since: Moment)
+  | interrupted  // The log has yet to end this wash, but it can no longer count.
+
+pub type Surface {
+  residues: List<Residue> = [Residue { product: none }],
+  washes_since_load: List<FinishedWash> = [],
+  in_date_until: Moment? = none,
+  washing: Washing = :idle,
+}
+
+pub data NotBeingWashed {}
+
+pub type Reason = residue(Product) | unknown_history | no_wash_in_date | being_washed
+
+// The weakest wash that would make a surface fit, and why it's needed.
+pub data Need { wash: Strength, reason: Reason }
+
+pub fn Surface.new() -> Surface { Surface {} }
+
+// Whether the surface is as dirty as `other` is, whatever wash may be running.
+spec fn Surface.is_as_dirty_as(self, other: Surface) -> Bool {
+  @residues == other.residues
+    and @washes_since_load == other.washes_since_load
+    and @in_date_until == other.in_date_until
+}
+
+// A wash that was still running never finishes, and so clears nothing.
+pub fn Surface.start_wash(edit self, strength: Strength, wash: Wash, now: Moment) {
+  claim @is_as_dirty_as(old self)
+  claim @washing == :running(strength, wash, now)
+
+  @washing = :running(strength, wash, now)
+}
+
+pub fn Surface.interrupt_wash(edit self) {
+  claim @is_as_dirty_as(old self)
+  claim @washing is not :running(_, _, _)
+
+  if @washing is :running(_, _, _) { @washing = :interrupted }
+}
+
+pub fn Surface.abort_wash(edit self) {
+  claim @is_as_dirty_as(old self)
+  claim @washing is :idle
+
+  if @washing is :idle { fail NotBeingWashed {} }
+  @washing = :idle
+}
+
+// Returns the strength of the wash that finished, or `no_wash` if it was interrupted or too short.
+pub fn Surface.end_wash(edit self, now: Moment) -> Strength {
+  spec ran_in_full = old @washing is :running(_, wash, since) and now - since >= wash.takes
+
+  claim fails == (old @washing is :idle)
+  claim @washing is :idle
+  claim if not ran_in_full { @is_as_dirty_as(old self) and (fails or result == no_wash) }
+  claim if ran_in_full {
+    succeeds and old @washing is :running(strength, _, _) and result == strength
+  }
+
+  claim @residues == old @residues
+  claim if ran_in_full and old @washing is :running(strength, wash, _) {
+    lapses = now + wash.lasts
+    @washes_since_load
+        == (old @washes_since_load).filter(earlier => now < earlier.lapses)
+          + [FinishedWash { strength, lapses }]
+      and @in_date_until == max(old @in_date_until else lapses, lapses)
+  }
+
+  match replace(edit @washing, :idle) {
+    :idle => fail NotBeingWashed {}
+    :interrupted => no_wash
+    :running(strength, wash, since) => {
+      if now - since < wash.takes { return no_wash }
+
+      lapses = now + wash.lasts
+      @washes_since_load.retain(earlier => now < earlier.lapses)
+      @washes_since_load.push(FinishedWash { strength, lapses })
+      @in_date_until = max(@in_date_until else lapses, lapses)
+      strength
+    }
+  }
+}
+
+// Records that a product went in or through, whether or not the surface was fit for it.
+pub fn Surface.carry(edit self, product: Product, now: Moment) {
+  claim @residues.has(Residue { product, washed: no_wash }) and @washes_since_load.is_empty()
+  claim @washing is not :running(_, _, _) and @in_date_until == old @in_date_until
+
+  // No other residue is forgotten, or counted as washed by a wash that wasn't in date.
+  claim every before in old @residues { @residues.any(after => after.product == before.product) }
+  claim every after in @residues {
+    after.washed == no_wash
+      or (old @residues).has(after)
+      or (old @washes_since_load).any(wash => now < wash.lapses and wash.strength == after.washed)
+  }
+
+  strongest = @strongest_fresh_wash(now)
+  for edit residue in @residues { residue.washed = max(residue.washed, strongest) }
+  @residues.retain(residue => residue.product != product)
+  @residues.push(Residue { product })
+  @washes_since_load.clear()
+  @interrupt_wash()
+}
+
+fn Surface.strongest_fresh_wash(self, now: Moment) -> Strength {
+  claim every wash in @washes_since_load {
+    if now < wash.lapses { wash.strength <= result }
+  }
+
+  claim result == no_wash
+    or any wash in @washes_since_load { now < wash.lapses and wash.strength == result }
+
+  var strongest = no_wash
+  for wash in @washes_since_load {
+    if now < wash.lapses { strongest = max(strongest, wash.strength) }
+  }
+
+  strongest
+}
+
+// The wash that has yet to come between a residue and a load of this product.
+spec fn Surface.owed(self, rules: Rules, residue: Residue, product: Product, now: Moment) -> Int {
+  required = rules.separation(residue.product, product)
+  is_separated = required <= residue.washed
+    or any wash in @washes_since_load { required <= wash.strength and now < wash.lapses }
+  if is_separated { no_wash } else { required }
+}
+
+spec fn Surface.is_fit(self, rules: Rules, product: Product, now: Moment) -> Bool {
+  @washing is not :running(_, _, _)
+    and (@in_date_until is some(until) and now < until)
+    and every residue in @residues { @owed(rules, residue, product, now) == no_wash }
+}
+
+// Returns none if the surface is fit for the product. `is_same_load` says that the load is the one
+// that was in it last, which the table doesn't ask to be separated from itself.
+pub fn Surface.need(
+  self,
+  rules: Rules,
+  product: Product,
+  now: Moment,
+  is_same_load: Bool = false,
+) -> Need? {
+  claim if not is_same_load { (result is none) == @is_fit(rules, product, now) }
+  claim if result is some(need) { weakest_wash <= need.wash <= rules.washes.size }
+  claim if not is_same_load and result is some(need) {
+    (every residue in @residues { @owed(rules, residue, product, now) <= need.wash })
+      and (need.wash == weakest_wash
+        or any residue in @residues { @owed(rules, residue, product, now) == need.wash })
+  }
+
+  fresh = @strongest_fresh_wash(now)
+  var strongest = no_wash, reason = Reason.unknown_history
+  for residue in @residues {
+    if is_same_load and residue.product == product { continue }
+    required = rules.separation(residue.product, product)
+    if required > max(residue.washed, fresh) and required > strongest {
+      strongest = required
+      reason = if residue.product is some(known) { :residue(known) } else { :unknown_history }
+    }
+  }
+
+  if strongest != no_wash { return Need { wash: strongest, reason } }
+  if @washing is :running(_, _, _) { return Need { wash: weakest_wash, reason: :being_washed } }
+  if @in_date_until is some(until) and now < until { return none }
+  Need { wash: weakest_wash, reason: :no_wash_in_date }
+}
+
+// For proofs only: once a wash has run in full, a surface that needed one is fit if that wash was
+// as strong as the one that it needed, and not otherwise.
+pub fn needed_wash_is_right(
+  take surface: Surface,
+  rules: Rules,
+  product: Product,
+  tried: Strength,
+  start: Moment,
+  end: Moment,
+) -> Bool {
+  require weakest_wash <= tried <= rules.washes.size
+  require end - start >= rules.wash(tried).takes, end < end + rules.wash(tried).lasts
+
+  claim succeeds and result
+
+  need = surface.need(rules, product, end) else return true
+  spec before = surface
+  surface.start_wash(tried, rules.wash(tried), start)
+  _ = surface.end_wash(end)
+  prove every residue in before.residues {
+    owed = before.owed(rules, residue, product, end)
+    surface.owed(rules, residue, product, end) == if owed <= tried { no_wash } else { owed }
+  }
+
+  (surface.need(rules, product, end) is none) == (tried >= need.wash)
+}
