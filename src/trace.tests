@@ -1,0 +1,36 @@
+const hose: EquipmentId = 0
+const pump: EquipmentId = 1
+
+// A load is pumped through some equipment.
+fn through(load: Size, equipment: [EquipmentId]) -> Contact {
+  :touch(Touch { at: Moment.epoch(), loads: [LoadId(load)], sources: equipment, wetted: equipment })
+}
+
+// The loads that are exposed if load 1 has failed.
+fn exposed(history: [Contact]) -> List<Int> {
+  follow(history, Set.of([LoadId(1)])).exposures.keys().map(id => Int(id))
+}
+
+test "a failure reaches later loads, and not earlier ones" {
+  expect exposed([through(0, [hose]), through(1, [hose]), through(2, [hose])]) == [1, 2]
+}
+
+test "a failure passes from one piece of equipment to the next" {
+  history = [through(1, [hose]), through(2, [hose, pump]), through(3, [pump])]
+  expect follow(history, Set.of([LoadId(1)])).exposures[LoadId(3)]
+    == Exposure { origin: :failed_load(LoadId(1)), place: pump, at: Moment.epoch() }
+}
+
+test "a wash stops the spread only through what was washed" {
+  expect exposed([
+    through(1, [hose, pump]),
+    :washed_out(hose),
+    through(2, [hose]),
+    through(3, [pump]),
+  ]) == [1, 3]
+}
+
+test "a broken seal spreads until it's washed out" {
+  expect exposed([:seal_broken(hose), through(2, [hose]), :washed_out(hose), through(3, [hose])])
+    == [2]
+}
