@@ -1,0 +1,58 @@
+// What the log can say. Equipment and washes go by their names in the rules.
+import ./rules { Product }
+
+pub data Entry { at: Moment, event: Event }
+
+pub type Event =
+  | load(Load)
+  | transfer(Transfer)
+  | deliver(Delivery)
+  | discard(Discard)
+  | start_wash(equipment: Text, wash: Text)
+  | end_wash(equipment: Text)
+  | abort_wash(equipment: Text)
+  | lab(load: Text, result: LabResult)
+
+pub type LabResult = passed | failed
+
+pub type Volume = Int where it > 0  // in liters
+
+// In each of these, `via` names the pumps and hoses that were used, in any order.
+pub data Load { name: Text, product: Product, liters: Volume, into: Text, via: List<Text> = [] }
+pub data Transfer { liters: Volume, source: Text, into: Text, via: List<Text> = [] }
+pub data Delivery { liters: Volume, source: Text, customer: Text, via: List<Text> = [] }
+pub data Discard { liters: Volume, source: Text, via: List<Text> = [] }
+
+// Why an entry can't have happened.
+pub type Refusal =
+  | out_of_order(latest: Moment)
+  | unknown_equipment(Text)
+  | unknown_wash(Text)
+  | unknown_load(Text)
+  | not_a_compartment(Text)
+  | not_a_pump_or_hose(Text)
+  | into_itself(Text)
+  | other_product(load: Text, was: Product)
+  | not_enough(compartment: Text, aboard: Int)
+  | too_many_liters
+  | not_empty(compartment: Text, aboard: Int)
+  | not_being_washed(Text)
+
+pub Refusal is Shown {
+  fn text(self) -> Text {
+    match self {
+      :out_of_order(latest) => "this is earlier than the entry before it, at {latest}"
+      :unknown_equipment(name) => "the rules list no equipment named {name}"
+      :unknown_wash(name) => "the rules list no wash named {name}"
+      :unknown_load(name) => "nothing named {name} has been loaded"
+      :not_a_compartment(name) => "{name} isn't a compartment"
+      :not_a_pump_or_hose(name) => "{name} isn't a pump or a hose"
+      :into_itself(name) => "{name} can't be pumped into itself"
+      :other_product(load, was) => "{load} is already a load of {was.name}"
+      :not_enough(name, aboard) => "{name} holds only {aboard} L"
+      :too_many_liters => "that's more liters than can be counted"
+      :not_empty(name, aboard) => "{name} can't be washed with {aboard} L aboard"
+      :not_being_washed(name) => "no wash of {name} has been started"
+    }
+  }
+}

@@ -1,0 +1,195 @@
+// The library's entry point. Make a Fleet from the rules, and record the log's entries in order.
+import ./events { Delivery, Discard, Entry, Event, Load, Refusal, Transfer }
+import ./ledger { Ledger, Totals }
+import ./rules { Product, Rules }
+import ./surface { Surface }
+import ./trace { Contact, EquipmentId, LoadId, Touch }
+
+// Liquid in a compartment or on its way. Loads that have met can't be told apart again, so whatever
+// is drawn off has some of each.
+type Blend { loads: Set<LoadId> = Set(), products: Set<Product> = Set() }
+
+// The state of a compartment, a pump or a hose. Only a compartment has contents.
+type Vessel { surface: Surface = Surface.new(), contents: Blend = Blend {} }
+
+type LoadRecord { product: Product }
+
+pub type Fleet {
+  rules: Rules,
+  ids: Map<Text, EquipmentId>,
+  vessels: List<Vessel>,                 // by EquipmentId
+  ledger: Ledger,                        // by EquipmentId
+  loads: Map<Text, LoadRecord> = Map(),  // a LoadId is a position here
+  failed: Set<LoadId> = Set(),
+  contacts: List<Contact> = [],
+  latest: Moment? = none,
+}
+
+pub fn Fleet.new(take rules: Rules) -> Fleet {
+  var ids = Map<Text, EquipmentId>()
+  for id, equipment in rules.equipment { ids[equipment.name] = id }
+  count = rules.equipment.size
+  Fleet { rules, ids, vessels: List.filled_by(count, _ => Vessel {}), ledger: Ledger.new(count) }
+}
+
+pub fn Fleet.totals(self) -> Totals { @ledger.totals() }
+
+// The log says what did happen, so an entry is only refused if it's impossible.
+pub fn Fleet.record(edit self, entry: Entry) {
+  claim if fails { identical(self, old self) }
+
+  Entry { at, event } = entry
+  @check_order(at)
+  match event {
+    :load(load) => @load(load, at)
+    :transfer(transfer) => @transfer(transfer, at)
+    :deliver(delivery) => @deliver(delivery, at)
+    :discard(discard) => @discard(discard, at)
+    :start_wash(equipment, wash) => @start_wash(equipment, wash, at)
+    :end_wash(equipment) => @end_wash(equipment, at)
+    :abort_wash(equipment) => @abort_wash(equipment)
+    :lab(load, result) => @note_lab_result(load, result)
+  }
+
+  @latest = at
+}
+
+fn Fleet.check_order(self, at: Moment) {
+  if @latest is some(latest) and at < latest { fail Refusal.out_of_order(latest) }
+}
+
+fn Fleet.find(self, name: Str) -> EquipmentId {
+  @ids.get(name) else fail Refusal.unknown_equipment(name)
+}
+
+fn Fleet.find_compartment(self, name: Str) -> EquipmentId {
+  id = @find(name)
+  if @rules.equipment[id].kind is not :compartment { fail Refusal.not_a_compartment(name) }
+  id
+}
+
+fn Fleet.find_pumps_and_hoses(self, names: [Text]) -> List<EquipmentId> {
+  names.map(name => {
+    id = @find(name)
+    if @rules.equipment[id].kind is :compartment { fail Refusal.not_a_pump_or_hose(name) }
+    id
+  })
+}
+
+fn refusal_for(problem: ledger.Problem, compartment: Str) -> Refusal {
+  match problem {
+    :not_enough(aboard) => :not_enough(compartment, aboard)
+    :too_many_to_count => :too_many_liters
+  }
+}
+
+// A name that's loaded again is more of the same load, as when one farm fills two compartments.
+fn Fleet.load(edit self, load: Load, at: Moment) {
+  claim if fails { identical(self, old self) }
+
+  (into, via) = (@find_compartment(load.into), @find_pumps_and_hoses(load.via))
+  if @loads.get(load.name) is some(known) and known.product != load.product {
+    fail Refusal.other_product(load.name, known.product)
+  }
+
+  @ledger.load(into, load.liters) catch e { fail refusal_for(e, load.into) }
+  id = LoadId(@loads.position_or_insert(load.name, LoadRecord { product: load.product }))
+  flow = Blend { loads: Set.of([id]), products: Set.of([load.product]) }
+  @pump(flow, Route { via, into }, at)
+}
+
+fn Fleet.transfer(edit self, transfer: Transfer, at: Moment) {
+  claim if fails { identical(self, old self) }
+
+  (source, into) = (@find_compartment(transfer.source), @find_compartment(transfer.into))
+  via = @find_pumps_and_hoses(transfer.via)
+  if source == into { fail Refusal.into_itself(transfer.source) }
+  @ledger.transfer(source, into, transfer.liters) catch e { fail refusal_for(e, transfer.source) }
+  @pump(@draw(source), Route { source, via, into }, at)
+}
+
+fn Fleet.deliver(edit self, delivery: Delivery, at: Moment) {
+  claim if fails { identical(self, old self) }
+
+  (source, via) = (@find_compartment(delivery.source), @find_pumps_and_hoses(delivery.via))
+  @ledger.deliver(source, delivery.liters) catch e { fail refusal_for(e, delivery.source) }
+  @pump(@draw(source), Route { source, via }, at)
+}
+
+fn Fleet.discard(edit self, discard: Discard, at: Moment) {
+  claim if fails { identical(self, old self) }
+
+  (source, via) = (@find_compartment(discard.source), @find_pumps_and_hoses(discard.via))
+  @ledger.discard(source, discard.liters) catch e { fail refusal_for(e, discard.source) }
+
+  // What's thrown away still soils the hoses. But it's no longer part of any load, so a dirty
+  // drain hose doesn't put a hold on the rest.
+  waste = Blend { products: @draw(source).products }
+  @pump(waste, Route { source, via }, at)
+}
+
+// Returns what flows out of a compartment, once the ledger has counted it.
+fn Fleet.draw(edit self, source: EquipmentId) -> Blend {
+  edit contents = @vessels[source].contents
+  if @ledger.aboard[source] == 0 { replace(edit contents, Blend {}) } else { contents }
+}
+
+// `source` and `into` are none for somewhere outside the fleet.
+type Route { source: EquipmentId? = none, via: List<EquipmentId>, into: EquipmentId? = none }
+
+fn Fleet.pump(edit self, flow: Blend, route: Route, at: Moment) {
+  var sources = copy route.via, wetted = copy route.via
+  if route.source is some(source) { sources.insert(0, source) }
+  if route.into is some(into) { wetted.push(into) }
+
+  for id in wetted {
+    for product in flow.products { @vessels[id].surface.carry(product, at) }
+  }
+
+  @contacts.push(:touch(Touch { at, loads: flow.loads.keys(), sources, wetted }))
+  if route.into is some(into) { @mix(flow, into, at) }
+}
+
+fn Fleet.mix(edit self, flow: Blend, into: EquipmentId, at: Moment) {
+  edit contents = @vessels[into].contents
+  contents.loads.add_all(flow.loads)
+  contents.products.add_all(flow.products)
+  @note_contents_touch(into, at)
+}
+
+// Each load in a compartment touches it, and through it the others.
+fn Fleet.note_contents_touch(edit self, id: EquipmentId, at: Moment) {
+  loads = @vessels[id].contents.loads.keys()
+  @contacts.push(:touch(Touch { at, loads, sources: [id], wetted: [id] }))
+}
+
+fn Fleet.start_wash(edit self, equipment: Str, wash: Str, at: Moment) {
+  claim if fails { identical(self, old self) }
+
+  id = @find(equipment)
+  strength = rules.strength_of(@rules.washes, wash) else fail Refusal.unknown_wash(wash)
+  if @ledger.aboard[id] > 0 { fail Refusal.not_empty(equipment, @ledger.aboard[id]) }
+  @vessels[id].surface.start_wash(strength, @rules.wash(strength), at)
+}
+
+fn Fleet.end_wash(edit self, equipment: Str, at: Moment) {
+  claim if fails { identical(self, old self) }
+
+  id = @find(equipment)
+  finished = @vessels[id].surface.end_wash(at) catch _ { fail Refusal.not_being_washed(equipment) }
+  if finished >= @rules.after_failure { @contacts.push(:washed_out(id)) }
+}
+
+fn Fleet.abort_wash(edit self, equipment: Str) {
+  claim if fails { identical(self, old self) }
+  claim @contacts == old @contacts
+
+  id = @find(equipment)
+  @vessels[id].surface.abort_wash() catch _ { fail Refusal.not_being_washed(equipment) }
+}
+
+// A pass doesn't undo an earlier failure.
+fn Fleet.note_lab_result(edit self, load: Str, result: events.LabResult) {
+  id = LoadId(@loads.position(load) else fail Refusal.unknown_load(load))
+  if result is :failed { @failed.add(id) }
+}
