@@ -1,0 +1,51 @@
+fn entries(text: Str) -> List<Entry> {
+  var found = List<Entry>()
+  each_entry(text, entry => found.push(entry))
+  found
+}
+
+fn event(words: Str) -> Event { entries("2027-01-04T06:00:00Z {words}")[0].event }
+
+fn mistake(words: Str) -> Text {
+  _ = event(words) catch e { return e.message }
+  "nothing"
+}
+
+test "each kind of event is read" {
+  expect event("load A cream 900 into C via P H")
+    == :load(Load { name: "A", product: :cream, liters: 900, into: "C", via: ["P", "H"] })
+  expect event("transfer 5 from C into D via H")
+    == :transfer(Transfer { liters: 5, source: "C", into: "D", via: ["H"] })
+  expect event("deliver 5 from C to #2 via H")
+    == :deliver(Delivery { liters: 5, source: "C", customer: "#2", via: ["H"] })
+  expect event("discard 5 from C") == :discard(Discard { liters: 5, source: "C" })
+  expect event("wash C start full") == :start_wash("C", "full")
+  expect event("wash C end") == :end_wash("C")
+  expect event("wash C abort") == :abort_wash("C")
+  expect event("lab A failed") == :lab("A", :failed)
+}
+
+test "times are compared by their offsets, even in the hour that October repeats" {
+  both = entries("2027-10-31T01:50:00+01:00 wash C end\n2027-10-31T01:10:00Z wash C end")
+  expect both[1].at - both[0].at == 20m
+  expect entries("2027-10-31T01:10:00 wash C end") fails lines.Mistake { line: 1, .. }
+}
+
+test "a line that can't be read says what was expected" {
+  expect mistake("") == "expected an event after the time"
+  expect mistake("drive T1").starts_with("expected load, transfer, ")
+  expect mistake("lab A maybe") == "expected lab LOAD, and then passed or failed"
+  expect mistake("load A skim 1 into C") == "skim isn't milk, organic, cream or whey"
+  liters = each("0", "-5", "1.5", "9,000", "9223372036854775808")
+  expect mistake("discard {liters} from C") == "{liters} isn't a whole number of liters above 0"
+  expect mistake("discard 1 from C {each("via", "H1", "# via H1")}")
+    == "expected the end of the line, or via and some pumps or hoses"
+}
+
+test "a refusal is reported with its line, counting blank lines and comments" {
+  text = "# Monday\n\n2027-01-04T06:00:00Z wash H1 end\n"
+  expect each_entry(text, _ => { fail Refusal.not_being_washed("H1") }) fails lines.Mistake {
+    line: 3,
+    message: "no wash of H1 has been started",
+  }
+}
