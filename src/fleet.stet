@@ -1,9 +1,12 @@
-// The library's entry point. Make a Fleet from the rules, and record the log's entries in order.
+// The library's entry point. Make a Fleet from the rules, record the log's entries in order, and
+// ask for its `status`.
+part status
+
 import ./events { Delivery, Discard, Entry, Event, Load, Refusal, Transfer }
 import ./ledger { Ledger, Totals }
 import ./rules { Product, Rules }
 import ./surface { Surface }
-import ./trace { Contact, EquipmentId, LoadId, Touch }
+import ./trace { Contact, EquipmentId, LoadId, Touch, Trace }
 
 // Liquid in a compartment or on its way. Loads that have met can't be told apart again, so whatever
 // is drawn off has some of each.
@@ -12,7 +15,7 @@ type Blend { loads: Set<LoadId> = Set(), products: Set<Product> = Set() }
 // The state of a compartment, a pump or a hose. Only a compartment has contents.
 type Vessel { surface: Surface = Surface.new(), contents: Blend = Blend {} }
 
-type LoadRecord { product: Product }
+type LoadRecord { product: Product, deliveries: List<Delivered> = [] }
 
 pub type Fleet {
   rules: Rules,
@@ -113,7 +116,12 @@ fn Fleet.deliver(edit self, delivery: Delivery, at: Moment) {
 
   (source, via) = (@find_compartment(delivery.source), @find_pumps_and_hoses(delivery.via))
   @ledger.deliver(source, delivery.liters) catch e { fail refusal_for(e, delivery.source) }
-  @pump(@draw(source), Route { source, via }, at)
+  flow = @draw(source)
+  for id in flow.loads {
+    @loads.value_at(Int(id)).deliveries.push(Delivered { customer: delivery.customer, at })
+  }
+
+  @pump(flow, Route { source, via }, at)
 }
 
 fn Fleet.discard(edit self, discard: Discard, at: Moment) {
