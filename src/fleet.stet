@@ -5,7 +5,7 @@ part status
 import ./events { Delivery, Discard, Entry, Event, Load, Refusal, Transfer }
 import ./ledger { Ledger, Totals }
 import ./rules { Product, Rules }
-import ./surface { Surface }
+import ./surface { Need, Surface }
 import ./trace { Contact, EquipmentId, LoadId, Touch, Trace }
 
 // Liquid in a compartment or on its way. Loads that have met can't be told apart again, so whatever

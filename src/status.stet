@@ -1,7 +1,24 @@
 // What a fleet tells the dispatcher.
 part of fleet
 
-pub data Status { at: Moment, holds: List<Hold>, totals: Totals }
+pub data Status { at: Moment, equipment: List<EquipmentStatus>, holds: List<Hold>, totals: Totals }
+
+pub data EquipmentStatus {
+  name: Text,
+  kind: rules.Kind,
+  liters: Int,
+  loads: List<Text>,
+  contaminant: Contaminant?,
+  advice: List<Advice>,  // for each product
+}
+
+// What has to be done before some equipment may carry a product.
+pub data Advice { product: Product, must_empty: Bool, wash: RequiredWash? }
+
+// The weakest wash that will do.
+pub data RequiredWash { name: Text, reason: surface.Reason }
+
+pub fn Advice.may_carry(self) -> Bool { not @must_empty and @wash is none }
 
 pub data Hold {
   load: Text,
@@ -25,7 +42,47 @@ pub fn Fleet.status(self, now: Moment) -> Status {
 
   @check_order(now)
   traced = trace.follow(@contacts, @failed)
-  Status { at: now, holds: @holds(traced), totals: @totals() }
+  equipment = List.filled_by(@vessels.size, id => @equipment_status(id, traced, now))
+  Status { at: now, equipment, holds: @holds(traced), totals: @totals() }
+}
+
+fn Fleet.equipment_status(self, id: EquipmentId, traced: Trace, now: Moment) -> EquipmentStatus {
+  EquipmentStatus {
+    name: @name_of(id),
+    kind: @rules.equipment[id].kind,
+    liters: @ledger.aboard[id],
+    loads: @vessels[id].contents.loads.map(load => @load_name(load)),
+    contaminant: traced.suspects.get(id).map(origin => @contaminant(origin)),
+    advice: Product.all.map(product => @advice(id, product, traced, now)),
+  }
+}
+
+fn Fleet.advice(self, id: EquipmentId, product: Product, traced: Trace, now: Moment) -> Advice {
+  // No load is sent into equipment that's contaminated or unfit, or on top of a failed load.
+  claim if result.may_carry() {
+    not traced.suspects.has(id)
+      and @vessels[id].surface.need(@rules, product, now) is none
+      and every load in @vessels[id].contents.loads { not @failed.has(load) }
+  }
+
+  contents = @vessels[id].contents
+  var need = @vessels[id].surface.need(@rules, product, now)
+  if traced.suspects.has(id) and (need?.wash else rules.no_wash) <= @rules.after_failure {
+    need = Need { wash: @rules.after_failure, reason: :contaminated }
+  }
+
+  may_top_up = need is none
+    and contents.products.all(aboard => aboard == product)
+    and contents.loads.all(load => @causes(load, traced).is_empty())
+  Advice {
+    product,
+    must_empty: not contents.loads.is_empty() and not may_top_up,
+    wash: need.map(needed => @required_wash(needed)),
+  }
+}
+
+fn Fleet.required_wash(self, need: Need) -> RequiredWash {
+  RequiredWash { name: @rules.wash(need.wash).name, reason: need.reason }
 }
 
 fn Fleet.holds(self, traced: Trace) -> List<Hold> {

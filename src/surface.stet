@@ -22,7 +22,7 @@ pub type Surface {
 
 pub data NotBeingWashed {}
 
-pub type Reason = residue(Product) | unknown_history | no_wash_in_date | being_washed
+pub type Reason = residue(Product) | unknown_history | no_wash_in_date | being_washed | contaminated
 
 // The weakest wash that would make a surface fit, and why it's needed.
 pub data Need { wash: Strength, reason: Reason }

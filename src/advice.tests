@@ -1,0 +1,62 @@
+// What equipment may carry next, and which wash would make it fit.
+import ./fleet { Advice, EquipmentStatus, Fleet, RequiredWash, Status }
+import ./helpers { at, example_rules, fleet_after, status_after }
+
+fn find(status: Status, name: Str) -> EquipmentStatus {
+  status.equipment.first_where(equipment => equipment.name == name) else panic("it's in the rules")
+}
+
+// The steps before milk, organic, cream and whey.
+fn steps(status: Status, name: Str) -> List<Text> {
+  find(status, name).advice.map(advice => {
+    wash = advice.wash?.name else "-"
+    if advice.must_empty { "empty {wash}" } else { "{wash}" }
+  })
+}
+
+test "a fleet with no log needs washing" {
+  expect steps(Fleet.new(example_rules()).status(at("06:00")), "P1")
+    == ["full", "full", "full", "full"]
+}
+
+test "a load leaves its residue in each compartment, pump and hose that it wets" {
+  status = status_after("""
+    06:00 load W whey 100 into T1-front via P1
+    06:10 transfer 100 from T1-front into T1-rear via H1
+    06:20 discard 100 from T1-rear via H2
+    """)
+  expect steps(status, each("T1-front", "T1-rear", "P1", "H1", "H2"))
+    == ["caustic", "full", "caustic", "-"]
+  expect steps(status, "T2-front") == ["-", "-", "-", "-"]
+}
+
+test "a loaded compartment may only be topped up with the same product, if the table allows" {
+  status = status_after("06:00 load M milk 70 into T1-front\n06:00 load C cream 5 into T1-rear")
+  expect steps(status, "T1-front") == ["-", "empty caustic", "empty rinse", "empty -"]
+  expect steps(status, "T1-rear")[2] == "empty rinse"
+  expect find(status, "T1-front") is EquipmentStatus { liters: 70, loads: ["M"], .. }
+}
+
+test "contaminated equipment needs the wash for a failure, and held loads aren't topped up" {
+  status = status_after("""
+    06:00 load Bad milk 100 into T1-front via H1
+    06:10 load Split milk 100 into T1-rear
+    06:20 deliver 50 from T1-rear to Mallow via H1
+    09:00 lab Bad failed
+    """)
+  expect find(status, "H1").contaminant == :failed_load("Bad")
+  expect find(status, "H1").advice[0].wash == RequiredWash { name: "full", reason: :contaminated }
+  expect steps(status, "T1-front")[0] == "empty full"
+  expect steps(status, "T1-rear")[0] == "empty -"
+}
+
+test "a wash that has lapsed doesn't bring a failure back" {
+  fleet = fleet_after("""
+    06:00 load Bad milk 100 into T1-front via H1
+    07:00 wash H1 start full
+    08:00 wash H1 end
+    09:00 lab Bad failed
+    """)
+  expect steps(fleet.status(at("08:00") + 47h), "H1") == ["-", "-", "-", "-"]
+  expect steps(fleet.status(at("08:00") + 48h), "H1") == ["rinse", "caustic", "rinse", "rinse"]
+}
