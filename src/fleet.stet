@@ -10,12 +10,20 @@ import ./trace { Contact, EquipmentId, LoadId, Touch, Trace }
 
 // Liquid in a compartment or on its way. Loads that have met can't be told apart again, so whatever
 // is drawn off has some of each.
-type Blend { loads: Set<LoadId> = Set(), products: Set<Product> = Set() }
+type Blend { loads: Set<LoadId> = Set(), products: Set<Product> = Set(), breach: Breach? = none }
+
+// A pumping that the rules didn't allow. `wash` is the one that the equipment needed, or none if
+// the fault was that it held another product.
+pub data Breach { equipment: Text, wash: RequiredWash?, at: Moment }
 
 // The state of a compartment, a pump or a hose. Only a compartment has contents.
-type Vessel { surface: Surface = Surface.new(), contents: Blend = Blend {} }
+type Vessel {
+  surface: Surface = Surface.new(),
+  contents: Blend = Blend {},
+  last_loads: Set<LoadId> = Set(),  // what last went in, provided that the surface was fit for it
+}
 
-type LoadRecord { product: Product, deliveries: List<Delivered> = [] }
+type LoadRecord { product: Product, deliveries: List<Delivered> = [], breach: Breach? = none }
 
 pub type Fleet {
   rules: Rules,
@@ -129,11 +137,12 @@ fn Fleet.discard(edit self, discard: Discard, at: Moment) {
 
   (source, via) = (@find_compartment(discard.source), @find_pumps_and_hoses(discard.via))
   @ledger.discard(source, discard.liters) catch e { fail refusal_for(e, discard.source) }
+  flow = @draw(source)
+  for id in via { _ = @wet(id, flow, at) }
 
   // What's thrown away still soils the hoses. But it's no longer part of any load, so a dirty
   // drain hose doesn't put a hold on the rest.
-  waste = Blend { products: @draw(source).products }
-  @pump(waste, Route { source, via }, at)
+  @contacts.push(:touch(Touch { at, loads: [], sources: [source] + via, wetted: via }))
 }
 
 // Returns what flows out of a compartment, once the ledger has counted it.
@@ -145,23 +154,53 @@ fn Fleet.draw(edit self, source: EquipmentId) -> Blend {
 // `source` and `into` are none for somewhere outside the fleet.
 type Route { source: EquipmentId? = none, via: List<EquipmentId>, into: EquipmentId? = none }
 
-fn Fleet.pump(edit self, flow: Blend, route: Route, at: Moment) {
+fn Fleet.pump(edit self, drawn: Blend, route: Route, at: Moment) {
   var sources = copy route.via, wetted = copy route.via
   if route.source is some(source) { sources.insert(0, source) }
   if route.into is some(into) { wetted.push(into) }
 
+  var flow = copy drawn
   for id in wetted {
-    for product in flow.products { @vessels[id].surface.carry(product, at) }
+    breach = @wet(id, flow, at)
+    flow.breach = flow.breach else breach
   }
 
+  note_breach(edit @loads, flow)
   @contacts.push(:touch(Touch { at, loads: flow.loads.keys(), sources, wetted }))
   if route.into is some(into) { @mix(flow, into, at) }
+}
+
+// Leaves a flow's residue on a surface, and returns the breach if that wasn't fit for it.
+fn Fleet.wet(edit self, id: EquipmentId, flow: Blend, at: Moment) -> Breach? {
+  edit vessel = @vessels[id]
+  is_same_load = vessel.last_loads == flow.loads
+  needs =
+    flow.products.filter_map(product => vessel.surface.need(@rules, product, at, is_same_load))
+  for product in flow.products { vessel.surface.carry(product, at) }
+  vessel.last_loads = if needs.is_empty() { flow.loads } else { Set() }
+
+  need = try needs.max_by(need => need.wash)
+  Breach { equipment: @name_of(id), wash: @required_wash(need), at }
+}
+
+fn note_breach(edit loads: Map<Text, LoadRecord>, blend: Blend) {
+  breach = blend.breach else return
+  for id in blend.loads {
+    edit load = loads.value_at(Int(id))
+    if load.breach is none { load.breach = breach }
+  }
 }
 
 fn Fleet.mix(edit self, flow: Blend, into: EquipmentId, at: Moment) {
   edit contents = @vessels[into].contents
   contents.loads.add_all(flow.loads)
   contents.products.add_all(flow.products)
+  contents.breach = contents.breach else flow.breach
+  if contents.breach is none and contents.products.size > 1 {
+    contents.breach = Breach { equipment: @rules.equipment[into].name, wash: none, at }
+  }
+
+  note_breach(edit @loads, contents)
   @note_contents_touch(into, at)
 }
 

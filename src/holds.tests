@@ -1,5 +1,5 @@
 // Which loads are held, for logs that are written as a dispatcher would.
-import ./fleet { Cause, Delivered, Hold }
+import ./fleet { Breach, Cause, Delivered, Hold, RequiredWash }
 import ./helpers { at, status_after }
 
 fn held(log: Str) -> List<Text> { status_after(log).holds.map(hold => hold.load) }
@@ -91,4 +91,50 @@ test "a discard soils its hose, but a soiled drain hose doesn't hold the rest of
 test "a status can't be asked for before the latest entry" {
   expect helpers.fleet_after("06:00 load A milk 1 into T1-front")
     .status(at("05:59")) fails :out_of_order(at("06:00"))
+}
+
+test "a load that skips a wash is held, with whatever it's mixed into, but no later load is" {
+  holds = status_after("""
+    06:00 load Whey whey 100 into T1-front via H1
+    06:10 load Org organic 100 into T1-rear via H1
+    06:20 load Joined organic 100 into T2-front
+    06:30 transfer 100 from T1-rear into T2-front
+    06:40 load Later organic 100 into T1-rear
+    """).holds
+  wash = RequiredWash { name: "full", reason: :residue(:whey) }
+  expect holds.map(hold => hold.load) == ["Org", "Joined"]
+  expect holds[each(0, 1)].causes
+    == [Cause.breach(Breach { equipment: "H1", wash, at: at("06:10") })]
+}
+
+test "two products in one compartment are both held, even if the table asks for no wash" {
+  holds =
+    status_after("06:00 load O organic 1 into T1-front\n06:10 load M milk 1 into T1-front").holds
+  expect holds[each(0, 1)].causes
+    == [Cause.breach(Breach { equipment: "T1-front", wash: none, at: at("06:10") })]
+}
+
+test "a load that's pumped in the middle of a wash is held" {
+  expect held("06:00 wash H1 start rinse\n06:02 load A milk 1 into T1-front via H1") == ["A"]
+}
+
+test "one load of cream can use its pump again, but the next needs a rinse" {
+  expect held("""
+    06:00 load First cream 100 into T1-front via P1
+    06:05 load First cream 100 into T1-rear via P1
+    06:10 discard 5 from T1-front via P1
+    06:20 deliver 95 from T1-front to Mallow via P1
+    06:30 load Second cream 100 into T2-front via P1
+    """)
+    == ["Second"]
+}
+
+test "flushing a hose with a load doesn't stand in for its wash" {
+  expect held("""
+    06:00 load First cream 100 into T1-front via H1
+    06:00 load Second cream 100 into T1-rear
+    06:10 discard 5 from T1-rear via H1
+    06:20 deliver 95 from T1-rear to Mallow via H1
+    """)
+    == ["Second"]
 }

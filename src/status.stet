@@ -30,7 +30,10 @@ pub data Hold {
 
 pub data Delivered { customer: Text, at: Moment }
 
-pub type Cause = failed_lab_test | exposed(contaminant: Contaminant, equipment: Text?, at: Moment)
+pub type Cause =
+  | failed_lab_test
+  | exposed(contaminant: Contaminant, equipment: Text?, at: Moment)
+  | breach(Breach)
 
 pub type Contaminant = failed_load(Text) | broken_seal(Text)
 
@@ -116,6 +119,7 @@ fn Fleet.causes(self, id: LoadId, traced: Trace) -> List<Cause> {
     causes.push(:exposed(@contaminant(exposure.origin), equipment, exposure.at))
   }
 
+  if @loads.value_at(Int(id)).breach is some(breach) { causes.push(:breach(breach)) }
   causes
 }
 
