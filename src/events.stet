@@ -11,6 +11,8 @@ pub type Event =
   | start_wash(equipment: Text, wash: Text)
   | end_wash(equipment: Text)
   | abort_wash(equipment: Text)
+  | seal(equipment: Text, number: Text)
+  | check_seal(equipment: Text, found: Text?)  // none if the seal is broken or missing
   | lab(load: Text, result: LabResult)
 
 pub type LabResult = passed | failed

@@ -20,6 +20,7 @@ pub data Breach { equipment: Text, wash: RequiredWash?, at: Moment }
 type Vessel {
   surface: Surface = Surface.new(),
   contents: Blend = Blend {},
+  seal: Text? = none,               // pumping or washing takes it off
   last_loads: Set<LoadId> = Set(),  // what last went in, provided that the surface was fit for it
 }
 
@@ -59,6 +60,8 @@ pub fn Fleet.record(edit self, entry: Entry) {
     :start_wash(equipment, wash) => @start_wash(equipment, wash, at)
     :end_wash(equipment) => @end_wash(equipment, at)
     :abort_wash(equipment) => @abort_wash(equipment)
+    :seal(equipment, number) => @seal(equipment, number)
+    :check_seal(equipment, found) => @check_seal(equipment, found, at)
     :lab(load, result) => @note_lab_result(load, result)
   }
 
@@ -147,6 +150,7 @@ fn Fleet.discard(edit self, discard: Discard, at: Moment) {
 
 // Returns what flows out of a compartment, once the ledger has counted it.
 fn Fleet.draw(edit self, source: EquipmentId) -> Blend {
+  @vessels[source].seal = none
   edit contents = @vessels[source].contents
   if @ledger.aboard[source] == 0 { replace(edit contents, Blend {}) } else { contents }
 }
@@ -173,6 +177,7 @@ fn Fleet.pump(edit self, drawn: Blend, route: Route, at: Moment) {
 // Leaves a flow's residue on a surface, and returns the breach if that wasn't fit for it.
 fn Fleet.wet(edit self, id: EquipmentId, flow: Blend, at: Moment) -> Breach? {
   edit vessel = @vessels[id]
+  vessel.seal = none
   is_same_load = vessel.last_loads == flow.loads
   needs =
     flow.products.filter_map(product => vessel.surface.need(@rules, product, at, is_same_load))
@@ -216,6 +221,7 @@ fn Fleet.start_wash(edit self, equipment: Str, wash: Str, at: Moment) {
   id = @find(equipment)
   strength = rules.strength_of(@rules.washes, wash) else fail Refusal.unknown_wash(wash)
   if @ledger.aboard[id] > 0 { fail Refusal.not_empty(equipment, @ledger.aboard[id]) }
+  @vessels[id].seal = none
   @vessels[id].surface.start_wash(strength, @rules.wash(strength), at)
 }
 
@@ -233,6 +239,24 @@ fn Fleet.abort_wash(edit self, equipment: Str) {
 
   id = @find(equipment)
   @vessels[id].surface.abort_wash() catch _ { fail Refusal.not_being_washed(equipment) }
+}
+
+fn Fleet.seal(edit self, equipment: Str, number: Str) {
+  id = @find(equipment)
+  @vessels[id].seal = number
+}
+
+// A seal that the log doesn't know of is as bad as a broken one, since anyone may have put it on.
+fn Fleet.check_seal(edit self, equipment: Str, found: Text?, at: Moment) {
+  claim if fails { identical(self, old self) }
+
+  id = @find(equipment)
+  if found is not none and found == @vessels[id].seal { return }
+
+  @vessels[id].seal = none
+  @vessels[id].surface.interrupt_wash()
+  @contacts.push(:seal_broken(id))
+  @note_contents_touch(id, at)
 }
 
 // A pass doesn't undo an earlier failure.

@@ -40,6 +40,9 @@ fn parse_event(words: [Str]) -> Event {
     ["wash", equipment, "start", wash] => :start_wash(equipment, wash)
     ["wash", equipment, "end"] => :end_wash(equipment)
     ["wash", equipment, "abort"] => :abort_wash(equipment)
+    ["seal", equipment, number] if number != "broken" => :seal(equipment, number)
+    ["check", equipment, "broken"] => :check_seal(equipment, none)
+    ["check", equipment, number] => :check_seal(equipment, number)
     ["lab", load, word] if LabResult.from_name(word) is some(result) => :lab(load, result)
     [verb, ..] => fail BadLine { message: "expected {usage(verb)}" }
     [] => fail BadLine { message: "expected an event after the time" }
@@ -52,8 +55,10 @@ table usage(verb: Str) -> Str {
   "deliver"  => "deliver LITERS from COMPARTMENT to CUSTOMER [via ...]"
   "discard"  => "discard LITERS from COMPARTMENT [via ...]"
   "wash"     => "wash EQUIPMENT, and then start WASH, end or abort"
+  "seal"     => "seal EQUIPMENT NUMBER, or for a broken one, check EQUIPMENT broken"
+  "check"    => "check EQUIPMENT, and then the seal's number or broken"
   "lab"      => "lab LOAD, and then passed or failed"
-  else       => "load, transfer, deliver, discard, wash or lab"
+  else       => "load, transfer, deliver, discard, wash, seal, check or lab"
 }
 
 fn parse_liters(word: Str) -> Volume {

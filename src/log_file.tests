@@ -22,6 +22,9 @@ test "each kind of event is read" {
   expect event("wash C start full") == :start_wash("C", "full")
   expect event("wash C end") == :end_wash("C")
   expect event("wash C abort") == :abort_wash("C")
+  expect event("seal C 0041") == :seal("C", "0041")
+  expect event("check C 0041") == :check_seal("C", "0041")
+  expect event("check C broken") == :check_seal("C", none)
   expect event("lab A failed") == :lab("A", :failed)
 }
 
@@ -34,6 +37,7 @@ test "times are compared by their offsets, even in the hour that October repeats
 test "a line that can't be read says what was expected" {
   expect mistake("") == "expected an event after the time"
   expect mistake("drive T1").starts_with("expected load, transfer, ")
+  expect mistake("seal C broken").starts_with("expected seal EQUIPMENT NUMBER")
   expect mistake("lab A maybe") == "expected lab LOAD, and then passed or failed"
   expect mistake("load A skim 1 into C") == "skim isn't milk, organic, cream or whey"
   liters = each("0", "-5", "1.5", "9,000", "9223372036854775808")

@@ -8,6 +8,7 @@ pub data EquipmentStatus {
   kind: rules.Kind,
   liters: Int,
   loads: List<Text>,
+  seal: Text?,
   contaminant: Contaminant?,
   advice: List<Advice>,  // for each product
 }
@@ -55,6 +56,7 @@ fn Fleet.equipment_status(self, id: EquipmentId, traced: Trace, now: Moment) -> 
     kind: @rules.equipment[id].kind,
     liters: @ledger.aboard[id],
     loads: @vessels[id].contents.loads.map(load => @load_name(load)),
+    seal: @vessels[id].seal,
     contaminant: traced.suspects.get(id).map(origin => @contaminant(origin)),
     advice: Product.all.map(product => @advice(id, product, traced, now)),
   }
