@@ -1,0 +1,152 @@
+// Replays generated logs, under generated tables, on the fleet and on the model.
+import arrays
+import random
+import ./events { Delivery, Discard, Entry, Event, Load, Transfer }
+import ./fleet { Fleet, Status }
+import ./helpers { example_rules }
+import ./model { Model }
+import ./rules { Equipment, Product, Rules }
+
+const compartments: List<Text> = ["A", "B", "C"]
+const pumps_and_hoses: List<Text> = ["P", "H"]
+
+type StepCount = Int where 0 <= it <= 60
+
+type Trial { rng: random.Rng, rules: Rules, fleet: Fleet, model: Model, now: Moment }
+
+fn Trial.new(seed: Int) -> Trial {
+  var rng = random.new(seed), table_rules = example_rules()
+  table_rules.equipment = compartments.map(name => Equipment { name, kind: :compartment })
+    + pumps_and_hoses.map(name => Equipment { name, kind: :hose })
+
+  // A lenient table keeps breaches from hiding the other holds.
+  strictness = rng.below(4)
+  table_rules.separations = arrays.map(table_rules.separations, row => {
+    arrays.map(row, _ => if rng.below(4) < strictness { rng.below(4) } else { 0 })
+  })
+
+  table_rules.after_failure = 1 + rng.below(3)
+
+  var trial = Trial {
+    rng,
+    rules: table_rules,
+    fleet: Fleet.new(table_rules),
+    model: Model.new(table_rules),
+    now: Moment.epoch(),
+  }
+
+  for name in compartments + pumps_and_hoses {
+    if trial.rng.below(10) > 0 { trial.wash(name, "full") }
+  }
+
+  trial
+}
+
+fn Trial.pick<T: Copy + Owned>(edit self, choices: [T]) -> T { choices[@rng.below(choices.size)] }
+
+// The fleet has to refuse just what the model does.
+fn Trial.add(edit self, event: Event) {
+  entry = Entry { at: @now, event }
+  is_possible = @model.add(entry)
+  @fleet.record(entry) catch _ {
+    expect not is_possible
+    return
+  }
+
+  expect is_possible
+}
+
+fn Trial.wash(edit self, equipment: Str, wash: Str) {
+  @add(:start_wash(equipment, wash))
+  @now += 45m
+  @add(:end_wash(equipment))
+}
+
+fn Trial.step(edit self) {
+  @now += @pick([0m, 0m, 0m, 0m, 5m, 5m, 20m, 20m, 45m, 1h, 1h, 12h])
+  (source, into) = (@pick(compartments), @pick(compartments))
+  anything = @pick(compartments + pumps_and_hoses)
+  via = pumps_and_hoses.filter(_ => @rng.below(3) == 0)
+  liters = @pick([1, max(1, @model.liters_in(source)), max(1, @model.liters_in(source))])
+  number = @rng.below(12)
+  name: Text = "L{number}"
+  product = if @rng.below(20) == 0 { Product.whey } else { Product.all[max(0, number % 6 - 2)] }
+  wash = @rules.washes[@rng.below(3)].name
+  seal: Text = "{@rng.below(2)}"
+
+  match @rng.below(30) {
+    0..=5 => @add(:load(Load { name, product, liters: 2, into, via }))
+    6..=8 => @add(:transfer(Transfer { liters, source, into, via }))
+    9..=13 => @add(:deliver(Delivery { liters, source, customer: "Mallow", via }))
+    14..=15 => @add(:discard(Discard { liters, source, via }))
+    16..=19 => @wash(anything, wash)
+    20..=21 => @add(:start_wash(anything, wash))
+    22..=23 => @add(:end_wash(anything))
+    24 => @add(:abort_wash(anything))
+    25..=26 => @add(:seal(anything, seal))
+    27 => @add(:check_seal(anything, if @rng.below(4) == 0 { none } else { seal }))
+    else => @add(:lab(name, @pick(events.LabResult.all)))
+  }
+}
+
+fn Trial.expect_agreement(self) {
+  (status, verdict) = (@fleet.status(@now), @model.verdict())
+  expect Set.of(status.holds.map(hold => hold.load)) == verdict.held
+  expect status.totals.aboard == compartments.sum(name => @model.liters_in(name))
+
+  for equipment in status.equipment {
+    name = equipment.name
+    expect equipment.liters == @model.liters_in(name)
+    expect Set.of(equipment.loads) == @model.loads_in(name)
+    expect (equipment.contaminant is not none) == verdict.contaminated.has(name)
+    for advice in equipment.advice {
+      is_fit = @model.is_fit(name, advice.product, Set(), @now)
+      expect (advice.wash is none) == (is_fit and not verdict.contaminated.has(name))
+    }
+  }
+}
+
+test "the fleet agrees with the model after each entry" {
+  var trial = Trial.new(each(0..400))
+  for _ in 0..60 {
+    trial.step()
+    trial.expect_agreement()
+  }
+}
+
+// Whether a new load would be held if it were pumped into this compartment now.
+fn Trial.would_hold(self, compartment: Str, product: Product) -> Bool {
+  var fleet = copy @fleet
+  load = Load { name: "Next", product, liters: 1, into: compartment }
+  fleet.record(Entry { at: @now, event: :load(load) })
+  fleet.status(@now).holds.any(hold => hold.load == "Next")
+}
+
+test "doing as advised never gets a load held, and a weaker wash does" (
+  seed: Int,
+  steps: StepCount,
+  product: Product,
+) {
+  var trial = Trial.new(seed)
+  for _ in 0..steps { trial.step() }
+
+  for equipment in trial.fleet.status(trial.now + 45m).equipment[..compartments.size] {
+    var emptied = copy trial
+    (name, advice) = (equipment.name, equipment.advice[Int(product)])
+    if advice.must_empty {
+      emptied.add(:discard(Discard { liters: equipment.liters, source: name }))
+    }
+
+    var unwashed = copy emptied
+    unwashed.now += 45m
+    expect unwashed.would_hold(name, product) == (advice.wash is not none)
+
+    advised = advice.wash?.name else continue
+    for index, wash in trial.rules.washes {
+      var washed = copy emptied
+      washed.wash(name, wash.name)
+      is_weaker = trial.rules.washes[index + 1..].any(stronger => stronger.name == advised)
+      expect washed.would_hold(name, product) == is_weaker
+    }
+  }
+}
