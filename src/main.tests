@@ -1,20 +1,84 @@
 // These tests run the real main on a simulated machine.
-import server/scenarios { CommandResult, run_command, write_file }
-import ./helpers { example_rules_text }
+import server/scenarios { CommandResult, run_command, start_command, write_file }
+import ./helpers { example_rules }
+
+const example_log: [u8] = embed "../example/log.txt"
+const example_report: [u8] = embed "../example/report.txt"
+
+const at_noon: Str = "rules log --at 2027-01-04T12:00:00Z"
 
 fn with_tool(scene: fn()) {
-  scenarios.run(main, autostart: false, files: [("rules", example_rules_text())], scene)
+  scenarios.run(
+    main,
+    autostart: false,
+    files: [("rules", helpers.example_rules_bytes), ("log", example_log)],
+    scene,
+  )
 }
 
 fn refusal(exit_code: u8, message: Str) -> CommandResult {
   CommandResult { exit_code, stderr: "tankwash: {message}\n" }
 }
 
-test "rules that are missing or wrong are reported" with scenarios {
+test "the example gives its report" with scenarios {
   with_tool(() => {
-    expect run_command("rules") == CommandResult {}
-    expect run_command("x") == refusal(2, `"x": no such file or folder`)
-    write_file("rules", "")
-    expect run_command("rules") == refusal(1, "rules: the table has no row `after milk`")
+    expect run_command(at_noon) == CommandResult { stdout: example_report.utf8_lossy() }
   })
+}
+
+test "an earlier time shows what was known then, and says what it leaves out" with scenarios {
+  with_tool(() => {
+    before = run_command("rules log --at 2027-01-04T10:59:59Z").stdout
+    expect before.contains("Loads to hold\n  none\n")
+    expect before.ends_with("\nThis leaves out 1 later entry.\n")
+    expect run_command("rules log --at 2027-01-04T11:00:00Z").stdout.contains("failed its lab test")
+  })
+}
+
+test "without --at, washes are judged by the clock, and not by the last entry" with scenarios {
+  with_tool(() => {
+    for (age, usable) in [(47h, "T1-front"), (49h, "none")] {
+      end = Clock.now() - age
+      write_file("log", "{end - 1h} wash T1-front start full\n{end} wash T1-front end")
+      expect run_command("rules log").stdout.contains("  milk: {usable}\n")
+    }
+  })
+}
+
+test "a mistyped date can't hide a failed result" with scenarios {
+  with_tool(() => {
+    write_file("log", example_log.utf8_lossy().replace("2027-01-04T11", "2207-01-04T11"))
+    result = run_command("rules log")
+    expect result.exit_code == 1 and result.stderr.ends_with("mend their times or pass --at\n")
+
+    write_file("log", example_log.utf8_lossy().replace("2027-01-04T09:35", "2207-01-04T09:35"))
+    expect run_command(at_noon).stderr.starts_with("tankwash: log: line 30: this is earlier than ")
+  })
+}
+
+test "files that are missing or wrong are reported" with scenarios {
+  with_tool(() => {
+    expect run_command("rules x") == refusal(2, `"x": no such file or folder`)
+    expect run_command("rules log --at noon").exit_code == 2
+    write_file("log", "2027-01-04T06:00:00Z discard 5 from T1-front")
+    expect run_command(at_noon) == refusal(1, "log: line 1: T1-front holds only 0 L")
+    write_file("rules", "")
+    expect run_command(at_noon) == refusal(1, "rules: the table has no row `after milk`")
+  })
+}
+
+test "a reader that goes away ends the tool with 141" with scenarios {
+  with_tool(() => {
+    process = start_command(at_noon)
+    process.close_output()
+    expect process.wait_for_exit(1m) == 141
+  })
+}
+
+test "a damaged log is replayed or refused, and never causes a panic" (position: u16, byte: Ascii) {
+  var damaged = copy example_log
+  damaged[Int(position) % damaged.size] = byte
+  noon = helpers.at("12:00")
+  (fleet, _) = replay(example_rules(), damaged.utf8_lossy(), noon) catch _ { return }
+  expect report.text(fleet.status(noon)).starts_with("Status at ")
 }

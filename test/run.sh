@@ -18,7 +18,16 @@ expect_text() {
   grep -qF -- "$2" "$1" || { echo "expected '$2' in $1, but got: $(cat "$1")"; exit 1; }
 }
 
-expect_exit 2 "$PROGRAM" missing
+example=$(dirname "$0")/../example
+
+expect_exit 0 "$PROGRAM" "$example/rules.txt" "$example/log.txt" --at 2027-01-04T12:00:00Z
+diff "$example/report.txt" out
+
+echo '2027-01-04T06:00:00Z wash H9 end' > log
+expect_exit 1 "$PROGRAM" "$example/rules.txt" log
+expect_text err 'line 1: the rules list no equipment named H9'
+
+expect_exit 2 "$PROGRAM" "$example/rules.txt" missing
 expect_text err 'no such file or folder'
 
 expect_exit 0 "$PROGRAM" --help

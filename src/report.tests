@@ -1,0 +1,40 @@
+import ./helpers { at, fleet_after, status_after }
+
+test "a quiet day has nothing to list" {
+  report = text(status_after("06:00 load A milk 5 into T1-rear\n06:10 load B milk 5 into T1-rear"))
+  expect report.contains("  milk: T1-front, T1-rear (top up), T2-front, T2-rear\n")
+  expect report.contains("  whey: T1-front, T2-front, T2-rear\n")
+  expect report.contains("Loads to hold\n  none\n\nAboard\n  T1-rear: 10 L of A + B (not sealed)\n")
+}
+
+test "each hold is explained" {
+  report = text(status_after("""
+    06:00 load W whey 5 into T1-front via H1
+    06:10 load O organic 5 into T1-rear via H1
+    06:20 load M milk 5 into T2-front
+    06:30 transfer 5 from T1-front into T2-front
+    06:40 check T1-rear broken
+    06:50 discard 5 from T1-rear
+    """))
+  expect report.contains("""
+    Loads to hold
+      W (whey)
+        has liquid that entered T2-front at 2027-01-04T06:30:00Z, when that held another product
+        aboard T2-front
+      O (organic)
+        exposed to a broken seal on T1-rear in T1-rear at 2027-01-04T06:40:00Z
+        has liquid that entered H1 at 2027-01-04T06:10:00Z, when that needed full (whey residue)
+        all discarded
+    """)
+}
+
+test "a wash that's running or has lapsed is explained" {
+  fleet = fleet_after("06:00 load A milk 1 into T1-front via H1\n07:00 wash H2 start rinse")
+  expect text(fleet.status(at("08:00"))).contains("H2: rinse before any load (wash not finished)")
+  expect text(fleet.status(at("05:00") + 48h))
+    .contains("H1: rinse before milk, whey (no wash in date)")
+}
+
+test "a name can't send control characters to the terminal" {
+  expect not text(status_after("06:00 load \u{1b}[2J milk 1 into T1-front")).contains("\u{1b}")
+}
