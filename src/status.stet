@@ -91,6 +91,13 @@ fn Fleet.required_wash(self, need: Need) -> RequiredWash {
 }
 
 fn Fleet.holds(self, traced: Trace) -> List<Hold> {
+  claim every position in 0..@loads.size {
+    id = LoadId(position)
+    if @failed.has(id) or traced.exposures.has(id) {
+      result.any(hold => hold.load == @loads.key_at(position))
+    }
+  }
+
   var holds = List<Hold>()
   for position in 0..@loads.size {
     id = LoadId(position)
@@ -111,7 +118,10 @@ fn Fleet.holds(self, traced: Trace) -> List<Hold> {
 
 // Why a load is held. The list is empty if it isn't.
 fn Fleet.causes(self, id: LoadId, traced: Trace) -> List<Cause> {
-  claim if @failed.has(id) or traced.exposures.has(id) { not result.is_empty() }
+  claim result.is_empty()
+    == not (@failed.has(id)
+      or traced.exposures.has(id)
+      or @loads.value_at(Int(id)).breach is not none)
 
   var causes = List<Cause>()
   if @failed.has(id) {
