@@ -26,7 +26,11 @@ pub data Rules {
   equipment: List<Equipment>,
 }
   where weakest_wash <= after_failure <= washes.size,
-    separations.all(row => row.all(strength => strength <= washes.size))
+    separations.all(row => row.all(strength => strength <= washes.size)),
+    are_distinct(washes.map(wash => wash.name)),
+    are_distinct(equipment.map(item => item.name))
+
+fn are_distinct(names: [Text]) -> Bool { Set.of(names).size == names.size }
 
 pub fn Rules.wash(self, strength: Strength) -> read Wash {
   require weakest_wash <= strength <= @washes.size
