@@ -1,5 +1,4 @@
 // Replays generated logs, under generated tables, on the fleet and on the model.
-import arrays
 import random
 import ./events { Delivery, Discard, Entry, Event, Load, Transfer }
 import ./fleet { Fleet, Status }
@@ -21,9 +20,12 @@ fn Trial.new(seed: Int) -> Trial {
 
   // A lenient table keeps breaches from hiding the other holds.
   strictness = rng.below(4)
-  table_rules.separations = arrays.map(table_rules.separations, row => {
-    arrays.map(row, _ => if rng.below(4) < strictness { rng.below(4) } else { 0 })
-  })
+  for earlier in 0..4 {
+    for later in 0..4 {
+      strength = if rng.below(4) < strictness { rng.below(4) } else { 0 }
+      table_rules.separations[earlier][later] = strength
+    }
+  }
 
   table_rules.after_failure = 1 + rng.below(3)
 
