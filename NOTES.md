@@ -14,6 +14,8 @@
 5. **Can a hold be lifted?** Not here. The spec has no release, so a later pass lifts nothing.
 6. **Does milk flow backward?** We assume not. A pumping carries contamination from its source,
    through its pumps and hoses, to where it ends, and never the other way.
+7. **How do seals work?** We assume one numbered seal that comes off whenever the equipment is
+   pumped or washed. A dairy whose hatch seals stay on through a delivery would get false holds.
 
 ## Rules that must always hold
 
@@ -26,3 +28,29 @@
 5. The wash that I'm told to run makes the equipment fit, and no weaker one would.
 6. No load is held without a cause.
 7. An entry that can't have happened is refused, and changes nothing.
+
+## Other rules
+
+- The table applies to every earlier load, and not just the last one.
+- It applies to topping up too: if cream after cream needs a rinse, cream can't be topped up.
+- A load needn't be separated from itself, so it can leave through the pump that it came in by.
+- Equipment with unknown earlier loads needs the strongest wash that any load or a failure could.
+- A wash lapses at exactly its end plus the time that it `lasts`.
+- A wash is interrupted by an abort, another start, pumping or a broken seal, or by ending early.
+- A compartment has to be logged as empty before it's washed, so log what's drained as a discard.
+- A name that's loaded twice is one load, and has to be the same product both times.
+- Loads in one compartment are blended, and whatever is drawn off has some of each until it's empty.
+  So liters are counted by compartment, and not by load. Compartments have no capacity.
+- Two products in one compartment are both held, whatever the table says.
+- A failed result counts from when the load came aboard.
+- A hold is on the whole load, but only the part that was exposed spreads anything.
+- All the pumps and hoses of one pumping share their contamination, in whatever order they're listed.
+- A discard soils its hoses, but a dirty drain hose puts no hold on the rest of the load.
+- A compartment with a held load aboard isn't usable until it's emptied.
+- A hold names the load's first exposure, and equipment its first contaminant, if there were several.
+- Pumping or washing takes a seal off, so log a check before the pumping. A check that finds
+  anything but the seal on record counts as a broken seal, which spreads like a failed load from
+  then on. Nothing has to be sealed.
+- `--at` leaves out later entries, even lab results, and says how many. They still have to be valid.
+  Without it, an entry that's dated in the future is refused.
+- Reports give times in UTC.
