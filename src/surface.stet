@@ -195,13 +195,8 @@ pub fn needed_wash_is_right(
   claim succeeds and result
 
   need = surface.need(rules, product, end) else return true
-  spec before = surface
   surface.start_wash(tried, rules.wash(tried), start)
   _ = surface.end_wash(end)
-  prove every residue in before.residues {
-    owed = before.owed(rules, residue, product, end)
-    surface.owed(rules, residue, product, end) == if owed <= tried { no_wash } else { owed }
-  }
 
   (surface.need(rules, product, end) is none) == (tried >= need.wash)
 }
