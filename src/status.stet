@@ -44,6 +44,19 @@ pub fn Fleet.status(self, now: Moment) -> Status {
     result.totals.loaded == result.totals.delivered + result.totals.discarded + result.totals.aboard
   }
 
+  // What's proved of the trace and of the advice holds of what's returned.
+  claim if succeeds {
+    found = trace.follow(@contacts, @failed)
+    (every position in 0..@loads.size {
+      if @failed.has(LoadId(position)) or found.exposures.has(LoadId(position)) {
+        result.holds.any(hold => hold.load == @loads.key_at(position))
+      }
+    })
+      and every id in 0..@vessels.size {
+        result.equipment[id].advice == Product.all.map(product => @advice(id, product, found, now))
+      }
+  }
+
   @check_order(now)
   traced = trace.follow(@contacts, @failed)
   equipment = List.filled_by(@vessels.size, id => @equipment_status(id, traced, now))
@@ -68,6 +81,11 @@ fn Fleet.advice(self, id: EquipmentId, product: Product, traced: Trace, now: Mom
     not traced.suspects.has(id)
       and @vessels[id].surface.need(@rules, product, now) is none
       and every load in @vessels[id].contents.loads { not @failed.has(load) }
+  }
+
+  claim if not traced.suspects.has(id)
+      and @vessels[id].surface.need(@rules, product, now) is some(needed) {
+    result.wash?.name == @rules.washes[needed.wash - 1].name
   }
 
   contents = @vessels[id].contents
