@@ -47,7 +47,9 @@
 - All the pumps and hoses of one pumping share their contamination, in whatever order they're listed.
 - A discard soils its hoses, but a dirty drain hose puts no hold on the rest of the load.
 - A compartment with a held load aboard isn't usable until it's emptied.
-- A hold names the load's first exposure, and equipment its first contaminant, if there were several.
+- A hold names the load's first exposure and its first skipped wash or mixing, and equipment its
+  first contaminant, if there were several.
+- A hold lists every delivery that had some of the load, and every compartment that has some now.
 - Pumping or washing takes a seal off, so log a check before the pumping. A check that finds
   anything but the seal on record counts as a broken seal, which spreads like a failed load from
   then on. Nothing has to be sealed.

@@ -1,4 +1,4 @@
-import ./helpers { example_rules }
+import ./helpers { at, example_rules, fleet_after }
 
 fn Fleet.add(edit self, event: Event) { @record(Entry { at: Moment.epoch(), event }) }
 
@@ -57,4 +57,13 @@ test "an entry that can't have happened is refused" {
     at: Moment.epoch() - 1us,
     event: :lab("A", :passed),
   }) fails :out_of_order(Moment.epoch())
+}
+
+// No log shows this, since a blend of two products already has the breach of their mixing, and a
+// load keeps its first.
+test "a blend's breach names the strongest wash that any of its products needed" {
+  var fleet = fleet_after("06:00 load W whey 1 into T1-front via H1")
+  products: List<Product> = each([:milk, :organic], [:organic, :milk], [:whey, :organic, :cream])
+  breach = fleet.wet(fleet.find("H1"), Blend { products: Set.of(products) }, at("07:00"))
+  expect breach?.wash == RequiredWash { name: "full", reason: :residue(:whey) }
 }

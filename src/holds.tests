@@ -138,3 +138,44 @@ test "flushing a hose with a load doesn't stand in for its wash" {
     """)
     == ["Second"]
 }
+
+test "a delivery from a blend is listed for each of its loads, and for no load that came later" {
+  holds = status_after("""
+    06:00 load Bad milk 100 into T1-front
+    06:10 load Joined milk 100 into T1-front
+    07:00 deliver 50 from T1-front to Mallow
+    07:10 load Late milk 100 into T1-front
+    08:00 deliver 250 from T1-front to Ballineen
+    09:00 lab Bad failed
+    """).holds
+  mallow = Delivered { customer: "Mallow", at: at("07:00") }
+  ballineen = Delivered { customer: "Ballineen", at: at("08:00") }
+  expect holds.map(hold => hold.load) == ["Bad", "Joined", "Late"]
+  expect holds[each(0, 1)].deliveries == [mallow, ballineen]
+  expect holds[2].deliveries == [ballineen]
+}
+
+test "a hold lists every compartment that has some of the load, and none that was emptied" {
+  holds = status_after("""
+    06:00 load Bad milk 100 into T1-front
+    06:10 load Bad milk 100 into T1-rear
+    06:20 transfer 40 from T1-rear into T2-rear
+    06:30 transfer 100 from T1-front into T2-front
+    09:00 lab Bad failed
+    """).holds
+  expect holds[0].aboard == ["T1-rear", "T2-front", "T2-rear"]
+}
+
+test "a hold names the load's first breach, and not one that its blend met later" {
+  holds = status_after("""
+    06:00 load Whey whey 100 into T2-front via H1
+    06:10 load M milk 100 into T1-front
+    06:20 load O organic 100 into T1-rear
+    06:30 transfer 100 from T1-rear into T1-front
+    06:40 deliver 200 from T1-front to Mallow via H1
+    """).holds
+  wash = RequiredWash { name: "caustic", reason: :residue(:milk) }
+  expect holds.map(hold => hold.load) == ["M", "O"]
+  expect holds[each(0, 1)].causes
+    == [Cause.breach(Breach { equipment: "T1-front", wash, at: at("06:30") })]
+}

@@ -28,6 +28,32 @@ test "each hold is explained" {
     """)
 }
 
+test "a hold names every customer and compartment that has some of the load" {
+  report = text(status_after("""
+    06:00 load Bad milk 100 into T1-front
+    06:10 load Joined milk 100 into T1-front
+    06:20 transfer 50 from T1-front into T2-rear
+    07:00 deliver 50 from T1-front to Mallow
+    08:00 deliver 10 from T2-rear to Ballineen
+    09:00 lab Bad failed
+    """))
+  expect report.contains("""
+    Loads to hold
+      Bad (milk)
+        failed its lab test
+        delivered to Mallow at 2027-01-04T07:00:00Z
+        delivered to Ballineen at 2027-01-04T08:00:00Z
+        aboard T1-front, T2-rear
+      Joined (milk)
+        exposed to failed load Bad in T1-front at 2027-01-04T06:10:00Z
+        delivered to Mallow at 2027-01-04T07:00:00Z
+        delivered to Ballineen at 2027-01-04T08:00:00Z
+        aboard T1-front, T2-rear
+
+    Aboard
+    """)
+}
+
 test "a wash that's running or has lapsed is explained" {
   fleet = fleet_after("06:00 load A milk 1 into T1-front via H1\n07:00 wash H2 start rinse")
   expect text(fleet.status(at("08:00"))).contains("H2: rinse before any load (wash not finished)")
