@@ -1,6 +1,8 @@
 // A slow, plain model of the rules. It keeps the whole log, and searches it to answer each
-// question. It shares the library's input types, and none of its code.
+// question. It shares the library's input and output types, and none of its code.
 import ./events { Entry }
+import ./fleet { Delivered }
+import ./ledger { Totals }
 import ./rules { Product, Rules }
 
 type Pumping {
@@ -37,6 +39,34 @@ pub fn Model.liters_in(self, name: Str) -> Int { @liters.get(name) else 0 }
 
 pub fn Model.loads_in(self, name: Str) -> Set<Text> { @contents.get(name) else Set() }
 
+pub fn Model.product_of(self, load: Str) -> Product { @products[load] }
+
+pub fn Model.compartments_with(self, load: Str) -> List<Text> {
+  @rules.equipment.map(equipment => equipment.name).filter(name => @loads_in(name).has(load))
+}
+
+pub fn Model.deliveries_of(self, load: Str) -> List<Delivered> {
+  @rows.filter_map(row => {
+    :deliver(delivery) = row.entry.event else return none
+    if not (try row.pumping).loads.has(load) { return none }
+    Delivered { customer: delivery.customer, at: row.entry.at }
+  })
+}
+
+pub fn Model.totals(self) -> Totals {
+  var loaded = 0, delivered = 0, discarded = 0
+  for row in @rows {
+    match row.entry.event {
+      :load(load) => loaded += load.liters
+      :deliver(delivery) => delivered += delivery.liters
+      :discard(discard) => discarded += discard.liters
+      else => {}
+    }
+  }
+
+  Totals { loaded, delivered, discarded, aboard: @liters.values().sum() }
+}
+
 fn Row.wets(self, name: Str) -> Bool {
   @pumping is some(pumping) and (pumping.via.has(name) or pumping.into == name)
 }
@@ -59,7 +89,7 @@ fn Model.running_wash(self, name: Str) -> Int? {
   if @rows[start..].any(row => row.wets(name) or row.broken_seal == name) { none } else { start }
 }
 
-fn Model.seal_on(self, name: Str) -> Text? {
+pub fn Model.seal_on(self, name: Str) -> Text? {
   for row in reverse @rows {
     if row.wets(name) or row.pumping?.source == name or row.broken_seal == name { return none }
     if row.entry.event is :start_wash(washed, _) and washed == name { return none }

@@ -75,11 +75,12 @@ fn Trial.step(edit self) {
   product = if @rng.below(20) == 0 { Product.whey } else { Product.all[max(0, number % 6 - 2)] }
   wash = @rules.washes[@rng.below(3)].name
   seal: Text = "{@rng.below(2)}"
+  customer: Text = "Customer{@rng.below(3)}"
 
   match @rng.below(30) {
     0..=5 => @add(:load(Load { name, product, liters: 2, into, via }))
     6..=8 => @add(:transfer(Transfer { liters, source, into, via }))
-    9..=13 => @add(:deliver(Delivery { liters, source, customer: "Mallow", via }))
+    9..=13 => @add(:deliver(Delivery { liters, source, customer, via }))
     14..=15 => @add(:discard(Discard { liters, source, via }))
     16..=19 => @wash(anything, wash)
     20..=21 => @add(:start_wash(anything, wash))
@@ -94,12 +95,20 @@ fn Trial.step(edit self) {
 fn Trial.expect_agreement(self) {
   (status, verdict) = (@fleet.status(@now), @model.verdict())
   expect Set.of(status.holds.map(hold => hold.load)) == verdict.held
-  expect status.totals.aboard == compartments.sum(name => @model.liters_in(name))
+  expect status.holds.size == verdict.held.size
+  expect status.totals == @model.totals()
+
+  for hold in status.holds {
+    expect hold.product == @model.product_of(hold.load)
+    expect hold.aboard == @model.compartments_with(hold.load)
+    expect hold.deliveries == @model.deliveries_of(hold.load)
+  }
 
   for equipment in status.equipment {
     name = equipment.name
     expect equipment.liters == @model.liters_in(name)
     expect Set.of(equipment.loads) == @model.loads_in(name)
+    expect equipment.seal == @model.seal_on(name)
     expect (equipment.contaminant is not none) == verdict.contaminated.has(name)
     for advice in equipment.advice {
       is_fit = @model.is_fit(name, advice.product, Set(), @now)
