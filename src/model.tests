@@ -1,9 +1,10 @@
 // A slow, plain model of the rules. It keeps the whole log, and searches it to answer each
 // question. It shares the library's input and output types, and none of its code.
 import ./events { Entry }
-import ./fleet { Delivered }
+import ./fleet { Breach, Cause, Contaminant, Delivered, RequiredWash }
 import ./ledger { Totals }
 import ./rules { Product, Rules }
+import ./surface { Reason }
 
 type Pumping {
   loads: Set<Text>,
@@ -23,14 +24,17 @@ type Row {
   mixed: Set<Text> = Set(),            // the loads in the compartment that was filled or found open
 }
 
+// One breach, in each way that it could be reported, since several faults may need the same wash.
+type Wordings = List<Breach>
+
 pub type Model {
   rules: Rules,
   rows: List<Row> = [],
   products: Map<Text, Product> = Map(),
   contents: Map<Text, Set<Text>> = Map(),
   liters: Map<Text, Int> = Map(),
-  spoiled: Set<Text> = Set(),   // compartments whose contents were in a breach
-  breached: Set<Text> = Set(),  // loads that were
+  spoiled: Map<Text, Wordings> = Map(),   // the first breach of each compartment's contents
+  breached: Map<Text, Wordings> = Map(),  // and of each load
 }
 
 pub fn Model.new(rules: Rules) -> Model { Model { rules } }
@@ -65,6 +69,10 @@ pub fn Model.totals(self) -> Totals {
   }
 
   Totals { loaded, delivered, discarded, aboard: @liters.values().sum() }
+}
+
+fn Pumping.wetted(self) -> List<Text> {
+  if @into is some(into) { @via + [into] } else { @via }
 }
 
 fn Row.wets(self, name: Str) -> Bool {
@@ -112,10 +120,16 @@ fn Model.is_washed_since(self, name: Str, first: Int, strength: Int, now: Moment
   strength == 0
 }
 
-pub fn Model.is_fit(self, name: Str, product: Product, loads: Set<Text>, now: Moment) -> Bool {
+// Something that makes equipment unfit, and the weakest wash that would mend it.
+data Fault { strength: Int, reason: Reason }
+
+fn Model.faults(self, name: Str, product: Product, loads: Set<Text>, now: Moment) -> List<Fault> {
+  var faults = List<Fault>()
   column = @rules.separations.map(row => row[Int(product)])
-  if not (column + [@rules.after_failure]).all(wash => @is_washed_since(name, 0, wash, now)) {
-    return false
+  for strength in column + [@rules.after_failure] {
+    if not @is_washed_since(name, 0, strength, now) {
+      faults.push(Fault { strength, reason: :unknown_history })
+    }
   }
 
   is_same_load = @rows.last_where(row => row.wets(name)) is some(last)
@@ -126,15 +140,49 @@ pub fn Model.is_fit(self, name: Str, product: Product, loads: Set<Text>, now: Mo
     for load in row.pumping?.loads else Set() {
       earlier = @products[load]
       if is_same_load and earlier == product { continue }
-      if not @is_washed_since(name, index, column[Int(earlier)], now) { return false }
+      if not @is_washed_since(name, index, column[Int(earlier)], now) {
+        faults.push(Fault { strength: column[Int(earlier)], reason: :residue(earlier) })
+      }
     }
   }
 
-  @running_wash(name) is none and @rows.any(row => {
+  has_wash_in_date = @rows.any(row => {
     row.finished_wash is some((washed, used))
       and washed == name
       and now - row.entry.at < @rules.washes[used - 1].lasts
   })
+
+  if not has_wash_in_date { faults.push(Fault { strength: 1, reason: :no_wash_in_date }) }
+  if @running_wash(name) is not none { faults.push(Fault { strength: 1, reason: :being_washed }) }
+  faults
+}
+
+// The weakest wash that would mend all of the faults, once for each fault that needs it.
+fn Model.cures(self, faults: [Fault]) -> List<RequiredWash> {
+  faults
+    .filter(fault => faults.all(other => other.strength <= fault.strength))
+    .map(fault => RequiredWash {
+      name: @rules.washes[fault.strength - 1].name,
+      reason: fault.reason,
+    })
+}
+
+// The wash that a new load needs, with each reason that's true. It's empty if none is needed.
+pub fn Model.washes_needed(
+  self,
+  name: Str,
+  product: Product,
+  is_contaminated: Bool,
+  now: Moment,
+) -> List<RequiredWash> {
+  var faults = @faults(name, product, Set(), now)
+  if is_contaminated {
+    // The dispatcher is told of contamination, unless something else needs a stronger wash.
+    faults.retain(fault => fault.strength > @rules.after_failure)
+    faults.push(Fault { strength: @rules.after_failure, reason: :contaminated })
+  }
+
+  @cures(faults)
 }
 
 // Returns false if the entry can't have happened.
@@ -189,16 +237,21 @@ fn Model.drawing(self, source: Str, via: [Text]) -> Pumping {
 
 fn Model.pump(edit self, edit row: Row, liters: Int) {
   pumping = row.pumping else panic("the row is a pumping")
-  for equipment in @rules.equipment {
-    is_fit = pumping.loads.all(load => {
-      @is_fit(equipment.name, @products[load], pumping.loads, row.entry.at)
-    })
-
-    if row.wets(equipment.name) and not is_fit { row.unfit.add(equipment.name) }
+  at = row.entry.at
+  var breach: Wordings? = if pumping.source is some(source) { @spoiled.get(source) } else { none }
+  for equipment in pumping.wetted() {
+    faults =
+      pumping.loads.keys().flat_map(load => @faults(equipment, @products[load], pumping.loads, at))
+    if faults.is_empty() { continue }
+    row.unfit.add(equipment)
+    if breach is none {
+      breach = @cures(faults).map(wash => Breach { equipment, wash, at })
+    }
   }
 
-  is_spoiled = not row.unfit.is_empty() or (pumping.source is some(source) and @spoiled.has(source))
-  if is_spoiled and not pumping.is_waste { @breached.add_all(pumping.loads) }
+  if breach is some(wordings) and not pumping.is_waste {
+    for load in pumping.loads { _ = @breached.get_or_insert(load, wordings) }
+  }
 
   if pumping.source is some(source) {
     @liters[source] -= liters
@@ -212,49 +265,98 @@ fn Model.pump(edit self, edit row: Row, liters: Int) {
     @liters[into] = @liters_in(into) + liters
     row.mixed = @loads_in(into).union(pumping.loads)
     @contents[into] = row.mixed
-    if is_spoiled or Set.of(row.mixed.map(load => @products[load])).size > 1 { @spoiled.add(into) }
-    if @spoiled.has(into) { @breached.add_all(row.mixed) }
+    if breach is none and Set.of(row.mixed.map(load => @products[load])).size > 1 {
+      breach = [Breach { equipment: into, wash: none, at }]
+    }
+
+    if breach is some(wordings) { _ = @spoiled.get_or_insert(into, wordings) }
+    if @spoiled.get(into) is some(wordings) {
+      for load in row.mixed { _ = @breached.get_or_insert(load, wordings) }
+    }
   }
 }
 
-pub data Verdict { contaminated: Set<Text>, held: Set<Text> }
+pub fn Model.breach_of(self, load: Str) -> List<Breach> { @breached.get(load) else [] }
+
+pub data Verdict {
+  contaminated: Map<Text, Contaminant>,
+  tainted: Map<Text, Cause>,  // the loads that failed or were exposed
+  held: Set<Text>,
+}
+
+data Soiling { row: Int, equipment: Text, contaminant: Contaminant }
 
 pub fn Model.verdict(self) -> Verdict {
-  var failed = Set<Text>()
+  var tainted = Map<Text, Cause>()
   for row in @rows {
-    if row.entry.event is :lab(load, :failed) { failed.add(load) }
+    if row.entry.event is :lab(load, :failed) { tainted[load] = :failed_lab_test }
   }
 
-  var held = failed.union(@breached), soilings = List<(Int, Text)>()
+  failed = Set.of(tainted.keys())
+  var soilings = List<Soiling>()
   for index, row in @rows {
     if row.broken_seal is some(name) {
-      soilings.push((index, name))
-      held.add_all(row.mixed)
+      soilings.push(Soiling { row: index, equipment: name, contaminant: :broken_seal(name) })
     }
 
-    pumping = row.pumping else continue
-    dirty = @still_soiled(soilings, index)
-    if pumping.loads.has_any(failed)
-        or pumping.via.any(name => dirty.has(name))
-        or (pumping.source is some(source) and dirty.has(source)) {
-      for name in pumping.via { soilings.push((index, name)) }
-      if pumping.into is some(into) { soilings.push((index, into)) }
-      if not pumping.is_waste { held.add_all(pumping.loads.union(row.mixed)) }
+    if row.pumping is some(pumping) {
+      loads: Set<Text> = if pumping.is_waste { Set() } else { pumping.loads }
+      passed = if pumping.source is some(source) { [source] + pumping.via } else { pumping.via }
+      if met(loads, passed, failed, @still_soiled(soilings, index)) is some((contaminant, place)) {
+        for equipment in pumping.wetted() {
+          soilings.push(Soiling { row: index, equipment, contaminant })
+        }
+
+        for load in loads {
+          _ = tainted.get_or_insert(load, :exposed(contaminant, place, row.entry.at))
+        }
+      }
     }
 
-    if pumping.into is some(into) and dirty.has(into) { held.add_all(row.mixed) }
+    vessel = row.broken_seal else row.pumping?.into else continue
+    (contaminant, place) =
+      met(row.mixed, [vessel], failed, @still_soiled(soilings, index)) else continue
+    for load in row.mixed {
+      _ = tainted.get_or_insert(load, :exposed(contaminant, place, row.entry.at))
+    }
   }
 
-  Verdict { contaminated: @still_soiled(soilings, @rows.size), held }
+  Verdict {
+    contaminated: @still_soiled(soilings, @rows.size),
+    tainted,
+    held: Set.of(tainted.keys() + @breached.keys()),
+  }
+}
+
+// What some loads met on their way through some equipment, and the first of it that was soiled.
+fn met(
+  loads: Set<Text>,
+  passed: [Text],
+  failed: Set<Text>,
+  soiled: Map<Text, Contaminant>,
+) -> (Contaminant, Text?)? {
+  place: Text? = passed.first_where(name => soiled.has(name))
+  for load in loads {
+    if failed.has(load) { return (:failed_load(load), place) }
+  }
+
+  (soiled[try place], place)
 }
 
 // The equipment that was soiled at some row, and has had no adequate wash from there to `end`.
-fn Model.still_soiled(self, soilings: [(Int, Text)], end: Int) -> Set<Text> {
-  Set.of(soilings.filter_map(((index, name)) => {
-    is_washed = @rows[index..end].any(row => {
-      row.finished_wash is some((washed, used)) and washed == name and used >= @rules.after_failure
+fn Model.still_soiled(self, soilings: [Soiling], end: Int) -> Map<Text, Contaminant> {
+  var soiled = Map<Text, Contaminant>()
+  for soiling in soilings {
+    is_washed = @rows[soiling.row..end].any(row => {
+      row.finished_wash is some((washed, used))
+        and washed == soiling.equipment
+        and used >= @rules.after_failure
     })
 
-    if is_washed { none } else { name }
-  }))
+    if not is_washed {
+      _ = soiled.get_or_insert(soiling.equipment, soiling.contaminant)
+    }
+  }
+
+  soiled
 }

@@ -1,9 +1,9 @@
 // Replays generated logs, under generated tables, on the fleet and on the model.
 import random
 import ./events { Delivery, Discard, Entry, Event, Load, Transfer }
-import ./fleet { Fleet, Status }
+import ./fleet { Advice, Cause, Fleet, Hold, Status }
 import ./helpers { example_rules }
-import ./model { Model }
+import ./model { Model, Verdict }
 import ./rules { Equipment, Product, Rules }
 
 const compartments: List<Text> = ["A", "B", "C"]
@@ -102,6 +102,7 @@ fn Trial.expect_agreement(self) {
     expect hold.product == @model.product_of(hold.load)
     expect hold.aboard == @model.compartments_with(hold.load)
     expect hold.deliveries == @model.deliveries_of(hold.load)
+    @expect_causes(hold, verdict)
   }
 
   for equipment in status.equipment {
@@ -109,12 +110,32 @@ fn Trial.expect_agreement(self) {
     expect equipment.liters == @model.liters_in(name)
     expect Set.of(equipment.loads) == @model.loads_in(name)
     expect equipment.seal == @model.seal_on(name)
-    expect (equipment.contaminant is not none) == verdict.contaminated.has(name)
-    for advice in equipment.advice {
-      is_fit = @model.is_fit(name, advice.product, Set(), @now)
-      expect (advice.wash is none) == (is_fit and not verdict.contaminated.has(name))
-    }
+    expect equipment.contaminant == verdict.contaminated.get(name)
+    expect equipment.advice.map(advice => advice.product) == Product.all
+    for advice in equipment.advice { @expect_advice(name, advice, verdict) }
   }
+}
+
+fn Trial.expect_causes(self, hold: Hold, verdict: Verdict) {
+  var causes = List<Cause>()
+  if verdict.tainted.get(hold.load) is some(cause) { causes.push(cause) }
+  wordings = @model.breach_of(hold.load).map(breach => Cause.breach(breach))
+  if wordings.is_empty() {
+    expect hold.causes == causes
+  } else {
+    expect wordings.map(breach => causes + [breach]).has(hold.causes)
+  }
+}
+
+fn Trial.expect_advice(self, name: Str, advice: Advice, verdict: Verdict) {
+  washes = @model.washes_needed(name, advice.product, verdict.contaminated.has(name), @now)
+  if advice.wash is some(wash) { expect washes.has(wash) } else { expect washes.is_empty() }
+
+  is_in_the_way = @model.loads_in(name).any(load => {
+    not washes.is_empty() or verdict.held.has(load) or @model.product_of(load) != advice.product
+  })
+
+  expect advice.must_empty == is_in_the_way
 }
 
 test "the fleet agrees with the model after each entry" {
