@@ -1,9 +1,9 @@
 // A slow, plain model of the rules. It keeps the whole log, and searches it to answer each
 // question. It shares the library's input and output types, and none of its code.
-import ./events { Entry }
+import ./events { Entry, Event }
 import ./fleet { Breach, Cause, Contaminant, Delivered, RequiredWash }
 import ./ledger { Totals }
-import ./rules { Product, Rules }
+import ./rules { Kind, Product, Rules }
 import ./surface { Reason }
 
 type Pumping {
@@ -185,8 +185,33 @@ pub fn Model.washes_needed(
   @cures(faults)
 }
 
+fn Model.is_one_of(self, name: Str, kinds: [Kind]) -> Bool {
+  @rules.equipment.any(equipment => equipment.name == name and kinds.has(equipment.kind))
+}
+
+fn Model.can_pump(self, ends: [Text], via: [Text]) -> Bool {
+  ends.all(name => @is_one_of(name, [:compartment]))
+    and via.all(name => @is_one_of(name, [:pump, :hose]))
+}
+
+fn Model.has_right_names(self, event: Event) -> Bool {
+  match event {
+    :load(load) => @can_pump([load.into], load.via)
+    :transfer(move) => @can_pump([move.source, move.into], move.via)
+    :deliver(delivery) => @can_pump([delivery.source], delivery.via)
+    :discard(discard) => @can_pump([discard.source], discard.via)
+    :start_wash(name, used) =>
+      @is_one_of(name, Kind.all) and @rules.washes.any(wash => wash.name == used)
+    :end_wash(name) | :abort_wash(name) | :seal(name, _) | :check_seal(name, _) =>
+      @is_one_of(name, Kind.all)
+    :lab(load, _) => @products.has(load)
+  }
+}
+
 // Returns false if the entry can't have happened.
 pub fn Model.add(edit self, entry: Entry) -> Bool {
+  if @rows.any(row => row.entry.at > entry.at) or not @has_right_names(entry.event) { return false }
+
   var row = Row { entry }
   match entry.event {
     :load(load) => {
@@ -220,11 +245,10 @@ pub fn Model.add(edit self, entry: Entry) -> Bool {
         }
       }
     }
-    :seal(_, _) => {}
+    :seal(_, _) | :lab(_, _) => {}
     :check_seal(name, found) => if found is none or found != @seal_on(name) {
       (row.broken_seal, row.mixed) = (name, @loads_in(name))
     }
-    :lab(load, _) => if not @products.has(load) { return false }
   }
 
   @rows.push(row)

@@ -4,7 +4,7 @@ import ./events { Delivery, Discard, Entry, Event, Load, Transfer }
 import ./fleet { Advice, Cause, Fleet, Hold, Status }
 import ./helpers { example_rules }
 import ./model { Model, Verdict }
-import ./rules { Equipment, Product, Rules }
+import ./rules { Equipment, Product, Rules, Wash }
 
 const compartments: List<Text> = ["A", "B", "C"]
 const pumps_and_hoses: List<Text> = ["P", "H"]
@@ -16,7 +16,7 @@ type Trial { rng: random.Rng, rules: Rules, fleet: Fleet, model: Model, now: Mom
 fn Trial.new(seed: Int) -> Trial {
   var rng = random.new(seed), table_rules = example_rules()
   table_rules.equipment = compartments.map(name => Equipment { name, kind: :compartment })
-    + pumps_and_hoses.map(name => Equipment { name, kind: :hose })
+    + pumps_and_hoses.map(name => Equipment { name, kind: if name == "P" { :pump } else { :hose } })
 
   // A lenient table keeps breaches from hiding the other holds.
   strictness = rng.below(4)
@@ -28,6 +28,15 @@ fn Trial.new(seed: Int) -> Trial {
   }
 
   table_rules.after_failure = 1 + rng.below(3)
+
+  // A stronger wash needn't take longer, or last longer.
+  if rng.below(3) == 0 {
+    table_rules.washes = table_rules.washes.map(wash => Wash {
+      name: wash.name,
+      takes: 5m * rng.below(10),
+      lasts: 1h * (1 + rng.below(24)),
+    })
+  }
 
   var trial = Trial {
     rng,
@@ -46,9 +55,14 @@ fn Trial.new(seed: Int) -> Trial {
 
 fn Trial.pick<T: Copy + Owned>(edit self, choices: [T]) -> T { choices[@rng.below(choices.size)] }
 
+// Now and then, a name is unknown or of the wrong kind.
+fn Trial.pick_name(edit self, names: [Text]) -> Text {
+  if @rng.below(60) == 0 { @pick<Text>(["A", "H", "typo"]) } else { @pick(names) }
+}
+
 // The fleet has to refuse just what the model does.
-fn Trial.add(edit self, event: Event) {
-  entry = Entry { at: @now, event }
+fn Trial.add(edit self, event: Event, backdated_by: Duration = 0s) {
+  entry = Entry { at: @now - backdated_by, event }
   is_possible = @model.add(entry)
   @fleet.record(entry) catch _ {
     expect not is_possible
@@ -66,19 +80,20 @@ fn Trial.wash(edit self, equipment: Str, wash: Str) {
 
 fn Trial.step(edit self) {
   @now += @pick([0m, 0m, 0m, 0m, 5m, 5m, 20m, 20m, 45m, 1h, 1h, 12h])
-  (source, into) = (@pick(compartments), @pick(compartments))
-  anything = @pick(compartments + pumps_and_hoses)
-  via = pumps_and_hoses.filter(_ => @rng.below(3) == 0)
-  liters = @pick([1, max(1, @model.liters_in(source)), max(1, @model.liters_in(source))])
+  (source, into) = (@pick_name(compartments), @pick_name(compartments))
+  anything = @pick_name(compartments + pumps_and_hoses)
+  via = List.filled_by(@pick([0, 0, 0, 1, 1, 1, 2, 3]), _ => @pick_name(pumps_and_hoses))
+  aboard = @model.liters_in(source)
+  liters = @pick([1, 1, max(1, aboard), max(1, aboard), max(1, aboard), max(1, aboard), aboard + 1])
   number = @rng.below(12)
   name: Text = "L{number}"
   product = if @rng.below(20) == 0 { Product.whey } else { Product.all[max(0, number % 6 - 2)] }
-  wash = @rules.washes[@rng.below(3)].name
+  wash = @pick_name(@rules.washes.map(listed => listed.name))
   seal: Text = "{@rng.below(2)}"
   customer: Text = "Customer{@rng.below(3)}"
 
-  match @rng.below(30) {
-    0..=5 => @add(:load(Load { name, product, liters: 2, into, via }))
+  match @rng.below(31) {
+    0..=5 => @add(:load(Load { name, product, liters: @pick([1, 2, 2, 5]), into, via }))
     6..=8 => @add(:transfer(Transfer { liters, source, into, via }))
     9..=13 => @add(:deliver(Delivery { liters, source, customer, via }))
     14..=15 => @add(:discard(Discard { liters, source, via }))
@@ -88,7 +103,8 @@ fn Trial.step(edit self) {
     24 => @add(:abort_wash(anything))
     25..=26 => @add(:seal(anything, seal))
     27 => @add(:check_seal(anything, if @rng.below(4) == 0 { none } else { seal }))
-    else => @add(:lab(name, @pick(events.LabResult.all)))
+    28..=29 => @add(:lab(name, @pick(events.LabResult.all)))
+    else => @add(:seal(anything, seal), backdated_by: @pick([1us, 5m]))
   }
 }
 
@@ -139,7 +155,7 @@ fn Trial.expect_advice(self, name: Str, advice: Advice, verdict: Verdict) {
 }
 
 test "the fleet agrees with the model after each entry" {
-  var trial = Trial.new(each(0..400))
+  var trial = Trial.new(each(0..600))
   for _ in 0..60 {
     trial.step()
     trial.expect_agreement()
