@@ -36,6 +36,7 @@ pub type Fleet {
   contacts: List<Contact> = [],
   latest: Moment? = none,
 }
+  claim @vessels.size == @rules.equipment.size and @ledger.aboard.size == @rules.equipment.size
 
 pub fn Fleet.new(take rules: Rules) -> Fleet {
   var ids = Map<Text, EquipmentId>()

@@ -38,23 +38,68 @@ pub type Cause =
 
 pub type Contaminant = failed_load(Text) | broken_seal(Text)
 
+spec fn Fleet.has_cause(self, id: LoadId, traced: Trace) -> Bool {
+  @failed.has(id) or traced.exposures.has(id) or @loads.value_at(Int(id)).breach is not none
+}
+
+// Whether these are the kinds of cause that a load has. One that failed isn't also called exposed.
+spec fn Fleet.is_explained_by(self, id: LoadId, causes: [Cause], traced: Trace) -> Bool {
+  causes.has(:failed_lab_test) == @failed.has(id)
+    and causes.any(cause => cause is :exposed(_, _, _))
+      == (traced.exposures.has(id) and not @failed.has(id))
+    and causes.any(cause => cause is :breach(_)) == (@loads.value_at(Int(id)).breach is not none)
+}
+
+// Whether a hold gives a load's product, all its deliveries, and just the compartments it's in.
+spec fn Fleet.is_located_by(self, id: LoadId, hold: Hold) -> Bool {
+  record = @loads.value_at(Int(id))
+  hold.product == record.product
+    and hold.deliveries == record.deliveries
+    and hold.aboard
+      == range_list(0, @vessels.size)
+        .filter(place => @vessels[place].contents.loads.has(id))
+        .map(place => @rules.equipment[place].name)
+}
+
+// Whether the holds are of just the loads that have a cause, and say why and where each went.
+spec fn Fleet.are_holds_right(self, holds: [Hold], traced: Trace) -> Bool {
+  (every position in 0..@loads.size {
+    if @has_cause(LoadId(position), traced) {
+      holds.any(hold => hold.load == @loads.key_at(position))
+    }
+  })
+    and every hold in holds {
+      @loads.position(hold.load) is some(position)
+        and @has_cause(LoadId(position), traced)
+        and @is_explained_by(LoadId(position), hold.causes, traced)
+        and @is_located_by(LoadId(position), hold)
+    }
+}
+
 // Fails if `now` is before the latest entry, since a fleet can't be wound back.
 pub fn Fleet.status(self, now: Moment) -> Status {
+  claim fails == (@latest is some(latest) and now < latest)
   claim if succeeds {
     result.totals.loaded == result.totals.delivered + result.totals.discarded + result.totals.aboard
   }
 
+  claim if succeeds {
+    result.totals.loaded == @ledger.loaded
+      and result.totals.delivered == @ledger.delivered
+      and result.totals.discarded == @ledger.discarded
+      and every id in 0..@vessels.size { result.equipment[id].liters == @ledger.aboard[id] }
+  }
+
   // What's proved of the trace and of the advice holds of what's returned.
   claim if succeeds {
+    @are_holds_right(result.holds, trace.follow(@contacts, @failed))
+  }
+
+  claim if succeeds {
     found = trace.follow(@contacts, @failed)
-    (every position in 0..@loads.size {
-      if @failed.has(LoadId(position)) or found.exposures.has(LoadId(position)) {
-        result.holds.any(hold => hold.load == @loads.key_at(position))
-      }
-    })
-      and every id in 0..@vessels.size {
-        result.equipment[id].advice == Product.all.map(product => @advice(id, product, found, now))
-      }
+    every id in 0..@vessels.size {
+      result.equipment[id].advice == Product.all.map(product => @advice(id, product, found, now))
+    }
   }
 
   @check_order(now)
@@ -109,12 +154,7 @@ fn Fleet.required_wash(self, need: Need) -> RequiredWash {
 }
 
 fn Fleet.holds(self, traced: Trace) -> List<Hold> {
-  claim every position in 0..@loads.size {
-    id = LoadId(position)
-    if @failed.has(id) or traced.exposures.has(id) {
-      result.any(hold => hold.load == @loads.key_at(position))
-    }
-  }
+  claim @are_holds_right(result, traced)
 
   var holds = List<Hold>()
   for position in 0..@loads.size {
@@ -122,11 +162,7 @@ fn Fleet.holds(self, traced: Trace) -> List<Hold> {
     causes = @causes(id, traced)
     if causes.is_empty() { continue }
 
-    var aboard = List<Text>()
-    for place, vessel in @vessels {
-      if vessel.contents.loads.has(id) { aboard.push(@name_of(place)) }
-    }
-
+    aboard = @compartments_with(id)
     LoadRecord { product, deliveries, .. } = @loads.value_at(position)
     holds.push(Hold { load: @load_name(id), product, causes, aboard, deliveries })
   }
@@ -134,12 +170,24 @@ fn Fleet.holds(self, traced: Trace) -> List<Hold> {
   holds
 }
 
+fn Fleet.compartments_with(self, load: LoadId) -> List<Text> {
+  claim result
+    == range_list(0, @vessels.size)
+      .filter(place => @vessels[place].contents.loads.has(load))
+      .map(place => @rules.equipment[place].name)
+
+  var names = List<Text>()
+  for place, vessel in @vessels {
+    if vessel.contents.loads.has(load) { names.push(@name_of(place)) }
+  }
+
+  names
+}
+
 // Why a load is held. The list is empty if it isn't.
 fn Fleet.causes(self, id: LoadId, traced: Trace) -> List<Cause> {
-  claim result.is_empty()
-    == not (@failed.has(id)
-      or traced.exposures.has(id)
-      or @loads.value_at(Int(id)).breach is not none)
+  claim result.is_empty() == not @has_cause(id, traced)
+  claim @is_explained_by(id, result, traced)
 
   var causes = List<Cause>()
   if @failed.has(id) {
