@@ -1,9 +1,11 @@
 // Replays generated logs, under generated tables, on the fleet and on the model.
 import random
+import time
 import ./events { Delivery, Discard, Entry, Event, Load, Transfer }
 import ./fleet { Advice, Cause, Fleet, Hold, Status }
 import ./helpers { example_rules }
 import ./model { Model, Verdict }
+import ./report
 import ./rules { Equipment, Product, Rules, Wash }
 
 const compartments: List<Text> = ["A", "B", "C"]
@@ -196,5 +198,37 @@ test "doing as advised never gets a load held, and a weaker wash does" (
       is_weaker = trial.rules.washes[index + 1..].any(stronger => stronger.name == advised)
       expect washed.would_hold(name, product) == is_weaker
     }
+  }
+}
+
+// The lines below a load's heading in a report, without their indent.
+fn lines_about(report_text: Str, hold: Hold) -> List<Text> {
+  var found = List<Text>(), is_below_heading = false
+  for line in report_text.lines() {
+    if line.strip_prefix("    ") is some(detail) {
+      if is_below_heading { found.push(detail) }
+    } else {
+      is_below_heading = line == "  {hold.load} ({hold.product.name})"
+    }
+  }
+
+  found
+}
+
+test "the report gives each held load's causes, and everywhere that it went" {
+  var trial = Trial.new(each(0..200))
+  for _ in 0..60 { trial.step() }
+
+  status = trial.fleet.status(trial.now)
+  printed = report.text(status)
+  for hold in status.holds {
+    var places = trial.model.deliveries_of(hold.load).map(delivery => {
+      Text("delivered to {delivery.customer} at {time.Timestamp.of(delivery.at).text()}")
+    })
+
+    aboard = trial.model.compartments_with(hold.load)
+    if not aboard.is_empty() { places.push("aboard {aboard.join(", ")}") }
+    if places.is_empty() { places.push("all discarded") }
+    expect lines_about(printed, hold)[hold.causes.size..] == places
   }
 }

@@ -1,7 +1,7 @@
 // Writes a status for the dispatcher to read.
 import printf
 import time
-import ./fleet { Cause, Contaminant, EquipmentStatus, Hold, RequiredWash, Status }
+import ./fleet { Cause, Contaminant, Delivered, EquipmentStatus, Hold, RequiredWash, Status }
 import ./rules { Product }
 
 pub fn text(status: Status) -> Text {
@@ -84,15 +84,22 @@ fn describe_contaminant(contaminant: Contaminant) -> Text {
 }
 
 fn hold_lines(hold: Hold) -> List<Text> {
-  var lines: List<Text> = ["{hold.load} ({hold.product.name})"]
-  for cause in hold.causes { lines.push("  {describe_cause(cause)}") }
-  for delivery in hold.deliveries {
-    lines.push("  delivered to {delivery.customer} at {time_text(delivery.at)}")
-  }
+  // No cause is left out, and no customer goes uncalled.
+  claim every cause in hold.causes { result.has(cause_line(cause)) }
+  claim every delivery in hold.deliveries { result.has(delivery_line(delivery)) }
 
+  var lines: List<Text> = ["{hold.load} ({hold.product.name})"]
+  for cause in hold.causes { lines.push(cause_line(cause)) }
+  for delivery in hold.deliveries { lines.push(delivery_line(delivery)) }
   if not hold.aboard.is_empty() { lines.push("  aboard {hold.aboard.join(", ")}") }
   if hold.aboard.is_empty() and hold.deliveries.is_empty() { lines.push("  all discarded") }
   lines
+}
+
+fn cause_line(cause: Cause) -> Text { "  {describe_cause(cause)}" }
+
+fn delivery_line(delivery: Delivered) -> Text {
+  "  delivered to {delivery.customer} at {time_text(delivery.at)}"
 }
 
 fn describe_cause(cause: Cause) -> Text {
