@@ -25,6 +25,34 @@ pub data Transfer { liters: Volume, source: Text, into: Text, via: List<Text> = 
 pub data Delivery { liters: Volume, source: Text, customer: Text, via: List<Text> = [] }
 pub data Discard { liters: Volume, source: Text, via: List<Text> = [] }
 
+// For claims: how much an event pumps, out of which compartment, and into which.
+pub spec fn Event.liters(self) -> Int {
+  match self {
+    :load(load) => load.liters
+    :transfer(transfer) => transfer.liters
+    :deliver(delivery) => delivery.liters
+    :discard(discard) => discard.liters
+    else => 0
+  }
+}
+
+pub spec fn Event.source(self) -> Text? {
+  match self {
+    :transfer(transfer) => transfer.source
+    :deliver(delivery) => delivery.source
+    :discard(discard) => discard.source
+    else => none
+  }
+}
+
+pub spec fn Event.into(self) -> Text? {
+  match self {
+    :load(load) => load.into
+    :transfer(transfer) => transfer.into
+    else => none
+  }
+}
+
 // Why an entry can't have happened.
 pub type Refusal =
   | out_of_order(latest: Moment)

@@ -1,6 +1,6 @@
 // The library's entry point. Make a Fleet from the rules, record the log's entries in order, and
 // ask for its `status`.
-part status
+part meaning, status
 
 import ./events { Delivery, Discard, Entry, Event, Load, Refusal, Transfer }
 import ./ledger { Ledger, Totals }
@@ -37,8 +37,14 @@ pub type Fleet {
   latest: Moment? = none,
 }
   claim @vessels.size == @rules.equipment.size and @ledger.aboard.size == @rules.equipment.size
+  claim every name, id in @ids {
+    id < @rules.equipment.size and @rules.equipment[id].name == name
+  }
+  claim every id, equipment in @rules.equipment { @ids.get(equipment.name) == id }
 
 pub fn Fleet.new(take rules: Rules) -> Fleet {
+  claim result.rules == old rules and result.ledger.loaded == 0
+
   var ids = Map<Text, EquipmentId>()
   for id, equipment in rules.equipment { ids[equipment.name] = id }
   count = rules.equipment.size
@@ -50,6 +56,8 @@ pub fn Fleet.totals(self) -> Totals { @ledger.totals() }
 // The log says what did happen, so an entry is only refused if it's impossible.
 pub fn Fleet.record(edit self, entry: Entry) {
   claim if fails { identical(self, old self) }
+  claim @rules == old @rules
+  claim if succeeds { @has_counted(old self, entry.event) }
 
   Entry { at, event } = entry
   @check_order(at)
@@ -101,6 +109,7 @@ fn refusal_for(problem: ledger.Problem, compartment: Str) -> Refusal {
 // A name that's loaded again is more of the same load, as when one farm fills two compartments.
 fn Fleet.load(edit self, load: Load, at: Moment) {
   claim if fails { identical(self, old self) }
+  claim if succeeds { @has_counted(old self, :load(load)) }
 
   (into, via) = (@find_compartment(load.into), @find_pumps_and_hoses(load.via))
   if @loads.get(load.name) is some(known) and known.product != load.product {
@@ -115,6 +124,7 @@ fn Fleet.load(edit self, load: Load, at: Moment) {
 
 fn Fleet.transfer(edit self, transfer: Transfer, at: Moment) {
   claim if fails { identical(self, old self) }
+  claim if succeeds { @has_counted(old self, :transfer(transfer)) }
 
   (source, into) = (@find_compartment(transfer.source), @find_compartment(transfer.into))
   via = @find_pumps_and_hoses(transfer.via)
@@ -125,6 +135,7 @@ fn Fleet.transfer(edit self, transfer: Transfer, at: Moment) {
 
 fn Fleet.deliver(edit self, delivery: Delivery, at: Moment) {
   claim if fails { identical(self, old self) }
+  claim if succeeds { @has_counted(old self, :deliver(delivery)) }
 
   (source, via) = (@find_compartment(delivery.source), @find_pumps_and_hoses(delivery.via))
   @ledger.deliver(source, delivery.liters) catch e { fail refusal_for(e, delivery.source) }
@@ -138,6 +149,7 @@ fn Fleet.deliver(edit self, delivery: Delivery, at: Moment) {
 
 fn Fleet.discard(edit self, discard: Discard, at: Moment) {
   claim if fails { identical(self, old self) }
+  claim if succeeds { @has_counted(old self, :discard(discard)) }
 
   (source, via) = (@find_compartment(discard.source), @find_pumps_and_hoses(discard.via))
   @ledger.discard(source, discard.liters) catch e { fail refusal_for(e, discard.source) }
