@@ -25,7 +25,7 @@ pub data Transfer { liters: Volume, source: Text, into: Text, via: List<Text> = 
 pub data Delivery { liters: Volume, source: Text, customer: Text, via: List<Text> = [] }
 pub data Discard { liters: Volume, source: Text, via: List<Text> = [] }
 
-// For claims: how much an event pumps, out of which compartment, and into which.
+// For claims: how much an event pumps, out of which compartment, into which, and through what.
 pub spec fn Event.liters(self) -> Int {
   match self {
     :load(load) => load.liters
@@ -50,6 +50,16 @@ pub spec fn Event.into(self) -> Text? {
     :load(load) => load.into
     :transfer(transfer) => transfer.into
     else => none
+  }
+}
+
+pub spec fn Event.via(self) -> [Text] {
+  match self {
+    :load(load) => load.via
+    :transfer(transfer) => transfer.via
+    :deliver(delivery) => delivery.via
+    :discard(discard) => discard.via
+    else => []
   }
 }
 

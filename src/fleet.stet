@@ -55,8 +55,11 @@ pub fn Fleet.totals(self) -> Totals { @ledger.totals() }
 
 // The log says what did happen, so an entry is only refused if it's impossible.
 pub fn Fleet.record(edit self, entry: Entry) {
+  spec is_in_order = if old @latest is some(latest) { latest <= entry.at }
+
+  claim succeeds == (is_in_order and (old self).is_possible(entry.event))
   claim if fails { identical(self, old self) }
-  claim @rules == old @rules
+  claim if succeeds { @latest == entry.at and @rules == old @rules }
   claim if succeeds { @has_counted(old self, entry.event) }
 
   Entry { at, event } = entry
@@ -92,6 +95,13 @@ fn Fleet.find_compartment(self, name: Str) -> EquipmentId {
 }
 
 fn Fleet.find_pumps_and_hoses(self, names: [Text]) -> List<EquipmentId> {
+  claim succeeds == every name in names { @is_pump_or_hose(name) }
+  claim if succeeds {
+    every id: EquipmentId {
+      result.has(id) == (id < @vessels.size and names.has(@rules.equipment[id].name))
+    }
+  }
+
   names.map(name => {
     id = @find(name)
     if @rules.equipment[id].kind is :compartment { fail Refusal.not_a_pump_or_hose(name) }
@@ -108,6 +118,7 @@ fn refusal_for(problem: ledger.Problem, compartment: Str) -> Refusal {
 
 // A name that's loaded again is more of the same load, as when one farm fills two compartments.
 fn Fleet.load(edit self, load: Load, at: Moment) {
+  claim succeeds == (old self).is_possible(:load(load))
   claim if fails { identical(self, old self) }
   claim if succeeds { @has_counted(old self, :load(load)) }
 
@@ -123,6 +134,7 @@ fn Fleet.load(edit self, load: Load, at: Moment) {
 }
 
 fn Fleet.transfer(edit self, transfer: Transfer, at: Moment) {
+  claim succeeds == (old self).is_possible(:transfer(transfer))
   claim if fails { identical(self, old self) }
   claim if succeeds { @has_counted(old self, :transfer(transfer)) }
 
@@ -134,6 +146,7 @@ fn Fleet.transfer(edit self, transfer: Transfer, at: Moment) {
 }
 
 fn Fleet.deliver(edit self, delivery: Delivery, at: Moment) {
+  claim succeeds == (old self).is_possible(:deliver(delivery))
   claim if fails { identical(self, old self) }
   claim if succeeds { @has_counted(old self, :deliver(delivery)) }
 
@@ -148,6 +161,7 @@ fn Fleet.deliver(edit self, delivery: Delivery, at: Moment) {
 }
 
 fn Fleet.discard(edit self, discard: Discard, at: Moment) {
+  claim succeeds == (old self).is_possible(:discard(discard))
   claim if fails { identical(self, old self) }
   claim if succeeds { @has_counted(old self, :discard(discard)) }
 

@@ -8,7 +8,7 @@ data Residue { product: Product?, washed: Strength = no_wash }
 
 data FinishedWash { strength: Strength, lapses: Moment }
 
-type Washing =
+pub type Washing =
   | idle
   | running(strength: Strength, wash: Wash, since: Moment)
   | interrupted  // The log has yet to end this wash, but it can no longer count.
@@ -17,7 +17,7 @@ pub type Surface {
   residues: List<Residue> = [Residue { product: none }],
   washes_since_load: List<FinishedWash> = [],
   in_date_until: Moment? = none,
-  washing: Washing = :idle,
+  pub readonly washing: Washing = :idle,
 }
 
 pub data NotBeingWashed {}
