@@ -61,6 +61,9 @@ pub fn Fleet.record(edit self, entry: Entry) {
   claim if fails { identical(self, old self) }
   claim if succeeds { @latest == entry.at and @rules == old @rules }
   claim if succeeds { @has_counted(old self, entry.event) }
+  claim if succeeds { @has_moved_loads(old self, entry.event) }
+  claim if succeeds { @has_listed_loads(old self, entry.event, entry.at) }
+  claim if succeeds { @has_noted_failure(old self, entry.event) }
 
   Entry { at, event } = entry
   @check_order(at)
@@ -121,6 +124,8 @@ fn Fleet.load(edit self, load: Load, at: Moment) {
   claim succeeds == (old self).is_possible(:load(load))
   claim if fails { identical(self, old self) }
   claim if succeeds { @has_counted(old self, :load(load)) }
+  claim if succeeds { @has_moved_loads(old self, :load(load)) }
+  claim if succeeds { @has_listed_loads(old self, :load(load), at) }
 
   (into, via) = (@find_compartment(load.into), @find_pumps_and_hoses(load.via))
   if @loads.get(load.name) is some(known) and known.product != load.product {
@@ -137,6 +142,8 @@ fn Fleet.transfer(edit self, transfer: Transfer, at: Moment) {
   claim succeeds == (old self).is_possible(:transfer(transfer))
   claim if fails { identical(self, old self) }
   claim if succeeds { @has_counted(old self, :transfer(transfer)) }
+  claim if succeeds { @has_moved_loads(old self, :transfer(transfer)) }
+  claim if succeeds { @has_listed_loads(old self, :transfer(transfer), at) }
 
   (source, into) = (@find_compartment(transfer.source), @find_compartment(transfer.into))
   via = @find_pumps_and_hoses(transfer.via)
@@ -149,21 +156,43 @@ fn Fleet.deliver(edit self, delivery: Delivery, at: Moment) {
   claim succeeds == (old self).is_possible(:deliver(delivery))
   claim if fails { identical(self, old self) }
   claim if succeeds { @has_counted(old self, :deliver(delivery)) }
+  claim if succeeds { @has_moved_loads(old self, :deliver(delivery)) }
+  claim if succeeds { @has_listed_loads(old self, :deliver(delivery), at) }
 
   (source, via) = (@find_compartment(delivery.source), @find_pumps_and_hoses(delivery.via))
   @ledger.deliver(source, delivery.liters) catch e { fail refusal_for(e, delivery.source) }
   flow = @draw(source)
-  for id in flow.loads {
-    @loads.value_at(Int(id)).deliveries.push(Delivered { customer: delivery.customer, at })
+  note_delivery(edit @loads, flow, Delivered { customer: delivery.customer, at })
+  @pump(flow, Route { source, via }, at)
+}
+
+fn note_delivery(edit loads: Map<Text, LoadRecord>, blend: Blend, delivery: Delivered) {
+  claim loads.size == old loads.size
+  claim every position in 0..loads.size {
+    was = (old loads).value_at(position)
+    added: [Delivered] = if blend.loads.has(LoadId(position)) { [delivery] } else { [] }
+    loads.key_at(position) == (old loads).key_at(position)
+      and loads.value_at(position).product == was.product
+      and loads.value_at(position).deliveries == was.deliveries + added
   }
 
-  @pump(flow, Route { source, via }, at)
+  for id in blend.loads {
+    invariant every position in 0..loads.size {
+      is_done = blend.loads.has(LoadId(position)) and not _rest.has(LoadId(position))
+      added: [Delivered] = if is_done { [delivery] } else { [] }
+      loads.value_at(position).deliveries == (old loads).value_at(position).deliveries + added
+    }
+
+    loads.value_at(Int(id)).deliveries.push(delivery)
+  }
 }
 
 fn Fleet.discard(edit self, discard: Discard, at: Moment) {
   claim succeeds == (old self).is_possible(:discard(discard))
   claim if fails { identical(self, old self) }
   claim if succeeds { @has_counted(old self, :discard(discard)) }
+  claim if succeeds { @has_moved_loads(old self, :discard(discard)) }
+  claim if succeeds { @has_listed_loads(old self, :discard(discard), at) }
 
   (source, via) = (@find_compartment(discard.source), @find_pumps_and_hoses(discard.via))
   @ledger.discard(source, discard.liters) catch e { fail refusal_for(e, discard.source) }
@@ -186,6 +215,14 @@ fn Fleet.draw(edit self, source: EquipmentId) -> Blend {
 type Route { source: EquipmentId? = none, via: List<EquipmentId>, into: EquipmentId? = none }
 
 fn Fleet.pump(edit self, drawn: Blend, route: Route, at: Moment) {
+  claim are_same_loads(@loads, old @loads)
+  claim every id in 0..@vessels.size {
+    every load: LoadId {
+      @has_aboard(id, load)
+        == ((old self).has_aboard(id, load) or (route.into == id and drawn.loads.has(load)))
+    }
+  }
+
   var sources = copy route.via, wetted = copy route.via
   if route.source is some(source) { sources.insert(0, source) }
   if route.into is some(into) { wetted.push(into) }
@@ -203,6 +240,10 @@ fn Fleet.pump(edit self, drawn: Blend, route: Route, at: Moment) {
 
 // Leaves a flow's residue on a surface, and returns the breach if that wasn't fit for it.
 fn Fleet.wet(edit self, id: EquipmentId, flow: Blend, at: Moment) -> Breach? {
+  claim every other in 0..@vessels.size {
+    identical(@vessels[other].contents, old @vessels[other].contents)
+  }
+
   edit vessel = @vessels[id]
   vessel.seal = none
   is_same_load = vessel.last_loads == flow.loads
@@ -216,6 +257,8 @@ fn Fleet.wet(edit self, id: EquipmentId, flow: Blend, at: Moment) -> Breach? {
 }
 
 fn note_breach(edit loads: Map<Text, LoadRecord>, blend: Blend) {
+  claim are_same_loads(loads, old loads)
+
   breach = blend.breach else return
   for id in blend.loads {
     edit load = loads.value_at(Int(id))
