@@ -63,6 +63,8 @@ pub spec fn Event.via(self) -> [Text] {
   }
 }
 
+pub spec fn Event.wets(self, name: Text) -> Bool { @via().has(name) or @into() == name }
+
 // Why an entry can't have happened.
 pub type Refusal =
   | out_of_order(latest: Moment)

@@ -41,9 +41,12 @@ pub type Fleet {
     id < @rules.equipment.size and @rules.equipment[id].name == name
   }
   claim every id, equipment in @rules.equipment { @ids.get(equipment.name) == id }
+  claim every pub method {
+    if (old self).is_consistent() { @is_consistent() }
+  }
 
 pub fn Fleet.new(take rules: Rules) -> Fleet {
-  claim result.rules == old rules and result.ledger.loaded == 0
+  claim result.rules == old rules and result.ledger.loaded == 0 and result.is_consistent()
 
   var ids = Map<Text, EquipmentId>()
   for id, equipment in rules.equipment { ids[equipment.name] = id }
@@ -60,10 +63,7 @@ pub fn Fleet.record(edit self, entry: Entry) {
   claim succeeds == (is_in_order and (old self).is_possible(entry.event))
   claim if fails { identical(self, old self) }
   claim if succeeds { @latest == entry.at and @rules == old @rules }
-  claim if succeeds { @has_counted(old self, entry.event) }
-  claim if succeeds { @has_moved_loads(old self, entry.event) }
-  claim if succeeds { @has_listed_loads(old self, entry.event, entry.at) }
-  claim if succeeds { @has_noted_failure(old self, entry.event) }
+  claim if succeeds { @has_recorded(old self, entry.event, entry.at) }
 
   Entry { at, event } = entry
   @check_order(at)
@@ -92,6 +92,9 @@ fn Fleet.find(self, name: Str) -> EquipmentId {
 }
 
 fn Fleet.find_compartment(self, name: Str) -> EquipmentId {
+  claim succeeds == @is_compartment(name)
+  claim if succeeds { @ids.get(name) == result }
+
   id = @find(name)
   if @rules.equipment[id].kind is not :compartment { fail Refusal.not_a_compartment(name) }
   id
@@ -123,9 +126,7 @@ fn refusal_for(problem: ledger.Problem, compartment: Str) -> Refusal {
 fn Fleet.load(edit self, load: Load, at: Moment) {
   claim succeeds == (old self).is_possible(:load(load))
   claim if fails { identical(self, old self) }
-  claim if succeeds { @has_counted(old self, :load(load)) }
-  claim if succeeds { @has_moved_loads(old self, :load(load)) }
-  claim if succeeds { @has_listed_loads(old self, :load(load), at) }
+  claim if succeeds { @has_recorded(old self, :load(load), at) }
 
   (into, via) = (@find_compartment(load.into), @find_pumps_and_hoses(load.via))
   if @loads.get(load.name) is some(known) and known.product != load.product {
@@ -141,9 +142,7 @@ fn Fleet.load(edit self, load: Load, at: Moment) {
 fn Fleet.transfer(edit self, transfer: Transfer, at: Moment) {
   claim succeeds == (old self).is_possible(:transfer(transfer))
   claim if fails { identical(self, old self) }
-  claim if succeeds { @has_counted(old self, :transfer(transfer)) }
-  claim if succeeds { @has_moved_loads(old self, :transfer(transfer)) }
-  claim if succeeds { @has_listed_loads(old self, :transfer(transfer), at) }
+  claim if succeeds { @has_recorded(old self, :transfer(transfer), at) }
 
   (source, into) = (@find_compartment(transfer.source), @find_compartment(transfer.into))
   via = @find_pumps_and_hoses(transfer.via)
@@ -155,9 +154,7 @@ fn Fleet.transfer(edit self, transfer: Transfer, at: Moment) {
 fn Fleet.deliver(edit self, delivery: Delivery, at: Moment) {
   claim succeeds == (old self).is_possible(:deliver(delivery))
   claim if fails { identical(self, old self) }
-  claim if succeeds { @has_counted(old self, :deliver(delivery)) }
-  claim if succeeds { @has_moved_loads(old self, :deliver(delivery)) }
-  claim if succeeds { @has_listed_loads(old self, :deliver(delivery), at) }
+  claim if succeeds { @has_recorded(old self, :deliver(delivery), at) }
 
   (source, via) = (@find_compartment(delivery.source), @find_pumps_and_hoses(delivery.via))
   @ledger.deliver(source, delivery.liters) catch e { fail refusal_for(e, delivery.source) }
@@ -190,14 +187,12 @@ fn note_delivery(edit loads: Map<Text, LoadRecord>, blend: Blend, delivery: Deli
 fn Fleet.discard(edit self, discard: Discard, at: Moment) {
   claim succeeds == (old self).is_possible(:discard(discard))
   claim if fails { identical(self, old self) }
-  claim if succeeds { @has_counted(old self, :discard(discard)) }
-  claim if succeeds { @has_moved_loads(old self, :discard(discard)) }
-  claim if succeeds { @has_listed_loads(old self, :discard(discard), at) }
+  claim if succeeds { @has_recorded(old self, :discard(discard), at) }
 
   (source, via) = (@find_compartment(discard.source), @find_pumps_and_hoses(discard.via))
   @ledger.discard(source, discard.liters) catch e { fail refusal_for(e, discard.source) }
   flow = @draw(source)
-  for id in via { _ = @wet(id, flow, at) }
+  _ = @wet_all(via, flow, at)
 
   // What's thrown away still soils the hoses. But it's no longer part of any load, so a dirty
   // drain hose doesn't put a hold on the rest.
@@ -206,6 +201,18 @@ fn Fleet.discard(edit self, discard: Discard, at: Moment) {
 
 // Returns what flows out of a compartment, once the ledger has counted it.
 fn Fleet.draw(edit self, source: EquipmentId) -> Blend {
+  spec was = old @vessels[source]
+
+  claim identical(result, was.contents)
+  claim @vessels[source].seal is none and @vessels[source].surface == was.surface
+  claim if @ledger.aboard[source] == 0 {
+    @vessels[source].contents.loads.is_empty()
+  } else {
+    identical(@vessels[source].contents, was.contents)
+  }
+
+  claim every id, other in old @vessels { id == source or identical(@vessels[id], other) }
+
   @vessels[source].seal = none
   edit contents = @vessels[source].contents
   if @ledger.aboard[source] == 0 { replace(edit contents, Blend {}) } else { contents }
@@ -216,10 +223,19 @@ type Route { source: EquipmentId? = none, via: List<EquipmentId>, into: Equipmen
 
 fn Fleet.pump(edit self, drawn: Blend, route: Route, at: Moment) {
   claim are_same_loads(@loads, old @loads)
-  claim every id in 0..@vessels.size {
-    every load: LoadId {
-      @has_aboard(id, load)
-        == ((old self).has_aboard(id, load) or (route.into == id and drawn.loads.has(load)))
+  claim every id, was in old @vessels {
+    if route.into == id {
+      @vessels[id].contents.is_mix_of(was.contents, drawn)
+    } else {
+      identical(@vessels[id].contents, was.contents)
+    }
+  }
+
+  claim every id, was in old @vessels {
+    if route.via.has(id) or route.into == id {
+      @vessels[id].has_carried(was, drawn, at)
+    } else {
+      identical(@vessels[id], was)
     }
   }
 
@@ -228,28 +244,40 @@ fn Fleet.pump(edit self, drawn: Blend, route: Route, at: Moment) {
   if route.into is some(into) { wetted.push(into) }
 
   var flow = copy drawn
-  for id in wetted {
-    breach = @wet(id, flow, at)
-    flow.breach = flow.breach else breach
-  }
-
+  breach = @wet_all(wetted, flow, at)
+  flow.breach = flow.breach else breach
   note_breach(edit @loads, flow)
   @contacts.push(:touch(Touch { at, loads: flow.loads.keys(), sources, wetted }))
   if route.into is some(into) { @mix(flow, into, at) }
 }
 
+// Wets each surface in turn, and returns the first breach.
+fn Fleet.wet_all(edit self, ids: [EquipmentId], flow: Blend, at: Moment) -> Breach? {
+  claim @has_wetted(old self, ids, flow, at)
+
+  var first: Breach? = none
+  for done, id in ids {
+    invariant @has_wetted(old self, ids[..done], flow, at)
+
+    breach = @wet(id, flow, at)
+    first = first else breach
+  }
+
+  first
+}
+
 // Leaves a flow's residue on a surface, and returns the breach if that wasn't fit for it.
 fn Fleet.wet(edit self, id: EquipmentId, flow: Blend, at: Moment) -> Breach? {
-  claim every other in 0..@vessels.size {
-    identical(@vessels[other].contents, old @vessels[other].contents)
-  }
+  claim @vessels[id].has_carried(old @vessels[id], flow, at)
+  claim identical(@vessels[id].contents, old @vessels[id].contents)
+  claim every other, was in old @vessels { other == id or identical(@vessels[other], was) }
 
   edit vessel = @vessels[id]
   vessel.seal = none
   is_same_load = vessel.last_loads == flow.loads
   needs =
     flow.products.filter_map(product => vessel.surface.need(@rules, product, at, is_same_load))
-  for product in flow.products { vessel.surface.carry(product, at) }
+  vessel.surface.carry_all(flow.products, at)
   vessel.last_loads = if needs.is_empty() { flow.loads } else { Set() }
 
   need = try needs.max_by(need => need.wash)

@@ -2,6 +2,40 @@
 // it shares nothing with the code that it judges. `before` is the fleet before the entry.
 part of fleet
 
+// Whether an event had all of its effects, and no others.
+spec fn Fleet.has_recorded(self, before: Fleet, event: Event, at: Moment) -> Bool {
+  @has_counted(before, event)
+    and @has_moved_loads(before, event)
+    and @has_listed_loads(before, event, at)
+    and @has_noted_failure(before, event)
+    and @has_tracked_seals(before, event)
+    and @has_left_residues(before, event)
+    and if before.is_consistent() {
+      @has_tracked_surfaces(before, event, at) and @is_consistent()
+    }
+}
+
+// What holds between entries, though not partway through one.
+spec fn Fleet.is_consistent(self) -> Bool {
+  every id, vessel in @vessels {
+    @knows_loads_of(vessel.contents)
+      and if @ledger.aboard[id] > 0 {
+        not vessel.contents.is_empty() and vessel.surface.washing is not :running(_, _, _)
+      } else {
+        vessel.contents.loads.is_empty()
+      }
+  }
+}
+
+spec fn Blend.is_empty(self) -> Bool { @loads.is_empty() or @products.is_empty() }
+
+// Whether each load of a blend is on record, and the blend has that load's product.
+spec fn Fleet.knows_loads_of(self, blend: Blend) -> Bool {
+  every load in blend.loads {
+    0 <= Int(load) < @loads.size and blend.products.has(@loads.value_at(Int(load)).product)
+  }
+}
+
 spec fn Fleet.is_compartment(self, name: Str) -> Bool {
   @ids.get(name) is some(id) and @rules.equipment[id].kind is :compartment
 }
@@ -116,4 +150,105 @@ spec fn are_same_loads(loads: Map<Text, LoadRecord>, before: Map<Text, LoadRecor
       and loads.value_at(position).product == before.value_at(position).product
       and loads.value_at(position).deliveries == before.value_at(position).deliveries
   }
+}
+
+// Whether this event, coming next, is a check that doesn't find the seal on record.
+spec fn Fleet.finds_seal_broken(self, event: Event, id: Int) -> Bool {
+  event is :check_seal(name, found)
+    and @ids.get(name) == id
+    and (found is none or found != @vessels[id].seal)
+}
+
+// Whether each seal is still on, unless its equipment was pumped, washed or found open.
+spec fn Fleet.has_tracked_seals(self, before: Fleet, event: Event) -> Bool {
+  every id, equipment in @rules.equipment {
+    is_opened = event.wets(equipment.name)
+      or event.source() == equipment.name
+      or (event is :start_wash(name, _) and name == equipment.name)
+      or before.finds_seal_broken(event, id)
+    seal = @vessels[id].seal
+    match event {
+      :seal(name, number) if name == equipment.name => seal == number
+      else => if is_opened { seal is none } else { seal == before.vessels[id].seal }
+    }
+  }
+}
+
+// Whether this event, coming next, pumps some of a product.
+spec fn Fleet.pumps_product(self, event: Event, product: Product) -> Bool {
+  if event is :load(load) { return load.product == product }
+  event.source() is some(name)
+    and @ids.get(name) is some(source)
+    and @vessels[source].contents.products.has(product)
+}
+
+// Whether each product that was pumped left its residue on all that it wetted.
+spec fn Fleet.has_left_residues(self, before: Fleet, event: Event) -> Bool {
+  every id, equipment in @rules.equipment {
+    every product: Product {
+      if event.wets(equipment.name) and before.pumps_product(event, product) {
+        @vessels[id].surface.has_fresh_residue(product)
+      }
+    }
+  }
+}
+
+// Whether each wash was started, interrupted or ended as the event says, and nothing got cleaner
+// but by the end of a wash that ran in full.
+spec fn Fleet.has_tracked_surfaces(self, before: Fleet, event: Event, at: Moment) -> Bool {
+  every id, equipment in @rules.equipment {
+    (was, now) = (before.vessels[id].surface, @vessels[id].surface)
+    match event {
+      :start_wash(name, used) if name == equipment.name => now.is_as_dirty_as(was)
+        and now.washing is :running(strength, wash, since)
+        and since == at
+        and wash.name == used
+        and @rules.washes.get(strength - 1) == wash
+      :end_wash(name) if name == equipment.name => now.washing is :idle
+        and if was.can_finish_wash(at) {
+          now.has_finished_wash(was, at)
+        } else {
+          now.is_as_dirty_as(was)
+        }
+      :abort_wash(name) if name == equipment.name =>
+        now.washing is :idle and now.is_as_dirty_as(was)
+      else => if event.wets(equipment.name) {
+        now.has_carried(was, at)
+      } else if before.finds_seal_broken(event, id) {
+        now.has_interrupted_wash(was) and now.is_as_dirty_as(was)
+      } else {
+        now == was
+      }
+    }
+  }
+}
+
+// Whether a flow has gone through this vessel since `before`.
+spec fn Vessel.has_carried(self, before: Vessel, flow: Blend, at: Moment) -> Bool {
+  @seal is none
+    and if not flow.products.is_empty() {
+      @surface.has_carried(before.surface, at)
+        and every product in flow.products { @surface.has_fresh_residue(product) }
+    }
+}
+
+// Whether a flow has gone through these vessels since `before`, and through no others.
+spec fn Fleet.has_wetted(self, before: Fleet, ids: [EquipmentId], flow: Blend, at: Moment) -> Bool {
+  @vessels.size == before.vessels.size and every id, was in before.vessels {
+    if ids.has(id) {
+      @vessels[id].has_carried(was, flow, at) and identical(@vessels[id].contents, was.contents)
+    } else {
+      identical(@vessels[id], was)
+    }
+  }
+}
+
+spec fn Blend.is_mix_of(self, first: Blend, second: Blend) -> Bool {
+  (every id: LoadId {
+    @loads.has(id) == (first.loads.has(id) or second.loads.has(id))
+  })
+    and (every product: Product {
+      @products.has(product) == (first.products.has(product) or second.products.has(product))
+    })
+    and (second.is_empty() or not @is_empty())
 }

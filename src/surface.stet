@@ -30,10 +30,59 @@ pub data Need { wash: Strength, reason: Reason }
 pub fn Surface.new() -> Surface { Surface {} }
 
 // Whether the surface is as dirty as `other` is, whatever wash may be running.
-spec fn Surface.is_as_dirty_as(self, other: Surface) -> Bool {
+pub spec fn Surface.is_as_dirty_as(self, other: Surface) -> Bool {
   @residues == other.residues
     and @washes_since_load == other.washes_since_load
     and @in_date_until == other.in_date_until
+}
+
+// Whether a wash is running, and has run in full by now.
+pub spec fn Surface.can_finish_wash(self, now: Moment) -> Bool {
+  @washing is :running(_, wash, since) and now - since >= wash.takes
+}
+
+// Whether the wash that was running on `before` now counts, until it lapses.
+pub spec fn Surface.has_finished_wash(self, before: Surface, now: Moment) -> Bool {
+  opaque
+
+  :running(strength, wash, _) = before.washing else return false
+  lapses = now + wash.lasts
+  @residues == before.residues
+    and @washes_since_load
+      == before.washes_since_load.filter(earlier => now < earlier.lapses)
+        + [FinishedWash { strength, lapses }]
+    and @in_date_until == max(before.in_date_until else lapses, lapses)
+}
+
+// Whether any wash that was open on `before` is still open, but can no longer count.
+pub spec fn Surface.has_interrupted_wash(self, before: Surface) -> Bool {
+  if before.washing is :idle { @washing is :idle } else { @washing is :interrupted }
+}
+
+// Whether something has gone through since `before`. No earlier wash counts against what it left.
+pub spec fn Surface.has_carried(self, before: Surface, now: Moment) -> Bool {
+  @has_interrupted_wash(before)
+    and @washes_since_load.is_empty()
+    and @in_date_until == before.in_date_until
+    and @has_kept_residues(before, now)
+}
+
+// No residue is forgotten, or counted as washed by a wash that wasn't in date.
+spec fn Surface.has_kept_residues(self, before: Surface, now: Moment) -> Bool {
+  opaque
+
+  (every was in before.residues { @residues.any(after => after.product == was.product) })
+    and every after in @residues {
+      after.washed == no_wash
+        or before.residues.has(after)
+        or before.washes_since_load.any(wash => now < wash.lapses and wash.strength == after.washed)
+    }
+}
+
+pub spec fn Surface.has_fresh_residue(self, product: Product) -> Bool {
+  opaque
+
+  @residues.has(Residue { product, washed: no_wash })
 }
 
 // A wash that was still running never finishes, and so clears nothing.
@@ -46,7 +95,7 @@ pub fn Surface.start_wash(edit self, strength: Strength, wash: Wash, now: Moment
 
 pub fn Surface.interrupt_wash(edit self) {
   claim @is_as_dirty_as(old self)
-  claim @washing is not :running(_, _, _)
+  claim @has_interrupted_wash(old self)
 
   if @washing is :running(_, _, _) { @washing = :interrupted }
 }
@@ -61,7 +110,7 @@ pub fn Surface.abort_wash(edit self) {
 
 // Returns the strength of the wash that finished, or `no_wash` if it was interrupted or too short.
 pub fn Surface.end_wash(edit self, now: Moment) -> Strength {
-  spec ran_in_full = old @washing is :running(_, wash, since) and now - since >= wash.takes
+  spec ran_in_full = (old self).can_finish_wash(now)
 
   claim fails == (old @washing is :idle)
   claim @washing is :idle
@@ -71,13 +120,7 @@ pub fn Surface.end_wash(edit self, now: Moment) -> Strength {
   }
 
   claim @residues == old @residues
-  claim if ran_in_full and old @washing is :running(strength, wash, _) {
-    lapses = now + wash.lasts
-    @washes_since_load
-        == (old @washes_since_load).filter(earlier => now < earlier.lapses)
-          + [FinishedWash { strength, lapses }]
-      and @in_date_until == max(old @in_date_until else lapses, lapses)
-  }
+  claim if ran_in_full { @has_finished_wash(old self, now) }
 
   match replace(edit @washing, :idle) {
     :idle => fail NotBeingWashed {}
@@ -96,15 +139,11 @@ pub fn Surface.end_wash(edit self, now: Moment) -> Strength {
 
 // Records that a product went in or through, whether or not the surface was fit for it.
 pub fn Surface.carry(edit self, product: Product, now: Moment) {
-  claim @residues.has(Residue { product, washed: no_wash }) and @washes_since_load.is_empty()
-  claim @washing is not :running(_, _, _) and @in_date_until == old @in_date_until
-
-  // No other residue is forgotten, or counted as washed by a wash that wasn't in date.
-  claim every before in old @residues { @residues.any(after => after.product == before.product) }
-  claim every after in @residues {
-    after.washed == no_wash
-      or (old @residues).has(after)
-      or (old @washes_since_load).any(wash => now < wash.lapses and wash.strength == after.washed)
+  claim @has_fresh_residue(product) and @has_carried(old self, now)
+  claim every other: Product {
+    if (old self).has_fresh_residue(other) and old @washes_since_load.is_empty() {
+      @has_fresh_residue(other)
+    }
   }
 
   strongest = @strongest_fresh_wash(now)
@@ -113,6 +152,26 @@ pub fn Surface.carry(edit self, product: Product, now: Moment) {
   @residues.push(Residue { product })
   @washes_since_load.clear()
   @interrupt_wash()
+}
+
+// The same, for a blend of products.
+pub fn Surface.carry_all(edit self, products: Set<Product>, now: Moment) {
+  claim if not products.is_empty() { @has_carried(old self, now) }
+  claim every product in products { @has_fresh_residue(product) }
+
+  for product in products {
+    invariant if _rest.size() == products.size {
+      self == old self
+    } else {
+      @has_carried(old self, now)
+    }
+
+    invariant every done in products {
+      _rest.has(done) or (@has_fresh_residue(done) and @has_carried(old self, now))
+    }
+
+    @carry(product, now)
+  }
 }
 
 fn Surface.strongest_fresh_wash(self, now: Moment) -> Strength {
