@@ -239,6 +239,20 @@ fn Fleet.pump(edit self, drawn: Blend, route: Route, at: Moment) {
     }
   }
 
+  claim (old @contacts).is_prefix_of(@contacts)
+  claim @contacts.size == old @contacts.size + if route.into is none { 1 } else { 2 }
+  claim @contacts[old @contacts.size] is :touch(touch)
+    and touch.at == at
+    and (every load: LoadId { touch.loads.has(load) == drawn.loads.has(load) })
+    and (every id: EquipmentId {
+      touch.sources.has(id) == (route.via.has(id) or route.source == id)
+    })
+    and every id: EquipmentId {
+      touch.wetted.has(id) == (route.via.has(id) or route.into == id)
+    }
+
+  claim if route.into is some(into) { @is_mixing(@contacts[old @contacts.size + 1], into, at) }
+
   var sources = copy route.via, wetted = copy route.via
   if route.source is some(source) { sources.insert(0, source) }
   if route.into is some(into) { wetted.push(into) }
@@ -295,6 +309,15 @@ fn note_breach(edit loads: Map<Text, LoadRecord>, blend: Blend) {
 }
 
 fn Fleet.mix(edit self, flow: Blend, into: EquipmentId, at: Moment) {
+  spec was = old @vessels[into]
+
+  claim @vessels[into].contents.is_mix_of(was.contents, flow)
+  claim @vessels[into].surface == was.surface and @vessels[into].seal == was.seal
+  claim every id, other in old @vessels { id == into or identical(@vessels[id], other) }
+  claim are_same_loads(@loads, old @loads)
+  claim (old @contacts).is_prefix_of(@contacts) and @contacts.size == old @contacts.size + 1
+  claim @is_mixing(@contacts[old @contacts.size], into, at)
+
   edit contents = @vessels[into].contents
   contents.loads.add_all(flow.loads)
   contents.products.add_all(flow.products)
@@ -314,7 +337,9 @@ fn Fleet.note_contents_touch(edit self, id: EquipmentId, at: Moment) {
 }
 
 fn Fleet.start_wash(edit self, equipment: Str, wash: Str, at: Moment) {
+  claim succeeds == (old self).is_possible(:start_wash(equipment, wash))
   claim if fails { identical(self, old self) }
+  claim if succeeds { @has_recorded(old self, :start_wash(equipment, wash), at) }
 
   id = @find(equipment)
   strength = rules.strength_of(@rules.washes, wash) else fail Refusal.unknown_wash(wash)
@@ -324,7 +349,9 @@ fn Fleet.start_wash(edit self, equipment: Str, wash: Str, at: Moment) {
 }
 
 fn Fleet.end_wash(edit self, equipment: Str, at: Moment) {
+  claim succeeds == (old self).is_possible(:end_wash(equipment))
   claim if fails { identical(self, old self) }
+  claim if succeeds { @has_recorded(old self, :end_wash(equipment), at) }
 
   id = @find(equipment)
   finished = @vessels[id].surface.end_wash(at) catch _ { fail Refusal.not_being_washed(equipment) }
@@ -346,7 +373,9 @@ fn Fleet.seal(edit self, equipment: Str, number: Str) {
 
 // A seal that the log doesn't know of is as bad as a broken one, since anyone may have put it on.
 fn Fleet.check_seal(edit self, equipment: Str, found: Text?, at: Moment) {
+  claim succeeds == (old self).is_possible(:check_seal(equipment, found))
   claim if fails { identical(self, old self) }
+  claim if succeeds { @has_recorded(old self, :check_seal(equipment, found), at) }
 
   id = @find(equipment)
   if found is not none and found == @vessels[id].seal { return }

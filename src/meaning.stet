@@ -10,6 +10,7 @@ spec fn Fleet.has_recorded(self, before: Fleet, event: Event, at: Moment) -> Boo
     and @has_noted_failure(before, event)
     and @has_tracked_seals(before, event)
     and @has_left_residues(before, event)
+    and @has_noted_contacts(before, event, at)
     and if before.is_consistent() {
       @has_tracked_surfaces(before, event, at) and @is_consistent()
     }
@@ -251,4 +252,62 @@ spec fn Blend.is_mix_of(self, first: Blend, second: Blend) -> Bool {
       @products.has(product) == (first.products.has(product) or second.products.has(product))
     })
     and (second.is_empty() or not @is_empty())
+}
+
+// Whether this event, coming next, ends a wash that ran in full and is adequate after a failure.
+spec fn Fleet.washes_out(self, event: Event, at: Moment, id: Int) -> Bool {
+  event is :end_wash(name)
+    and @ids.get(name) == id
+    and @vessels[id].surface.washing is :running(strength, wash, since)
+    and strength >= @rules.after_failure
+    and at - since >= wash.takes
+}
+
+// Whether the history kept all that it had, and gained just the contacts of this event.
+spec fn Fleet.has_noted_contacts(self, before: Fleet, event: Event, at: Moment) -> Bool {
+  count = before.contacts.size
+  added = @contacts.size - count
+  before.contacts.is_prefix_of(@contacts) and match event {
+    :load(Load { into, .. }) | :transfer(Transfer { into, .. }) => added == 2
+      and before.is_pumping(@contacts[count], event, at)
+      and @ids.get(into) is some(id)
+      and @is_mixing(@contacts[count + 1], id, at)
+    :deliver(_) | :discard(_) => added == 1 and before.is_pumping(@contacts[count], event, at)
+    :end_wash(name) if @ids.get(name) is some(id) and before.washes_out(event, at, id) =>
+      added == 1 and @contacts[count] == :washed_out(id)
+    :check_seal(name, _) if @ids.get(name) is some(id) and before.finds_seal_broken(event, id) =>
+      added == 2
+        and @contacts[count] == :seal_broken(id)
+        and @is_mixing(@contacts[count + 1], id, at)
+    else => added == 0
+  }
+}
+
+// Whether a contact has just the loads, pumps, hoses and compartments of this event, coming next.
+spec fn Fleet.is_pumping(self, contact: Contact, event: Event, at: Moment) -> Bool {
+  contact is :touch(touch)
+    and touch.at == at
+    and (every load: LoadId {
+      touch.loads.has(load) == (@pumps(event, load) and event is not :discard(_))
+    })
+    and (every id: EquipmentId { touch.sources.has(id) == @runs_through(event, id) })
+    and every id: EquipmentId { touch.wetted.has(id) == @wets(event, id) }
+}
+
+spec fn Fleet.runs_through(self, event: Event, id: EquipmentId) -> Bool {
+  id < @rules.equipment.size
+    and (event.source() == @rules.equipment[id].name or event.via().has(@rules.equipment[id].name))
+}
+
+spec fn Fleet.wets(self, event: Event, id: EquipmentId) -> Bool {
+  id < @rules.equipment.size and event.wets(@rules.equipment[id].name)
+}
+
+// Whether a contact is between this vessel and all that it now has aboard.
+spec fn Fleet.is_mixing(self, contact: Contact, id: EquipmentId, at: Moment) -> Bool {
+  contact is :touch(touch)
+    and touch.at == at
+    and touch.sources == [id]
+    and touch.wetted == [id]
+    and every load: LoadId { touch.loads.has(load) == @has_aboard(id, load) }
 }
