@@ -1,6 +1,6 @@
 // The library's entry point. Make a Fleet from the rules, record the log's entries in order, and
 // ask for its `status`.
-part meaning, status
+part meaning, spread, status
 
 import ./events { Delivery, Discard, Entry, Event, Load, Refusal, Transfer }
 import ./ledger { Ledger, Totals }
@@ -42,11 +42,11 @@ pub type Fleet {
   }
   claim every id, equipment in @rules.equipment { @ids.get(equipment.name) == id }
   claim every pub method {
-    if (old self).is_consistent() { @is_consistent() }
+    if (old self).is_sound() { @is_sound() }
   }
 
 pub fn Fleet.new(take rules: Rules) -> Fleet {
-  claim result.rules == old rules and result.ledger.loaded == 0 and result.is_consistent()
+  claim result.rules == old rules and result.ledger.loaded == 0 and result.is_sound()
 
   var ids = Map<Text, EquipmentId>()
   for id, equipment in rules.equipment { ids[equipment.name] = id }
@@ -64,6 +64,7 @@ pub fn Fleet.record(edit self, entry: Entry) {
   claim if fails { identical(self, old self) }
   claim if succeeds { @latest == entry.at and @rules == old @rules }
   claim if succeeds { @has_recorded(old self, entry.event, entry.at) }
+  claim if succeeds and (old self).is_sound() { @has_spread(old self, entry.event, entry.at) }
 
   Entry { at, event } = entry
   @check_order(at)
@@ -81,6 +82,7 @@ pub fn Fleet.record(edit self, entry: Entry) {
   }
 
   @latest = at
+  proof step_is_sound(old self, self, event, at)
 }
 
 fn Fleet.check_order(self, at: Moment) {

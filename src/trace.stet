@@ -26,7 +26,12 @@ pub data Trace {
 }
 
 // Whether this equipment is contaminated after the first `count` contacts.
-spec fn is_suspect(history: [Contact], failed: Set<LoadId>, count: Int, id: EquipmentId) -> Bool {
+pub spec fn is_suspect(
+  history: [Contact],
+  failed: Set<LoadId>,
+  count: Int,
+  id: EquipmentId,
+) -> Bool {
   decreases count
 
   if not 0 < count <= history.size { return false }
@@ -42,7 +47,7 @@ spec fn is_suspect(history: [Contact], failed: Set<LoadId>, count: Int, id: Equi
 }
 
 // Whether this load has failed or met contamination in the first `count` contacts.
-spec fn is_exposed(history: [Contact], failed: Set<LoadId>, count: Int, id: LoadId) -> Bool {
+pub spec fn is_exposed(history: [Contact], failed: Set<LoadId>, count: Int, id: LoadId) -> Bool {
   decreases count
 
   if not 0 < count <= history.size { return false }
@@ -114,6 +119,27 @@ fn Trace.exposure_in(self, touch: Touch, failed: Set<LoadId>) -> Exposure? {
   }
 
   Exposure { origin, place, at: touch.at }
+}
+
+pub proof fn later_contacts_change_nothing(
+  history: [Contact],
+  longer: [Contact],
+  failed: Set<LoadId>,
+  count: Int,
+) {
+  require history.is_prefix_of(longer), 0 <= count <= history.size
+
+  claim every id: EquipmentId {
+    is_suspect(longer, failed, count, id) == is_suspect(history, failed, count, id)
+  }
+
+  claim every id: LoadId {
+    is_exposed(longer, failed, count, id) == is_exposed(history, failed, count, id)
+  }
+
+  if count > 0 {
+    later_contacts_change_nothing(history, longer, failed, count - 1)
+  }
 }
 
 // The harm: whatever else happened, a load is exposed if it went through equipment that a failed
