@@ -198,3 +198,47 @@ proof fn mixing_spreads(after: Fleet, vessel: EquipmentId, at: Moment, failed: S
         or (is_dirty and after.has_aboard(vessel, load)))
   }
 }
+
+// For proofs only. The harm, from the log to the status: however late a load's result comes,
+// another load is held if it was pumped through or into equipment that the failed one had wetted,
+// unless an adequate wash ran in full in between.
+pub fn no_later_load_is_missed(
+  given: Rules,
+  log: [Entry],
+  bad: LoadId,
+  common: EquipmentId,
+  victim: LoadId,
+  now: Moment,
+) -> ProofOnly<Bool> {
+  claim if succeeds { result }
+
+  var fleet = Fleet.new(given)
+  spec var is_soiled = false
+  spec var is_touched = false
+  for entry in log {
+    invariant fleet.is_sound()
+    invariant if is_touched { 0 <= Int(victim) < fleet.loads.size }
+    invariant every failed: Set<LoadId> {
+      if failed.has(bad) {
+        (if is_soiled { fleet.is_contaminated(failed, common) })
+          and if is_touched { fleet.is_exposed(failed, victim) }
+      }
+    }
+
+    spec event = entry.event
+    spec before = fleet
+    spec is_used = before.runs_through(event, common) or before.wets(event, common)
+    fleet.record(entry)
+    spec is_touched = is_touched
+      or (is_soiled and is_used and before.pumps(event, victim) and event is not :discard(_))
+    spec is_soiled = (is_soiled and not before.washes_out(event, entry.at, common))
+      or (before.wets(event, common) and before.pumps(event, bad))
+  }
+
+  holds = fleet.status(now).holds
+  proof_only(
+    if is_touched and fleet.failed.has(bad) {
+      holds.any(hold => hold.load == fleet.loads.key_at(Int(victim)))
+    }
+  )
+}
