@@ -287,6 +287,24 @@ fn Fleet.wet(edit self, id: EquipmentId, flow: Blend, at: Moment) -> Breach? {
   claim @vessels[id].has_carried(old @vessels[id], flow, at)
   claim identical(@vessels[id].contents, old @vessels[id].contents)
   claim every other, was in old @vessels { other == id or identical(@vessels[other], was) }
+  claim (result is none) == (old @vessels[id]).is_fit_for(flow, @rules, at)
+
+  // The wash that's named is the strongest that any product in the blend needed.
+  claim if result is some(breach) {
+    was = old @vessels[id]
+    is_same_load = was.last_loads == flow.loads
+    breach.equipment == @rules.equipment[id].name
+      and breach.at == at
+      and any worst in flow.products {
+        was.surface.need(@rules, worst, at, is_same_load) is some(named)
+          and breach.wash?.name == @rules.washes[named.wash - 1].name
+          and every product in flow.products {
+            if was.surface.need(@rules, product, at, is_same_load) is some(needed) {
+              needed.wash <= named.wash
+            }
+          }
+      }
+  }
 
   edit vessel = @vessels[id]
   vessel.seal = none

@@ -224,6 +224,12 @@ spec fn Fleet.has_tracked_surfaces(self, before: Fleet, event: Event, at: Moment
   }
 }
 
+spec fn Vessel.is_fit_for(self, flow: Blend, given: Rules, at: Moment) -> Bool {
+  every product in flow.products {
+    @surface.is_fit(given, product, at, @last_loads == flow.loads)
+  }
+}
+
 // Whether a flow has gone through this vessel since `before`.
 spec fn Vessel.has_carried(self, before: Vessel, flow: Blend, at: Moment) -> Bool {
   @seal is none

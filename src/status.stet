@@ -39,7 +39,11 @@ pub type Cause =
 pub type Contaminant = failed_load(Text) | broken_seal(Text)
 
 spec fn Fleet.has_cause(self, id: LoadId, traced: Trace) -> Bool {
-  @failed.has(id) or traced.exposures.has(id) or @loads.value_at(Int(id)).breach is not none
+  @failed.has(id) or traced.exposures.has(id) or @breach_of(id) is not none
+}
+
+spec fn Fleet.breach_of(self, id: LoadId) -> Breach? {
+  if 0 <= Int(id) < @loads.size { @loads.value_at(Int(id)).breach } else { none }
 }
 
 // Whether these are the kinds of cause that a load has. One that failed isn't also called exposed.
@@ -47,7 +51,7 @@ spec fn Fleet.is_explained_by(self, id: LoadId, causes: [Cause], traced: Trace) 
   causes.has(:failed_lab_test) == @failed.has(id)
     and causes.any(cause => cause is :exposed(_, _, _))
       == (traced.exposures.has(id) and not @failed.has(id))
-    and causes.any(cause => cause is :breach(_)) == (@loads.value_at(Int(id)).breach is not none)
+    and causes.any(cause => cause is :breach(_)) == (@breach_of(id) is not none)
 }
 
 // Whether a hold gives a load's product, all its deliveries, and just the compartments it's in.
@@ -121,16 +125,23 @@ fn Fleet.equipment_status(self, id: EquipmentId, traced: Trace, now: Moment) -> 
 }
 
 fn Fleet.advice(self, id: EquipmentId, product: Product, traced: Trace, now: Moment) -> Advice {
-  // No load is sent into equipment that's contaminated or unfit, or on top of a failed load.
-  claim if result.may_carry() {
-    not traced.suspects.has(id)
-      and @vessels[id].surface.need(@rules, product, now) is none
-      and every load in @vessels[id].contents.loads { not @failed.has(load) }
-  }
+  spec vessel = @vessels[id]
+  spec is_clean = not traced.suspects.has(id) and vessel.surface.is_fit(@rules, product, now, false)
 
-  claim if not traced.suspects.has(id)
-      and @vessels[id].surface.need(@rules, product, now) is some(needed) {
-    result.wash?.name == @rules.washes[needed.wash - 1].name
+  // No load is sent into equipment that's contaminated or unfit, or on top of a held load or
+  // another product. All other equipment may be used.
+  claim result.product == product and (result.wash is none) == is_clean
+  claim result.may_carry()
+    == (is_clean
+      and (vessel.contents.loads.is_empty()
+        or ((every aboard in vessel.contents.products { aboard == product })
+          and every load in vessel.contents.loads { not @has_cause(load, traced) })))
+
+  // The wash is the weakest that both clears any contamination and makes the surface fit.
+  claim if result.wash is some(wash) {
+    for_surface = vessel.surface.need(@rules, product, now)?.wash else rules.no_wash
+    for_failure = if traced.suspects.has(id) { @rules.after_failure } else { rules.no_wash }
+    wash.name == @rules.washes[max(for_surface, for_failure) - 1].name
   }
 
   contents = @vessels[id].contents

@@ -198,10 +198,21 @@ spec fn Surface.owed(self, rules: Rules, residue: Residue, product: Product, now
   if is_separated { no_wash } else { required }
 }
 
-spec fn Surface.is_fit(self, rules: Rules, product: Product, now: Moment) -> Bool {
+pub spec fn Surface.is_fit(
+  self,
+  rules: Rules,
+  product: Product,
+  now: Moment,
+  is_same_load: Bool,
+) -> Bool {
+  opaque
+
   @washing is not :running(_, _, _)
     and (@in_date_until is some(until) and now < until)
-    and every residue in @residues { @owed(rules, residue, product, now) == no_wash }
+    and every residue in @residues {
+      (is_same_load and residue.product == product)
+        or @owed(rules, residue, product, now) == no_wash
+    }
 }
 
 // Returns none if the surface is fit for the product. `is_same_load` says that the load is the one
@@ -213,7 +224,7 @@ pub fn Surface.need(
   now: Moment,
   is_same_load: Bool = false,
 ) -> Need? {
-  claim if not is_same_load { (result is none) == @is_fit(rules, product, now) }
+  claim (result is none) == @is_fit(rules, product, now, is_same_load)
   claim if result is some(need) { weakest_wash <= need.wash <= rules.washes.size }
   claim if not is_same_load and result is some(need) {
     (every residue in @residues { @owed(rules, residue, product, now) <= need.wash })
