@@ -1,6 +1,6 @@
 // The library's entry point. Make a Fleet from the rules, record the log's entries in order, and
 // ask for its `status`.
-part meaning, spread, status
+part breaches, meaning, spread, status
 
 import ./events { Delivery, Discard, Entry, Event, Load, Refusal, Transfer }
 import ./ledger { Ledger, Totals }
@@ -64,6 +64,7 @@ pub fn Fleet.record(edit self, entry: Entry) {
   claim if fails { identical(self, old self) }
   claim if succeeds { @latest == entry.at and @rules == old @rules }
   claim if succeeds { @has_recorded(old self, entry.event, entry.at) }
+  claim if succeeds { @has_judged_pumping(old self, entry.event, entry.at) }
   claim if succeeds and (old self).is_sound() { @has_spread(old self, entry.event, entry.at) }
 
   Entry { at, event } = entry
@@ -129,6 +130,7 @@ fn Fleet.load(edit self, load: Load, at: Moment) {
   claim succeeds == (old self).is_possible(:load(load))
   claim if fails { identical(self, old self) }
   claim if succeeds { @has_recorded(old self, :load(load), at) }
+  claim if succeeds { @has_judged_pumping(old self, :load(load), at) }
 
   (into, via) = (@find_compartment(load.into), @find_pumps_and_hoses(load.via))
   if @loads.get(load.name) is some(known) and known.product != load.product {
@@ -138,31 +140,38 @@ fn Fleet.load(edit self, load: Load, at: Moment) {
   @ledger.load(into, load.liters) catch e { fail refusal_for(e, load.into) }
   id = LoadId(@loads.position_or_insert(load.name, LoadRecord { product: load.product }))
   flow = Blend { loads: Set.of([id]), products: Set.of([load.product]) }
-  @pump(flow, Route { via, into }, at)
+  route = Route { via, into }
+  proof breach_is_judged_alike(old self, self, :load(load), flow, route, at)
+  @pump(flow, route, at)
 }
 
 fn Fleet.transfer(edit self, transfer: Transfer, at: Moment) {
   claim succeeds == (old self).is_possible(:transfer(transfer))
   claim if fails { identical(self, old self) }
   claim if succeeds { @has_recorded(old self, :transfer(transfer), at) }
+  claim if succeeds { @has_judged_pumping(old self, :transfer(transfer), at) }
 
   (source, into) = (@find_compartment(transfer.source), @find_compartment(transfer.into))
   via = @find_pumps_and_hoses(transfer.via)
   if source == into { fail Refusal.into_itself(transfer.source) }
   @ledger.transfer(source, into, transfer.liters) catch e { fail refusal_for(e, transfer.source) }
-  @pump(@draw(source), Route { source, via, into }, at)
+  (flow, route) = (@draw(source), Route { source, via, into })
+  proof breach_is_judged_alike(old self, self, :transfer(transfer), flow, route, at)
+  @pump(flow, route, at)
 }
 
 fn Fleet.deliver(edit self, delivery: Delivery, at: Moment) {
   claim succeeds == (old self).is_possible(:deliver(delivery))
   claim if fails { identical(self, old self) }
   claim if succeeds { @has_recorded(old self, :deliver(delivery), at) }
+  claim if succeeds { @has_judged_pumping(old self, :deliver(delivery), at) }
 
   (source, via) = (@find_compartment(delivery.source), @find_pumps_and_hoses(delivery.via))
   @ledger.deliver(source, delivery.liters) catch e { fail refusal_for(e, delivery.source) }
-  flow = @draw(source)
+  (flow, route) = (@draw(source), Route { source, via })
   note_delivery(edit @loads, flow, Delivered { customer: delivery.customer, at })
-  @pump(flow, Route { source, via }, at)
+  proof breach_is_judged_alike(old self, self, :deliver(delivery), flow, route, at)
+  @pump(flow, route, at)
 }
 
 fn note_delivery(edit loads: Map<Text, LoadRecord>, blend: Blend, delivery: Delivered) {
@@ -172,6 +181,7 @@ fn note_delivery(edit loads: Map<Text, LoadRecord>, blend: Blend, delivery: Deli
     added: [Delivered] = if blend.loads.has(LoadId(position)) { [delivery] } else { [] }
     loads.key_at(position) == (old loads).key_at(position)
       and loads.value_at(position).product == was.product
+      and loads.value_at(position).breach == was.breach
       and loads.value_at(position).deliveries == was.deliveries + added
   }
 
@@ -190,6 +200,7 @@ fn Fleet.discard(edit self, discard: Discard, at: Moment) {
   claim succeeds == (old self).is_possible(:discard(discard))
   claim if fails { identical(self, old self) }
   claim if succeeds { @has_recorded(old self, :discard(discard), at) }
+  claim if succeeds { @has_judged_pumping(old self, :discard(discard), at) }
 
   (source, via) = (@find_compartment(discard.source), @find_pumps_and_hoses(discard.via))
   @ledger.discard(source, discard.liters) catch e { fail refusal_for(e, discard.source) }
@@ -205,10 +216,11 @@ fn Fleet.discard(edit self, discard: Discard, at: Moment) {
 fn Fleet.draw(edit self, source: EquipmentId) -> Blend {
   spec was = old @vessels[source]
 
-  claim identical(result, was.contents)
+  claim identical(result, was.contents) and identical(@vessels[source].last_loads, was.last_loads)
   claim @vessels[source].seal is none and @vessels[source].surface == was.surface
   claim if @ledger.aboard[source] == 0 {
-    @vessels[source].contents.loads.is_empty()
+    contents = @vessels[source].contents
+    contents.loads.is_empty() and contents.products.is_empty() and contents.breach is none
   } else {
     identical(@vessels[source].contents, was.contents)
   }
@@ -224,6 +236,8 @@ fn Fleet.draw(edit self, source: EquipmentId) -> Blend {
 type Route { source: EquipmentId? = none, via: List<EquipmentId>, into: EquipmentId? = none }
 
 fn Fleet.pump(edit self, drawn: Blend, route: Route, at: Moment) {
+  spec is_in_breach = (old self).is_in_breach(drawn, route, at)
+
   claim are_same_loads(@loads, old @loads)
   claim every id, was in old @vessels {
     if route.into == id {
@@ -255,6 +269,22 @@ fn Fleet.pump(edit self, drawn: Blend, route: Route, at: Moment) {
 
   claim if route.into is some(into) { @is_mixing(@contacts[old @contacts.size + 1], into, at) }
 
+  claim if drawn.has_noticed_mixing() and route.into is some(into) and into < @vessels.size {
+    contents = @vessels[into].contents
+    (contents.breach is not none)
+      == (old @vessels[into].contents.breach is not none or is_in_breach or contents.is_mixed())
+  }
+
+  claim if drawn.has_noticed_mixing() {
+    every position in 0..@loads.size {
+      is_due = (is_in_breach and drawn.loads.has(LoadId(position)))
+        or (route.into is some(into)
+          and @has_aboard(into, LoadId(position))
+          and @vessels[into].contents.breach is not none)
+      is_breach_noted(@loads.value_at(position), (old @loads).value_at(position), is_due)
+    }
+  }
+
   var sources = copy route.via, wetted = copy route.via
   if route.source is some(source) { sources.insert(0, source) }
   if route.into is some(into) { wetted.push(into) }
@@ -262,6 +292,8 @@ fn Fleet.pump(edit self, drawn: Blend, route: Route, at: Moment) {
   var flow = copy drawn
   breach = @wet_all(wetted, flow, at)
   flow.breach = flow.breach else breach
+  prove every id: EquipmentId { wetted.has(id) == (route.via.has(id) or route.into == id) }
+  prove if drawn.has_noticed_mixing() { (flow.breach is not none) == is_in_breach }
   note_breach(edit @loads, flow)
   @contacts.push(:touch(Touch { at, loads: flow.loads.keys(), sources, wetted }))
   if route.into is some(into) { @mix(flow, into, at) }
@@ -270,12 +302,28 @@ fn Fleet.pump(edit self, drawn: Blend, route: Route, at: Moment) {
 // Wets each surface in turn, and returns the first breach.
 fn Fleet.wet_all(edit self, ids: [EquipmentId], flow: Blend, at: Moment) -> Breach? {
   claim @has_wetted(old self, ids, flow, at)
+  claim if not flow.is_mixed() { (result is none) == (old self).are_fit_for(ids, flow, at) }
 
   var first: Breach? = none
   for done, id in ids {
     invariant @has_wetted(old self, ids[..done], flow, at)
+    invariant if not flow.is_mixed() {
+      (first is none) == (old self).are_fit_for(ids[..done], flow, at)
+    }
+
+    invariant if not flow.is_mixed() and first is none { @are_fit_for(ids[..done], flow, at) }
 
     breach = @wet(id, flow, at)
+
+    // A hose that's listed twice is as fit the second time as it was the first.
+    prove if not flow.is_mixed() and first is none and id < old @vessels.size {
+      (breach is none) == (old @vessels[id]).is_fit_for(flow, @rules, at)
+    }
+
+    prove every other: EquipmentId {
+      ids[..done + 1].has(other) == (ids[..done].has(other) or other == id)
+    }
+
     first = first else breach
   }
 
@@ -284,27 +332,15 @@ fn Fleet.wet_all(edit self, ids: [EquipmentId], flow: Blend, at: Moment) -> Brea
 
 // Leaves a flow's residue on a surface, and returns the breach if that wasn't fit for it.
 fn Fleet.wet(edit self, id: EquipmentId, flow: Blend, at: Moment) -> Breach? {
+  require id < @vessels.size
+
   claim @vessels[id].has_carried(old @vessels[id], flow, at)
   claim identical(@vessels[id].contents, old @vessels[id].contents)
   claim every other, was in old @vessels { other == id or identical(@vessels[other], was) }
   claim (result is none) == (old @vessels[id]).is_fit_for(flow, @rules, at)
+  claim if result is none and not flow.is_mixed() { @vessels[id].is_fit_for(flow, @rules, at) }
 
-  // The wash that's named is the strongest that any product in the blend needed.
-  claim if result is some(breach) {
-    was = old @vessels[id]
-    is_same_load = was.last_loads == flow.loads
-    breach.equipment == @rules.equipment[id].name
-      and breach.at == at
-      and any worst in flow.products {
-        was.surface.need(@rules, worst, at, is_same_load) is some(named)
-          and breach.wash?.name == @rules.washes[named.wash - 1].name
-          and every product in flow.products {
-            if was.surface.need(@rules, product, at, is_same_load) is some(needed) {
-              needed.wash <= named.wash
-            }
-          }
-      }
-  }
+  claim if result is some(breach) { (old self).is_described_by(breach, id, flow, at) }
 
   edit vessel = @vessels[id]
   vessel.seal = none
@@ -320,9 +356,18 @@ fn Fleet.wet(edit self, id: EquipmentId, flow: Blend, at: Moment) -> Breach? {
 
 fn note_breach(edit loads: Map<Text, LoadRecord>, blend: Blend) {
   claim are_same_loads(loads, old loads)
+  claim every position in 0..loads.size {
+    is_due = blend.breach is not none and blend.loads.has(LoadId(position))
+    is_breach_noted(loads.value_at(position), (old loads).value_at(position), is_due)
+  }
 
   breach = blend.breach else return
   for id in blend.loads {
+    invariant every position in 0..loads.size {
+      is_done = blend.loads.has(LoadId(position)) and not _rest.has(LoadId(position))
+      is_breach_noted(loads.value_at(position), (old loads).value_at(position), is_done)
+    }
+
     edit load = loads.value_at(Int(id))
     if load.breach is none { load.breach = breach }
   }
@@ -337,6 +382,15 @@ fn Fleet.mix(edit self, flow: Blend, into: EquipmentId, at: Moment) {
   claim are_same_loads(@loads, old @loads)
   claim (old @contacts).is_prefix_of(@contacts) and @contacts.size == old @contacts.size + 1
   claim @is_mixing(@contacts[old @contacts.size], into, at)
+  claim identical(@vessels[into].last_loads, was.last_loads)
+  claim (@vessels[into].contents.breach is not none)
+    == (was.contents.breach is not none
+      or flow.breach is not none
+      or @vessels[into].contents.is_mixed())
+  claim every position in 0..@loads.size {
+    is_due = @vessels[into].contents.breach is not none and @has_aboard(into, LoadId(position))
+    is_breach_noted(@loads.value_at(position), (old @loads).value_at(position), is_due)
+  }
 
   edit contents = @vessels[into].contents
   contents.loads.add_all(flow.loads)
@@ -360,6 +414,9 @@ fn Fleet.start_wash(edit self, equipment: Str, wash: Str, at: Moment) {
   claim succeeds == (old self).is_possible(:start_wash(equipment, wash))
   claim if fails { identical(self, old self) }
   claim if succeeds { @has_recorded(old self, :start_wash(equipment, wash), at) }
+  claim if succeeds {
+    @has_judged_pumping(old self, :start_wash(equipment, wash), at)
+  }
 
   id = @find(equipment)
   strength = rules.strength_of(@rules.washes, wash) else fail Refusal.unknown_wash(wash)
@@ -372,6 +429,7 @@ fn Fleet.end_wash(edit self, equipment: Str, at: Moment) {
   claim succeeds == (old self).is_possible(:end_wash(equipment))
   claim if fails { identical(self, old self) }
   claim if succeeds { @has_recorded(old self, :end_wash(equipment), at) }
+  claim if succeeds { @has_judged_pumping(old self, :end_wash(equipment), at) }
 
   id = @find(equipment)
   finished = @vessels[id].surface.end_wash(at) catch _ { fail Refusal.not_being_washed(equipment) }
@@ -396,6 +454,9 @@ fn Fleet.check_seal(edit self, equipment: Str, found: Text?, at: Moment) {
   claim succeeds == (old self).is_possible(:check_seal(equipment, found))
   claim if fails { identical(self, old self) }
   claim if succeeds { @has_recorded(old self, :check_seal(equipment, found), at) }
+  claim if succeeds {
+    @has_judged_pumping(old self, :check_seal(equipment, found), at)
+  }
 
   id = @find(equipment)
   if found is not none and found == @vessels[id].seal { return }

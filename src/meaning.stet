@@ -11,6 +11,7 @@ spec fn Fleet.has_recorded(self, before: Fleet, event: Event, at: Moment) -> Boo
     and @has_tracked_seals(before, event)
     and @has_left_residues(before, event)
     and @has_noted_contacts(before, event, at)
+    and @has_noted_last_loads(before, event)
     and if before.is_consistent() {
       @has_tracked_surfaces(before, event, at) and @is_consistent()
     }
@@ -225,6 +226,8 @@ spec fn Fleet.has_tracked_surfaces(self, before: Fleet, event: Event, at: Moment
 }
 
 spec fn Vessel.is_fit_for(self, flow: Blend, given: Rules, at: Moment) -> Bool {
+  opaque
+
   every product in flow.products {
     @surface.is_fit(given, product, at, @last_loads == flow.loads)
   }
@@ -233,6 +236,7 @@ spec fn Vessel.is_fit_for(self, flow: Blend, given: Rules, at: Moment) -> Bool {
 // Whether a flow has gone through this vessel since `before`.
 spec fn Vessel.has_carried(self, before: Vessel, flow: Blend, at: Moment) -> Bool {
   @seal is none
+    and (every load in @last_loads { flow.loads.has(load) })
     and if not flow.products.is_empty() {
       @surface.has_carried(before.surface, at)
         and every product in flow.products { @surface.has_fresh_residue(product) }

@@ -12,7 +12,9 @@ spec fn Fleet.is_exposed(self, failed: Set<LoadId>, load: LoadId) -> Bool {
 
 // True of a new fleet, and kept by each public method, so it's true of any fleet that a caller has.
 spec fn Fleet.is_sound(self) -> Bool {
-  @is_consistent() and every failed: Set<LoadId> { @has_traced_contents(failed) }
+  @is_consistent()
+    and @has_noticed_mixing()
+    and every failed: Set<LoadId> { @has_traced_contents(failed) }
 }
 
 // Whether each compartment that has a failed load aboard is contaminated.
@@ -89,6 +91,7 @@ spec fn Fleet.is_step_from(self, before: Fleet, event: Event, at: Moment) -> Boo
     and @rules == before.rules
     and identical(@ids, before.ids)
     and @has_recorded(before, event, at)
+    and @has_judged_pumping(before, event, at)
 }
 
 proof fn step_is_sound(before: Fleet, after: Fleet, event: Event, at: Moment) {

@@ -146,6 +146,11 @@ pub fn Surface.carry(edit self, product: Product, now: Moment) {
     }
   }
 
+  // A load can go through again whatever it was fit for.
+  claim every given: Rules {
+    if (old self).is_fit(given, product, now, true) { @is_fit(given, product, now, true) }
+  }
+
   strongest = @strongest_fresh_wash(now)
   for edit residue in @residues { residue.washed = max(residue.washed, strongest) }
   @residues.retain(residue => residue.product != product)
@@ -158,6 +163,13 @@ pub fn Surface.carry(edit self, product: Product, now: Moment) {
 pub fn Surface.carry_all(edit self, products: Set<Product>, now: Moment) {
   claim if not products.is_empty() { @has_carried(old self, now) }
   claim every product in products { @has_fresh_residue(product) }
+  claim every given: Rules {
+    every product in products {
+      if products.size == 1 and (old self).is_fit(given, product, now, true) {
+        @is_fit(given, product, now, true)
+      }
+    }
+  }
 
   for product in products {
     invariant if _rest.size() == products.size {
