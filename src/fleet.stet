@@ -47,6 +47,13 @@ pub type Fleet {
 
 pub fn Fleet.new(take rules: Rules) -> Fleet {
   claim result.rules == old rules and result.ledger.loaded == 0 and result.is_sound()
+  claim result.loads.is_empty() and result.failed.is_empty() and result.contacts.is_empty()
+  claim result.latest is none and every vessel in result.vessels {
+    vessel.surface.is_unknown()
+      and vessel.seal is none
+      and vessel.contents.breach is none
+      and vessel.contents.products.is_empty()
+  }
 
   var ids = Map<Text, EquipmentId>()
   for id, equipment in rules.equipment { ids[equipment.name] = id }

@@ -91,7 +91,16 @@ pub fn Fleet.status(self, now: Moment) -> Status {
     result.totals.loaded == @ledger.loaded
       and result.totals.delivered == @ledger.delivered
       and result.totals.discarded == @ledger.discarded
-      and every id in 0..@vessels.size { result.equipment[id].liters == @ledger.aboard[id] }
+  }
+
+  claim if succeeds {
+    result.equipment.size == @vessels.size and every id, listed in result.equipment {
+      listed.name == @rules.equipment[id].name
+        and listed.kind == @rules.equipment[id].kind
+        and listed.liters == @ledger.aboard[id]
+        and listed.seal == @vessels[id].seal
+        and (listed.contaminant is not none) == @is_contaminated(@failed, id)
+    }
   }
 
   // What's proved of the trace and of the advice holds of what's returned.

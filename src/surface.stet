@@ -29,6 +29,14 @@ pub data Need { wash: Strength, reason: Reason }
 
 pub fn Surface.new() -> Surface { Surface {} }
 
+// Whether the surface may have carried anything, and hasn't been washed.
+pub spec fn Surface.is_unknown(self) -> Bool {
+  @residues == [Residue { product: none, washed: no_wash }]
+    and @washes_since_load.is_empty()
+    and @in_date_until is none
+    and @washing is :idle
+}
+
 // Whether the surface is as dirty as `other` is, whatever wash may be running.
 pub spec fn Surface.is_as_dirty_as(self, other: Surface) -> Bool {
   @residues == other.residues
