@@ -232,3 +232,36 @@ test "the report gives each held load's causes, and everywhere that it went" {
     expect lines_about(printed, hold)[hold.causes.size..] == places
   }
 }
+
+test "the report calls just the usable compartments usable, and lists every wash that's needed" {
+  var trial = Trial.new(each(0..200))
+  for _ in 0..trial.rng.below(60) { trial.step() }
+
+  status = trial.fleet.status(trial.now)
+  lines = report.text(status).lines().map(line => Text(copy line))
+  for product in Product.all {
+    var usable = List<Text>()
+    for equipment in status.equipment {
+      (name, advice) = (equipment.name, equipment.advice[Int(product)])
+      if compartments.has(name) and advice.wash is none and not advice.must_empty {
+        usable.push(if trial.model.liters_in(name) > 0 { "{name} (top up)" } else { name })
+      }
+
+      steps = lines.filter_map(line => {
+        (step, rest) = (try line.strip_prefix("  {name}: ")).cut_text(" before ")
+        (loads, _) = (try rest).cut_text(" (")
+        if loads == "any load" or loads.contains(product.name) { Text(copy step) } else { none }
+      })
+
+      first_step: Text = if advice.must_empty { "empty it, then " } else { "" }
+      if advice.wash is some(wash) {
+        expect steps == ["{first_step}{wash.name}"]
+      } else {
+        expect steps.is_empty()
+      }
+    }
+
+    if usable.is_empty() { usable.push("none") }
+    expect lines.has("  {product.name}: {usable.join(", ")}")
+  }
+}

@@ -30,5 +30,12 @@ expect_text err 'line 1: the rules list no equipment named H9'
 expect_exit 2 "$PROGRAM" "$example/rules.txt" missing
 expect_text err 'no such file or folder'
 
+# A report that was lost mustn't look like one with nothing to hold.
+if [ -w /dev/full ]; then
+  expect_exit 3 sh -c '"$@" > /dev/full' sh "$PROGRAM" "$example/rules.txt" "$example/log.txt" \
+    --at 2027-01-04T12:00:00Z
+  expect_text err 'the output is incomplete'
+fi
+
 expect_exit 0 "$PROGRAM" --help
 expect_text out usage
