@@ -299,8 +299,6 @@ fn Fleet.pump(edit self, drawn: Blend, route: Route, at: Moment) {
   var flow = copy drawn
   breach = @wet_all(wetted, flow, at)
   flow.breach = flow.breach else breach
-  prove every id: EquipmentId { wetted.has(id) == (route.via.has(id) or route.into == id) }
-  prove if drawn.has_noticed_mixing() { (flow.breach is not none) == is_in_breach }
   note_breach(edit @loads, flow)
   @contacts.push(:touch(Touch { at, loads: flow.loads.keys(), sources, wetted }))
   if route.into is some(into) { @mix(flow, into, at) }

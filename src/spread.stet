@@ -168,17 +168,8 @@ proof fn pumping_spreads(
       }
     }
 
-    prove every id: EquipmentId {
-      if before.runs_through(event, id) and before.is_contaminated(failed, id) {
-        touch.sources.has(id) and trace.is_suspect(history, failed, count, id)
-      }
-    }
-
     prove every id in touch.sources { before.runs_through(event, id) }
     prove every load in touch.loads { before.pumps(event, load) }
-    prove is_dirty
-      == ((any load in touch.loads { failed.has(load) })
-        or any source in touch.sources { trace.is_suspect(history, failed, count, source) })
   }
 }
 

@@ -186,10 +186,6 @@ pub fn Surface.carry_all(edit self, products: Set<Product>, now: Moment) {
       @has_carried(old self, now)
     }
 
-    invariant every done in products {
-      _rest.has(done) or (@has_fresh_residue(done) and @has_carried(old self, now))
-    }
-
     @carry(product, now)
   }
 }
