@@ -26,6 +26,20 @@ test "each kind of event is read" {
   expect event("check C 0041") == :check_seal("C", "0041")
   expect event("check C broken") == :check_seal("C", none)
   expect event("lab A failed") == :lab("A", :failed)
+  expect event("lab A passed") == :lab("A", :passed)
+}
+
+// One that was dropped would never be traced.
+test "every pump and hose of every kind of pumping is read" {
+  via = List.filled_by(each(1..=6), number => Text("H{number}"))
+  ending: Text = "via {via.join(" ")}"
+  expect event("load A milk 9 into C {ending}")
+    == :load(Load { name: "A", product: :milk, liters: 9, into: "C", via })
+  expect event("transfer 9 from C into D {ending}")
+    == :transfer(Transfer { liters: 9, source: "C", into: "D", via })
+  expect event("deliver 9 from C to Mallow {ending}")
+    == :deliver(Delivery { liters: 9, source: "C", customer: "Mallow", via })
+  expect event("discard 9 from C {ending}") == :discard(Discard { liters: 9, source: "C", via })
 }
 
 test "times are compared by their offsets, even in the hour that October repeats" {

@@ -35,6 +35,20 @@ test "an earlier time shows what was known then, and says what it leaves out" wi
   })
 }
 
+test "--at gives the report of a log that ended then, wherever that falls" {
+  entries = example_log.utf8_lossy()
+    .lines()
+    .filter(line => line.starts_with("2027"))
+    .map(line => Text(copy line))
+  cutoff = log_file.parse_time(entries[each(0..entries.size)][..20]) - each(0us, 1us)
+  earlier = entries.filter(line => log_file.parse_time(line[..20]) <= cutoff)
+
+  (whole, later_entries) = replay(example_rules(), entries.join("\n"), cutoff)
+  (shortened, _) = replay(example_rules(), earlier.join("\n"), helpers.at("12:00"))
+  expect whole.status(cutoff) == shortened.status(cutoff)
+  expect later_entries == entries.size - earlier.size
+}
+
 test "without --at, washes are judged by the clock, and not by the last entry" with scenarios {
   with_tool(() => {
     for (age, usable) in [(47h, "T1-front"), (49h, "none")] {

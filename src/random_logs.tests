@@ -231,6 +231,11 @@ test "the report gives each held load's causes, and everywhere that it went" {
     if places.is_empty() { places.push("all discarded") }
     expect lines_about(printed, hold)[hold.causes.size..] == places
   }
+
+  for name in compartments {
+    liters = trial.model.liters_in(name)
+    expect printed.contains("\n  {name}: {liters} L of ") == (liters > 0)
+  }
 }
 
 test "the report calls just the usable compartments usable, and lists every wash that's needed" {
