@@ -51,6 +51,10 @@ pub fn Rules.separation(self, earlier: Product?, later: Product) -> Strength {
     result >= @after_failure and every row in @separations { result >= row[Int(later)] }
   }
 
+  claim if earlier is none {
+    result == @after_failure or any row in @separations { result == row[Int(later)] }
+  }
+
   if earlier is some(known) { return @separations[Int(known)][Int(later)] }
 
   var strongest = @after_failure
