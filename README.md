@@ -82,25 +82,44 @@ such loads and deliveries took 7 s and 3 GB.
 
 ## What's proved, and what's only tested
 
-Proved, for every input:
-- Liters loaded equal liters delivered, discarded and still aboard.
-- Given the record of what touched what, a load is held if it went through equipment that a failed
-  load had wetted and that wasn't washed out in between, or through a chain of such equipment. The
-  trace marks nothing that a failed load or a broken seal didn't reach.
-- A wash that's aborted, started again, too short or pumped through removes no residue, and doesn't
-  count as a wash in date.
-- Equipment is called fit for a new load only if a wash is in date, none is running, it isn't
-  contaminated, and the table's wash has followed each residue on record.
-- Where residue or a lapsed wash makes equipment unfit, the wash that's named makes it fit, and no
-  weaker one does. That's as of the time of the status.
-- A refused entry changes nothing.
+Proved, for any rules and any entries given to `Fleet.record`, as far as what `Fleet.status` returns:
+- Liters loaded equal liters delivered, discarded and still aboard. An entry moves just its own
+  liters, from and to just the compartments that it names.
+- An entry is refused only if it can't have happened, and then it changes nothing. All others are
+  accepted.
+- Pumping a failed load, or pumping from or through contaminated equipment, contaminates every pump,
+  hose and compartment that the pumping wets. A broken seal contaminates its own equipment. Nothing
+  else does, and it makes no difference how late the lab result comes.
+- Only a wash that's adequate after a failure, and ran in full, ends a contamination.
+- A load is held if it failed, met contamination, was pumped through or into unfit equipment, or was
+  mixed with another product. So is one that's mixed with liquid that had either of the last two
+  faults. What's discarded puts no hold on the rest. No other load is held, and no hold is lifted.
+- A hold gives the right kinds of cause, every delivery that had some of the load, and just the
+  compartments that have some now.
+- A pumping leaves its residue on all that it wets, and takes off the seals of all that it uses. No
+  residue is forgotten, or counted as washed by a wash that had lapsed.
+- A wash that's aborted, started again, too short, pumped through or found with a broken seal
+  removes no residue, and doesn't count as a wash in date.
+- Equipment is called fit for a new load just if a wash is in date, none is running, it isn't
+  contaminated, and the table's wash has followed each residue on record. A compartment may be
+  topped up just if it's fit, and holds no other product and no held load.
+- The wash that's named is the weakest that deals with the residues on record and leaves a wash in
+  date, or the one for a failure if the equipment is contaminated and that's stronger. That's as of
+  the time of the status.
 
-Only tested:
-- That each entry is turned into the right liters, residues and record of what touched what. This
-  includes which washes count as washing out a failure, seals, a load that uses its own hose again,
-  holds for a skipped wash, and the wash that's named for contaminated equipment. These are
-  compared with a separate, plain model on random logs and tables.
+The proofs are about calls that return, so they don't rule out a panic. src/meaning.stet,
+src/breaches.stet and src/spread.stet say exactly what an entry does.
+
+Only tested, against a separate, plain model on random logs and tables:
+- That no residue stays on record once a wash has dealt with it, or counts against the load that
+  left it. A slip there would ask for a needless wash, or hold a good load.
+- The details of a cause: which failed load, seal or skipped wash it names, where and when. Also the
+  reason that's given for a wash, and the loads that are listed as aboard each compartment.
+- That the report prints the status in full. Only one step of that is proved: the lines that are
+  made for a hold leave out no cause or delivery.
+
+Only tested, in other ways:
 - That doing as the status advises never gets a new load held.
-- Reading the two files, `--at`, and the report's wording.
+- Reading the two files, `--at`, which refusal is given, and the report's wording.
 
 Rules that a caller builds by hand are checked at run time, and inconsistent ones cause a panic.

@@ -1,5 +1,5 @@
 // The library's entry point. Make a Fleet from the rules, record the log's entries in order, and
-// ask for its `status`.
+// ask for its `status`. The parts other than status.stet only hold the terms and proofs of claims.
 part breaches, meaning, spread, status
 
 import ./events { Delivery, Discard, Entry, Event, Load, Refusal, Transfer }
@@ -70,6 +70,8 @@ pub fn Fleet.record(edit self, entry: Entry) {
   claim succeeds == (is_in_order and (old self).is_possible(entry.event))
   claim if fails { identical(self, old self) }
   claim if succeeds { @latest == entry.at and @rules == old @rules }
+
+  // These are spelled out in meaning.stet, breaches.stet and spread.stet.
   claim if succeeds { @has_recorded(old self, entry.event, entry.at) }
   claim if succeeds { @has_judged_pumping(old self, entry.event, entry.at) }
   claim if succeeds and (old self).is_sound() { @has_spread(old self, entry.event, entry.at) }

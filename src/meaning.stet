@@ -1,5 +1,5 @@
 // What an entry means for a fleet, in the words of `Fleet.record`'s claims. None of this runs, and
-// it shares nothing with the code that it judges. `before` is the fleet before the entry.
+// it calls none of the code that it judges. `before` is the fleet before the entry.
 part of fleet
 
 // Whether an event had all of its effects, and no others.
@@ -145,15 +145,6 @@ spec fn Fleet.has_noted_failure(self, before: Fleet, event: Event) -> Bool {
   }
 }
 
-// Whether two lists of loads differ in nothing but their breaches.
-spec fn are_same_loads(loads: Map<Text, LoadRecord>, before: Map<Text, LoadRecord>) -> Bool {
-  loads.size == before.size and every position in 0..loads.size {
-    loads.key_at(position) == before.key_at(position)
-      and loads.value_at(position).product == before.value_at(position).product
-      and loads.value_at(position).deliveries == before.value_at(position).deliveries
-  }
-}
-
 // Whether this event, coming next, is a check that doesn't find the seal on record.
 spec fn Fleet.finds_seal_broken(self, event: Event, id: Int) -> Bool {
   event is :check_seal(name, found)
@@ -225,45 +216,6 @@ spec fn Fleet.has_tracked_surfaces(self, before: Fleet, event: Event, at: Moment
   }
 }
 
-spec fn Vessel.is_fit_for(self, flow: Blend, given: Rules, at: Moment) -> Bool {
-  opaque
-
-  every product in flow.products {
-    @surface.is_fit(given, product, at, @last_loads == flow.loads)
-  }
-}
-
-// Whether a flow has gone through this vessel since `before`.
-spec fn Vessel.has_carried(self, before: Vessel, flow: Blend, at: Moment) -> Bool {
-  @seal is none
-    and (every load in @last_loads { flow.loads.has(load) })
-    and if not flow.products.is_empty() {
-      @surface.has_carried(before.surface, at)
-        and every product in flow.products { @surface.has_fresh_residue(product) }
-    }
-}
-
-// Whether a flow has gone through these vessels since `before`, and through no others.
-spec fn Fleet.has_wetted(self, before: Fleet, ids: [EquipmentId], flow: Blend, at: Moment) -> Bool {
-  @vessels.size == before.vessels.size and every id, was in before.vessels {
-    if ids.has(id) {
-      @vessels[id].has_carried(was, flow, at) and identical(@vessels[id].contents, was.contents)
-    } else {
-      identical(@vessels[id], was)
-    }
-  }
-}
-
-spec fn Blend.is_mix_of(self, first: Blend, second: Blend) -> Bool {
-  (every id: LoadId {
-    @loads.has(id) == (first.loads.has(id) or second.loads.has(id))
-  })
-    and (every product: Product {
-      @products.has(product) == (first.products.has(product) or second.products.has(product))
-    })
-    and (second.is_empty() or not @is_empty())
-}
-
 // Whether this event, coming next, ends a wash that ran in full and is adequate after a failure.
 spec fn Fleet.washes_out(self, event: Event, at: Moment, id: Int) -> Bool {
   event is :end_wash(name)
@@ -320,4 +272,54 @@ spec fn Fleet.is_mixing(self, contact: Contact, id: EquipmentId, at: Moment) -> 
     and touch.sources == [id]
     and touch.wetted == [id]
     and every load: LoadId { touch.loads.has(load) == @has_aboard(id, load) }
+}
+
+// The terms below are only for the claims of `record`'s helpers.
+
+// Whether two lists of loads differ in nothing but their breaches.
+spec fn are_same_loads(loads: Map<Text, LoadRecord>, before: Map<Text, LoadRecord>) -> Bool {
+  loads.size == before.size and every position in 0..loads.size {
+    loads.key_at(position) == before.key_at(position)
+      and loads.value_at(position).product == before.value_at(position).product
+      and loads.value_at(position).deliveries == before.value_at(position).deliveries
+  }
+}
+
+spec fn Vessel.is_fit_for(self, flow: Blend, given: Rules, at: Moment) -> Bool {
+  opaque
+
+  every product in flow.products {
+    @surface.is_fit(given, product, at, @last_loads == flow.loads)
+  }
+}
+
+// Whether a flow has gone through this vessel since `before`.
+spec fn Vessel.has_carried(self, before: Vessel, flow: Blend, at: Moment) -> Bool {
+  @seal is none
+    and (every load in @last_loads { flow.loads.has(load) })
+    and if not flow.products.is_empty() {
+      @surface.has_carried(before.surface, at)
+        and every product in flow.products { @surface.has_fresh_residue(product) }
+    }
+}
+
+// Whether a flow has gone through these vessels since `before`, and through no others.
+spec fn Fleet.has_wetted(self, before: Fleet, ids: [EquipmentId], flow: Blend, at: Moment) -> Bool {
+  @vessels.size == before.vessels.size and every id, was in before.vessels {
+    if ids.has(id) {
+      @vessels[id].has_carried(was, flow, at) and identical(@vessels[id].contents, was.contents)
+    } else {
+      identical(@vessels[id], was)
+    }
+  }
+}
+
+spec fn Blend.is_mix_of(self, first: Blend, second: Blend) -> Bool {
+  (every id: LoadId {
+    @loads.has(id) == (first.loads.has(id) or second.loads.has(id))
+  })
+    and (every product: Product {
+      @products.has(product) == (first.products.has(product) or second.products.has(product))
+    })
+    and (second.is_empty() or not @is_empty())
 }
