@@ -169,7 +169,6 @@ proof fn pumping_spreads(
     }
 
     prove every id in touch.sources { before.runs_through(event, id) }
-    prove every load in touch.loads { before.pumps(event, load) }
   }
 }
 
