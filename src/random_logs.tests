@@ -157,6 +157,7 @@ fn Trial.expect_advice(self, name: Str, advice: Advice, verdict: Verdict) {
 }
 
 test "the fleet agrees with the model after each entry" {
+  set_time_limit(120s)
   var trial = Trial.new(each(0..600))
   for _ in 0..60 {
     trial.step()
