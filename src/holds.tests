@@ -61,6 +61,16 @@ test "only an adequate wash that runs in full stops a failure" {
   ) == ["Bad", "Next"]
 }
 
+test "no-break spaces can't hide a hose in a customer's name" {
+  expect held("""
+    06:00 load Bad milk 100 into T1-front
+    07:00 deliver 100 from T1-front to Mallow\u{a0}via\u{a0}H1
+    08:00 load Next milk 100 into T1-rear via H1
+    09:00 lab Bad failed
+    """)
+    == ["Bad", "Next"]
+}
+
 test "a later pass lifts no hold" {
   expect held("06:00 load A milk 1 into T1-front\n07:00 lab A failed\n08:00 lab A passed") == ["A"]
 }

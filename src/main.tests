@@ -70,6 +70,14 @@ test "a mistyped date can't hide a failed result" with scenarios {
   })
 }
 
+test "a comment that ends in a carriage return can't hide a failed result" with scenarios {
+  with_tool(() => {
+    line_end = each("\n", "delivered.\n")
+    write_file("log", example_log.utf8_lossy().replace(line_end, line_end.replace("\n", "\r")))
+    expect run_command(at_noon) == CommandResult { stdout: example_report.utf8_lossy() }
+  })
+}
+
 test "files that are missing or wrong are reported" with scenarios {
   with_tool(() => {
     expect run_command("rules x") == refusal(2, `"x": no such file or folder`)
