@@ -56,3 +56,4 @@
 - `--at` leaves out later entries, even lab results, and says how many. They still have to be valid.
   Without it, an entry that's dated in the future is refused.
 - Reports give times in UTC.
+- In both files, any of Unicode's line breaks ends a line, and any of its spaces ends a word.

@@ -1,4 +1,5 @@
 // What the rules file and the log have in common: lines of words, and mistakes in them.
+import unicode
 
 // `line` is counted from 1, and is none if the mistake is in no one line.
 pub data Mistake { line: Int?, message: Text }
@@ -14,9 +15,19 @@ pub data BadLine { message: Text }
 // Passes on each line's number and words, skipping blank lines and comments. Only a whole line can
 // be a comment, so that a name such as #2 can't hide the hoses that follow it.
 pub fn each_line(text: Str, handle: fn(Int, [Str]) fails BadLine) {
-  for index, line in text.trim_prefix("\u{feff}").lines() {
-    words = line.words().list()
-    if words.is_empty() or words[0].starts_with("#") { continue }
-    handle(index + 1, words) catch e { fail Mistake { line: index + 1, message: e.message } }
+  var number = 0
+  for piece in text.lines() {
+    for line in unicode.split_where(piece, is_rare_line_break) {
+      number += 1
+      words = unicode.words(line)
+      if words.is_empty() or words[0].starts_with("#") { continue }
+      handle(number, words) catch e { fail Mistake { line: number, message: e.message } }
+    }
   }
+}
+
+// `Str.lines` only knows LF and CR LF. These may show as the end of a line too, so a comment
+// mustn't run on past one.
+fn is_rare_line_break(char: Char) -> Bool {
+  char is '\r' | '\u{b}' | '\u{c}' | '\u{85}' | '\u{2028}' | '\u{2029}'
 }
