@@ -1,4 +1,5 @@
 // What equipment may carry next, and which wash would make it fit.
+import ./events { Entry }
 import ./fleet { Advice, EquipmentStatus, Fleet, RequiredWash, Status }
 import ./helpers { at, example_rules, fleet_after, status_after }
 
@@ -59,4 +60,16 @@ test "a wash that has lapsed doesn't bring a failure back" {
     """)
   expect steps(fleet.status(at("08:00") + 47h), "H1") == ["-", "-", "-", "-"]
   expect steps(fleet.status(at("08:00") + 48h), "H1") == ["rinse", "caustic", "rinse", "rinse"]
+}
+
+test "the wash that's named allows for an earlier one that will lapse while it runs" {
+  var fleet = fleet_after("""
+    06:00 load W whey 100 into T1-front via H1
+    07:00 wash H1 start caustic
+    07:20 wash H1 end
+    """)
+  lapse = at("07:20") + 24h
+  fleet.record(Entry { at: lapse - 10m, event: :start_wash("H1", "rinse") })
+  expect steps(fleet.status(lapse - 6m), "H1") == ["rinse", "full", "rinse", "rinse"]
+  expect steps(fleet.status(lapse - 5m), "H1") == ["caustic", "full", "caustic", "rinse"]
 }
