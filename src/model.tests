@@ -121,7 +121,7 @@ fn Model.is_washed_since(self, name: Str, first: Int, strength: Int, now: Moment
 }
 
 // Something that makes equipment unfit, and the weakest wash that would mend it.
-data Fault { strength: Int, reason: Reason }
+pub data Fault { strength: Int, reason: Reason }
 
 fn Model.faults(self, name: Str, product: Product, loads: Set<Text>, now: Moment) -> List<Fault> {
   var faults = List<Fault>()
@@ -167,6 +167,18 @@ fn Model.cures(self, faults: [Fault]) -> List<RequiredWash> {
     })
 }
 
+// The faults that would be left at the end of this wash, if it were started now.
+pub fn Model.faults_left(
+  self,
+  name: Str,
+  product: Product,
+  strength: Int,
+  now: Moment,
+) -> List<Fault> {
+  end = now + @rules.washes[strength - 1].takes
+  @faults(name, product, Set(), end).filter(fault => fault.strength > strength)
+}
+
 // The wash that a new load needs, with each reason that's true. It's empty if none is needed.
 pub fn Model.washes_needed(
   self,
@@ -182,7 +194,14 @@ pub fn Model.washes_needed(
     faults.push(Fault { strength: @rules.after_failure, reason: :contaminated })
   }
 
-  @cures(faults)
+  // A wash that would leave a fault gives way to the next one up, because of that fault.
+  var strength = faults.map(fault => fault.strength).max() else return []
+  while @faults_left(name, product, strength, now) is [_, ..] {
+    faults = @faults_left(name, product, strength, now)
+    strength += 1
+  }
+
+  @cures(faults).map(cure => RequiredWash { ..cure, name: @rules.washes[strength - 1].name })
 }
 
 fn Model.is_one_of(self, name: Str, kinds: [Kind]) -> Bool {

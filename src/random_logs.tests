@@ -173,6 +173,32 @@ fn Trial.would_hold(self, compartment: Str, product: Product) -> Bool {
   fleet.status(@now).holds.any(hold => hold.load == "Next")
 }
 
+// Does as the status says, straight away, and then tries each other wash in place of its one.
+fn Trial.expect_advice_works(self, product: Product) {
+  for equipment in @fleet.status(@now).equipment[..compartments.size] {
+    var emptied = copy self
+    (name, advice) = (equipment.name, equipment.advice[Int(product)])
+    if advice.must_empty {
+      emptied.add(:discard(Discard { liters: equipment.liters, source: name }))
+    }
+
+    expect emptied.would_hold(name, product) == (advice.wash is not none)
+
+    advised = @rules.washes.find_where(wash => wash.name == advice.wash?.name) else continue
+    for index, wash in @rules.washes {
+      var washed = copy emptied
+      washed.add(:start_wash(name, wash.name))
+      washed.now += wash.takes
+      washed.add(:end_wash(name))
+
+      // A stronger wash will do too, unless it takes so long that an even stronger one lapses.
+      is_too_slow =
+        index > advised and not @model.faults_left(name, product, index + 1, @now).is_empty()
+      expect washed.would_hold(name, product) == (index < advised or is_too_slow)
+    }
+  }
+}
+
 test "doing as advised never gets a load held, and a weaker wash does" (
   seed: Int,
   steps: StepCount,
@@ -180,26 +206,22 @@ test "doing as advised never gets a load held, and a weaker wash does" (
 ) {
   var trial = Trial.new(seed)
   for _ in 0..steps { trial.step() }
+  trial.expect_advice_works(product)
+}
 
-  for equipment in trial.fleet.status(trial.now + 45m).equipment[..compartments.size] {
-    var emptied = copy trial
-    (name, advice) = (equipment.name, equipment.advice[Int(product)])
-    if advice.must_empty {
-      emptied.add(:discard(Discard { liters: equipment.liters, source: name }))
-    }
+test "advice is right just before a wash lapses, even with another running or a seal broken" {
+  var trial = Trial.new(each(0..600))
+  for _ in 0..trial.rng.below(30) { trial.step() }
 
-    var unwashed = copy emptied
-    unwashed.now += 45m
-    expect unwashed.would_hold(name, product) == (advice.wash is not none)
+  (name, wash) = (trial.pick(compartments), trial.pick(copy trial.rules.washes))
+  liters = trial.model.liters_in(name)
+  if liters > 0 { trial.add(:discard(Discard { liters, source: name })) }
+  trial.wash(name, wash.name)
+  trial.now += wash.lasts - 5m * trial.rng.below(10)
+  trial.add(trial.pick<Event>([:start_wash(name, "rinse"), :check_seal(name, none)]))
 
-    advised = advice.wash?.name else continue
-    for index, wash in trial.rules.washes {
-      var washed = copy emptied
-      washed.wash(name, wash.name)
-      is_weaker = trial.rules.washes[index + 1..].any(stronger => stronger.name == advised)
-      expect washed.would_hold(name, product) == is_weaker
-    }
-  }
+  for product in Product.all { trial.expect_advice_works(product) }
+  trial.expect_agreement()
 }
 
 // The lines below a load's heading in a report, without their indent.

@@ -133,6 +133,19 @@ fn Fleet.equipment_status(self, id: EquipmentId, traced: Trace, now: Moment) -> 
   }
 }
 
+// Whether a wash that's started now would end any contamination, and leave the surface fit.
+spec fn Fleet.is_cured_by(
+  self,
+  id: EquipmentId,
+  product: Product,
+  traced: Trace,
+  strength: Int,
+  now: Moment,
+) -> Bool {
+  @vessels[id].surface.is_cured_by(@rules, product, strength, now)
+    and if traced.suspects.has(id) { strength >= @rules.after_failure }
+}
+
 fn Fleet.advice(self, id: EquipmentId, product: Product, traced: Trace, now: Moment) -> Advice {
   spec vessel = @vessels[id]
   spec is_clean = not traced.suspects.has(id) and vessel.surface.is_fit(@rules, product, now, false)
@@ -146,11 +159,13 @@ fn Fleet.advice(self, id: EquipmentId, product: Product, traced: Trace, now: Mom
         or ((every aboard in vessel.contents.products { aboard == product })
           and every load in vessel.contents.loads { not @has_cause(load, traced) })))
 
-  // The wash is the weakest that both clears any contamination and makes the surface fit.
+  // The wash makes the equipment fit if it's started now, and no weaker one would.
   claim if result.wash is some(wash) {
-    for_surface = vessel.surface.need(@rules, product, now)?.wash else rules.no_wash
-    for_failure = if traced.suspects.has(id) { @rules.after_failure } else { rules.no_wash }
-    wash.name == @rules.washes[max(for_surface, for_failure) - 1].name
+    any strength in 1..=@rules.washes.size {
+      wash.name == @rules.washes[strength - 1].name
+        and @is_cured_by(id, product, traced, strength, now)
+        and every weaker in 1..strength { not @is_cured_by(id, product, traced, weaker, now) }
+    }
   }
 
   contents = @vessels[id].contents

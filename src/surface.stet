@@ -231,6 +231,18 @@ pub spec fn Surface.is_fit(
     }
 }
 
+// Whether a wash that's started now would leave no wash owed when it ends.
+pub spec fn Surface.is_cured_by(
+  self,
+  rules: Rules,
+  product: Product,
+  strength: Int,
+  now: Moment,
+) -> Bool {
+  rules.washes.get(strength - 1) is some(wash)
+    and every residue in @residues { @owed(rules, residue, product, now + wash.takes) <= strength }
+}
+
 // Returns none if the surface is fit for the product. `is_same_load` says that the load is the one
 // that was in it last, which the table doesn't ask to be separated from itself.
 pub fn Surface.need(
@@ -285,4 +297,24 @@ pub fn needed_wash_is_right(
   _ = surface.end_wash(end)
 
   (surface.need(rules, product, end) is none) == (tried >= need.wash)
+}
+
+// For proofs only: running a wash makes a surface fit just if `is_cured_by` says that it would.
+pub fn cure_is_right(
+  take surface: Surface,
+  rules: Rules,
+  product: Product,
+  tried: Strength,
+  start: Moment,
+  end: Moment,
+) -> Bool {
+  require weakest_wash <= tried <= rules.washes.size
+  require end - start == rules.wash(tried).takes, end == start + rules.wash(tried).takes
+  require end < end + rules.wash(tried).lasts
+
+  claim succeeds and result == (old surface).is_cured_by(rules, product, tried, start)
+
+  surface.start_wash(tried, rules.wash(tried), start)
+  _ = surface.end_wash(end)
+  surface.need(rules, product, end) is none
 }
