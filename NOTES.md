@@ -25,7 +25,7 @@
 3. An interrupted wash clears nothing.
 4. Nothing is called fit for a product unless the table's wash separates that product from every
    earlier load, and a wash is in date.
-5. The wash that I'm told to run makes the equipment fit, and no weaker one would.
+5. The wash that I'm told to run makes the equipment fit if I run it at once, and no weaker one would.
 6. No load is held without a cause.
 7. An entry that can't have happened is refused, and changes nothing.
 

@@ -103,9 +103,8 @@ Proved, for any rules and any entries given to `Fleet.record`, as far as what `F
 - Equipment is called fit for a new load just if a wash is in date, none is running, it isn't
   contaminated, and the table's wash has followed each residue on record. A compartment may be
   topped up just if it's fit, and holds no other product and no held load.
-- The wash that's named is the weakest that deals with the residues on record and leaves a wash in
-  date, or the one for a failure if the equipment is contaminated and that's stronger. That's as of
-  the time of the status.
+- The wash that's named makes the equipment fit, and no weaker one would. That's if it starts at the
+  time of the status and runs for just the time that it takes, since an earlier wash may lapse later.
 
 The proofs are about calls that return, so they don't rule out a panic. src/meaning.stet,
 src/breaches.stet and src/spread.stet say exactly what an entry does.

@@ -174,13 +174,14 @@ fn Fleet.advice(self, id: EquipmentId, product: Product, traced: Trace, now: Mom
     need = Need { wash: @rules.after_failure, reason: :contaminated }
   }
 
+  cure = need.map(least => @vessels[id].surface.cure(@rules, product, least, now))
   may_top_up = need is none
     and contents.products.all(aboard => aboard == product)
     and contents.loads.all(load => @causes(load, traced).is_empty())
   Advice {
     product,
     must_empty: not contents.loads.is_empty() and not may_top_up,
-    wash: need.map(needed => @required_wash(needed)),
+    wash: cure.map(needed => @required_wash(needed)),
   }
 }
 

@@ -277,6 +277,23 @@ pub fn Surface.need(
   Need { wash: weakest_wash, reason: :no_wash_in_date }
 }
 
+// A wash takes time, and an earlier one may lapse while it runs. Returns the weakest wash, from
+// `least` up, that would make the surface fit if it were started now.
+pub fn Surface.cure(self, rules: Rules, product: Product, least: Need, now: Moment) -> Need {
+  require weakest_wash <= least.wash <= rules.washes.size
+
+  claim least.wash <= result.wash <= rules.washes.size
+  claim @is_cured_by(rules, product, result.wash, now)
+  claim every weaker in least.wash..result.wash { not @is_cured_by(rules, product, weaker, now) }
+
+  var tried = least
+  loop {
+    at_end = @need(rules, product, now + rules.wash(tried.wash).takes) else return tried
+    if at_end.wash <= tried.wash { return tried }
+    tried = Need { wash: tried.wash + 1, reason: at_end.reason }
+  }
+}
+
 // For proofs only: once a wash has run in full, a surface that needed one is fit if that wash was
 // as strong as the one that it needed, and not otherwise.
 pub fn needed_wash_is_right(
