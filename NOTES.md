@@ -34,6 +34,7 @@
 - The table applies to every earlier load, and not just the last one.
 - It applies to topping up too: if cream after cream needs a rinse, cream can't be topped up.
 - A load needn't be separated from itself, so it can leave through the pump that it came in by.
+  That's only if the pump was fit for it, and nothing else has used it since.
 - Equipment with unknown earlier loads needs the strongest wash that any load or a failure could.
 - A wash lapses at exactly its end plus the time that it `lasts`.
 - A wash is interrupted by an abort, another start, pumping or a broken seal, or by ending early.

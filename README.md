@@ -98,6 +98,7 @@ Proved, for any rules and any entries given to `Fleet.record`, as far as what `F
   compartments that have some now.
 - A pumping leaves its residue on all that it wets, and takes off the seals of all that it uses. No
   residue is forgotten, or counted as washed by a wash that had lapsed.
+- A load is let off its own residue only. Flushing equipment with it doesn't stand in for a wash.
 - A wash that's aborted, started again, too short, pumped through or found with a broken seal
   removes no residue, and doesn't count as a wash in date.
 - Equipment is called fit for a new load just if a wash is in date, none is running, it isn't
@@ -111,7 +112,7 @@ src/breaches.stet and src/spread.stet say exactly what an entry does.
 
 Only tested, against a separate, plain model on random logs and tables:
 - That no residue stays on record once a wash has dealt with it, or counts against the load that
-  left it. A slip there would ask for a needless wash, or hold a good load.
+  left it in fit equipment. A slip there would ask for a needless wash, or hold a good load.
 - The details of a cause: which failed load, seal or skipped wash it names, where and when. Also the
   reason that's given for a wash, and the loads that are listed as aboard each compartment.
 - That the report prints the status in full. Only one step of that is proved: the lines that are

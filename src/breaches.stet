@@ -88,6 +88,36 @@ spec fn Fleet.has_noted_last_loads(self, before: Fleet, event: Event) -> Bool {
   }
 }
 
+// A vessel's last loads are let off the residue of their own product. Whether they're only counted
+// as such if it was fit for them, or the table asks for no wash there anyway, so that flushing it
+// with a load never stands in for a wash.
+spec fn Fleet.has_excused_no_flush(self, before: Fleet, event: Event, at: Moment) -> Bool {
+  opaque
+
+  every id, vessel in @vessels {
+    if before.wets(event, id) and not vessel.last_loads.is_empty() {
+      before.is_fit_for(event, at, id) or every product: Product {
+        if before.pumps_product(event, product) { before.rules.lets_repeat(product) }
+      }
+    }
+  }
+}
+
+// The same for one vessel, once the flow has been drawn.
+spec fn Vessel.has_excused_no_flush(
+  self,
+  before: Vessel,
+  flow: Blend,
+  given: Rules,
+  at: Moment,
+) -> Bool {
+  opaque
+
+  @last_loads.is_empty()
+    or before.is_fit_for(flow, given, at)
+    or every product in flow.products { given.lets_repeat(product) }
+}
+
 // Whether a load has kept its breach, or else has one just if `is_due`.
 spec fn is_breach_noted(record: LoadRecord, was: LoadRecord, is_due: Bool) -> Bool {
   if was.breach is none {
@@ -165,6 +195,31 @@ proof fn breach_is_judged_alike(
 
   prove every id, vessel in drawn.vessels {
     vessel.is_fit_for(flow, drawn.rules, at) == before.is_fit_for(event, at, id)
+  }
+}
+
+proof fn flush_is_judged_alike(before: Fleet, after: Fleet, event: Event, flow: Blend, at: Moment) {
+  require after.vessels.size == before.vessels.size
+  require every load: LoadId { flow.loads.has(load) == before.pumps(event, load) }
+  require every product: Product {
+    flow.products.has(product) == before.pumps_product(event, product)
+  }
+
+  require every id, was in before.vessels {
+    if before.wets(event, id) {
+      after.vessels[id].has_excused_no_flush(was, flow, before.rules, at)
+    }
+  }
+
+  claim after.has_excused_no_flush(before, event, at)
+
+  prove every vessel in before.vessels {
+    (vessel.last_loads == flow.loads)
+      == every load: LoadId { vessel.last_loads.has(load) == before.pumps(event, load) }
+  }
+
+  prove every id, vessel in before.vessels {
+    vessel.is_fit_for(flow, before.rules, at) == before.is_fit_for(event, at, id)
   }
 }
 

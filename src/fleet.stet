@@ -74,6 +74,7 @@ pub fn Fleet.record(edit self, entry: Entry) {
   // These are spelled out in meaning.stet, breaches.stet and spread.stet.
   claim if succeeds { @has_recorded(old self, entry.event, entry.at) }
   claim if succeeds { @has_judged_pumping(old self, entry.event, entry.at) }
+  claim if succeeds { @has_excused_no_flush(old self, entry.event, entry.at) }
   claim if succeeds and (old self).is_sound() { @has_spread(old self, entry.event, entry.at) }
 
   Entry { at, event } = entry
@@ -140,6 +141,7 @@ fn Fleet.load(edit self, load: Load, at: Moment) {
   claim if fails { identical(self, old self) }
   claim if succeeds { @has_recorded(old self, :load(load), at) }
   claim if succeeds { @has_judged_pumping(old self, :load(load), at) }
+  claim if succeeds { @has_excused_no_flush(old self, :load(load), at) }
 
   (into, via) = (@find_compartment(load.into), @find_pumps_and_hoses(load.via))
   if @loads.get(load.name) is some(known) and known.product != load.product {
@@ -152,6 +154,7 @@ fn Fleet.load(edit self, load: Load, at: Moment) {
   route = Route { via, into }
   proof breach_is_judged_alike(old self, self, :load(load), flow, route, at)
   @pump(flow, route, at)
+  proof flush_is_judged_alike(old self, self, :load(load), flow, at)
 }
 
 fn Fleet.transfer(edit self, transfer: Transfer, at: Moment) {
@@ -159,6 +162,7 @@ fn Fleet.transfer(edit self, transfer: Transfer, at: Moment) {
   claim if fails { identical(self, old self) }
   claim if succeeds { @has_recorded(old self, :transfer(transfer), at) }
   claim if succeeds { @has_judged_pumping(old self, :transfer(transfer), at) }
+  claim if succeeds { @has_excused_no_flush(old self, :transfer(transfer), at) }
 
   (source, into) = (@find_compartment(transfer.source), @find_compartment(transfer.into))
   via = @find_pumps_and_hoses(transfer.via)
@@ -167,6 +171,7 @@ fn Fleet.transfer(edit self, transfer: Transfer, at: Moment) {
   (flow, route) = (@draw(source), Route { source, via, into })
   proof breach_is_judged_alike(old self, self, :transfer(transfer), flow, route, at)
   @pump(flow, route, at)
+  proof flush_is_judged_alike(old self, self, :transfer(transfer), flow, at)
 }
 
 fn Fleet.deliver(edit self, delivery: Delivery, at: Moment) {
@@ -174,6 +179,7 @@ fn Fleet.deliver(edit self, delivery: Delivery, at: Moment) {
   claim if fails { identical(self, old self) }
   claim if succeeds { @has_recorded(old self, :deliver(delivery), at) }
   claim if succeeds { @has_judged_pumping(old self, :deliver(delivery), at) }
+  claim if succeeds { @has_excused_no_flush(old self, :deliver(delivery), at) }
 
   (source, via) = (@find_compartment(delivery.source), @find_pumps_and_hoses(delivery.via))
   @ledger.deliver(source, delivery.liters) catch e { fail refusal_for(e, delivery.source) }
@@ -181,6 +187,7 @@ fn Fleet.deliver(edit self, delivery: Delivery, at: Moment) {
   note_delivery(edit @loads, flow, Delivered { customer: delivery.customer, at })
   proof breach_is_judged_alike(old self, self, :deliver(delivery), flow, route, at)
   @pump(flow, route, at)
+  proof flush_is_judged_alike(old self, self, :deliver(delivery), flow, at)
 }
 
 fn note_delivery(edit loads: Map<Text, LoadRecord>, blend: Blend, delivery: Delivered) {
@@ -210,11 +217,13 @@ fn Fleet.discard(edit self, discard: Discard, at: Moment) {
   claim if fails { identical(self, old self) }
   claim if succeeds { @has_recorded(old self, :discard(discard), at) }
   claim if succeeds { @has_judged_pumping(old self, :discard(discard), at) }
+  claim if succeeds { @has_excused_no_flush(old self, :discard(discard), at) }
 
   (source, via) = (@find_compartment(discard.source), @find_pumps_and_hoses(discard.via))
   @ledger.discard(source, discard.liters) catch e { fail refusal_for(e, discard.source) }
   flow = @draw(source)
   _ = @wet_all(via, flow, at)
+  proof flush_is_judged_alike(old self, self, :discard(discard), flow, at)
 
   // What's thrown away still soils the hoses. But it's no longer part of any load, so a dirty
   // drain hose doesn't put a hold on the rest.
@@ -264,6 +273,12 @@ fn Fleet.pump(edit self, drawn: Blend, route: Route, at: Moment) {
     }
   }
 
+  claim every id, was in old @vessels {
+    if route.via.has(id) or route.into == id {
+      @vessels[id].has_excused_no_flush(was, drawn, @rules, at)
+    }
+  }
+
   claim (old @contacts).is_prefix_of(@contacts)
   claim @contacts.size == old @contacts.size + if route.into is none { 1 } else { 2 }
   claim @contacts[old @contacts.size] is :touch(touch)
@@ -309,16 +324,28 @@ fn Fleet.pump(edit self, drawn: Blend, route: Route, at: Moment) {
 // Wets each surface in turn, and returns the first breach.
 fn Fleet.wet_all(edit self, ids: [EquipmentId], flow: Blend, at: Moment) -> Breach? {
   claim @has_wetted(old self, ids, flow, at)
+  claim every id, was in old @vessels {
+    if ids.has(id) { @vessels[id].has_excused_no_flush(was, flow, @rules, at) }
+  }
+
   claim if not flow.is_mixed() { (result is none) == (old self).are_fit_for(ids, flow, at) }
 
   var first: Breach? = none
   for done, id in ids {
     invariant @has_wetted(old self, ids[..done], flow, at)
+    invariant every other, was in old @vessels {
+      if ids[..done].has(other) { @vessels[other].has_excused_no_flush(was, flow, @rules, at) }
+    }
+
     invariant if not flow.is_mixed() {
       (first is none) == (old self).are_fit_for(ids[..done], flow, at)
     }
 
     invariant if not flow.is_mixed() and first is none { @are_fit_for(ids[..done], flow, at) }
+
+    proof if id < @vessels.size {
+      surface.fresh_residue_counts(@vessels[id].surface, (old @vessels[id]).surface, @rules, at)
+    }
 
     breach = @wet(id, flow, at)
 
@@ -345,6 +372,7 @@ fn Fleet.wet(edit self, id: EquipmentId, flow: Blend, at: Moment) -> Breach? {
   claim identical(@vessels[id].contents, old @vessels[id].contents)
   claim every other, was in old @vessels { other == id or identical(@vessels[other], was) }
   claim (result is none) == (old @vessels[id]).is_fit_for(flow, @rules, at)
+  claim if result is not none { @vessels[id].last_loads.is_empty() }
   claim if result is none and not flow.is_mixed() { @vessels[id].is_fit_for(flow, @rules, at) }
 
   claim if result is some(breach) { (old self).is_described_by(breach, id, flow, at) }

@@ -38,6 +38,11 @@ pub fn Rules.wash(self, strength: Strength) -> read Wash {
   @washes[strength - 1]
 }
 
+// Whether one load of a product may follow another with no wash.
+pub spec fn Rules.lets_repeat(self, product: Product) -> Bool {
+  @separations[Int(product)][Int(product)] == no_wash
+}
+
 pub fn strength_of(washes: [Wash], name: Str) -> Strength? {
   (try washes.find_where(wash => wash.name == name)) + 1
 }

@@ -243,6 +243,17 @@ pub spec fn Surface.is_cured_by(
     and every residue in @residues { @owed(rules, residue, product, now + wash.takes) <= strength }
 }
 
+// A product's own fresh residue makes a surface unfit for another load of it, if the table says so.
+pub proof fn fresh_residue_counts(surface: Surface, before: Surface, rules: Rules, now: Moment) {
+  claim every product: Product {
+    if surface.has_carried(before, now)
+        and surface.has_fresh_residue(product)
+        and surface.is_fit(rules, product, now, false) {
+      rules.lets_repeat(product)
+    }
+  }
+}
+
 // Returns none if the surface is fit for the product. `is_same_load` says that the load is the one
 // that was in it last, which the table doesn't ask to be separated from itself.
 pub fn Surface.need(
