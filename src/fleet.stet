@@ -354,6 +354,12 @@ fn Fleet.wet_all(edit self, ids: [EquipmentId], flow: Blend, at: Moment) -> Brea
       (breach is none) == (old @vessels[id]).is_fit_for(flow, @rules, at)
     }
 
+    prove if id < old @vessels.size {
+      @vessels[id].has_excused_no_flush(old @vessels[id], flow, @rules, at)
+    } by {
+      cases ids[..done].has(id)
+    }
+
     prove every other: EquipmentId {
       ids[..done + 1].has(other) == (ids[..done].has(other) or other == id)
     }
