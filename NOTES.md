@@ -9,13 +9,27 @@
    in date when the next load goes in. But a failed load that was washed out doesn't come back.
 3. **Which wash is "adequate" after a failed load?** The dispatcher names it in the table. The same
    wash is needed after a broken seal.
-4. **Is a load held if it went into equipment that wasn't fit?** Yes, and so is any load that it's
-   then mixed with. Unlike a failure, that doesn't pass to later loads through residue.
+4. **Is a load held if it went into equipment that wasn't fit?** Yes, and so is any load that's
+   then mixed with that liquid. Unlike a failure, that doesn't pass to later loads through residue.
+   So milk from a hose with whey in it is held, but its compartment only counts as having had milk.
 5. **Can a hold be lifted?** Not here. The spec has no release, so a later pass lifts nothing.
 6. **Does milk flow backward?** We assume not. A pumping carries contamination from its source,
    through its pumps and hoses, to where it ends, and never the other way.
 7. **How do seals work?** We assume one numbered seal that comes off whenever the equipment is
    pumped or washed. A dairy whose hatch seals stay on through a delivery would get false holds.
+   A broken seal that's logged just after a delivery that emptied the compartment holds nothing.
+   Nor does a new seal that's logged over one that was never checked. Should either be a hold?
+8. **Can a load's name be used again?** It's then the same load, however much later. So a farm's
+   cream that has the same name each day skips the rinse between two creams, with no hold, and one
+   failed result holds every day's. A name could instead be refused once its load has all left.
+9. **Does an interrupted wash leave chemicals behind?** We assume not, so equipment that was fit is
+   fit again once a caustic wash is aborted. And a wash that ends days later still counts.
+10. **Is a load held for joining a held one?** Not if the part that it joins was never exposed. The
+    compartment isn't called usable, and is listed under the other load's hold.
+11. **Should the report say when a wash will lapse?** It doesn't, so what's usable now may not be
+    a minute later, and a wash that's started late may no longer be enough.
+12. **Who calls the library?** Only modules in src/ can. For another project to `stet add` it, it
+    would have to become a package, with the command moved out of src/main.stet.
 
 ## Rules that must always hold
 
@@ -25,7 +39,7 @@
 3. An interrupted wash clears nothing.
 4. Nothing is called fit for a product unless the table's wash separates that product from every
    earlier load, and a wash is in date.
-5. The wash that I'm told to run makes the equipment fit if I run it at once, and no weaker one would.
+5. The wash that I'm told to run makes the equipment fit if I run it now, and no weaker one would.
 6. No load is held without a cause.
 7. An entry that can't have happened is refused, and changes nothing.
 

@@ -105,7 +105,7 @@ Proved, for any rules and any entries given to `Fleet.record`, as far as what `F
   contaminated, and the table's wash has followed each residue on record. A compartment may be
   topped up just if it's fit, and holds no other product and no held load.
 - The wash that's named makes the equipment fit, and no weaker one would. That's if it starts at the
-  time of the status and runs for just the time that it takes, since an earlier wash may lapse later.
+  time of the status, and runs for just the time that it takes.
 
 The proofs are about calls that return, so they don't rule out a panic. src/meaning.stet,
 src/breaches.stet and src/spread.stet say exactly what an entry does.
@@ -114,7 +114,8 @@ Only tested, against a separate, plain model on random logs and tables:
 - That no residue stays on record once a wash has dealt with it, or counts against the load that
   left it in fit equipment. A slip there would ask for a needless wash, or hold a good load.
 - The details of a cause: which failed load, seal or skipped wash it names, where and when. Also the
-  reason that's given for a wash, and the loads that are listed as aboard each compartment.
+  reason that's given for a wash, whether a compartment has to be emptied before it, and the loads
+  that are listed as aboard each compartment.
 - That the report prints the status in full. Only one step of that is proved: the lines that are
   made for a hold leave out no cause or delivery.
 
