@@ -196,8 +196,10 @@ pub fn Model.washes_needed(
 
   // A wash that would leave a fault gives way to the next one up, because of that fault.
   var strength = faults.map(fault => fault.strength).max() else return []
-  while @faults_left(name, product, strength, now) is [_, ..] {
-    faults = @faults_left(name, product, strength, now)
+  while strength < @rules.washes.size {
+    left = @faults_left(name, product, strength, now)
+    if left.is_empty() { break }
+    faults = left
     strength += 1
   }
 
