@@ -89,6 +89,21 @@ test "files that are missing or wrong are reported" with scenarios {
   })
 }
 
+test "a name that's reused after its delivery gets no report" with scenarios {
+  with_tool(() => {
+    write_file(
+      "log",
+      """
+        2027-01-04T06:00:00Z load C cream 3000 into T1-front via H1
+        2027-01-04T07:00:00Z deliver 3000 from T1-front to Mallow via H1
+        2027-01-04T09:00:00Z load C cream 3000 into T1-front via H1
+        """,
+    )
+    why = "some of C has been delivered or none is left aboard, so a new load needs a new name"
+    expect run_command(at_noon) == refusal(1, "log: line 3: {why}")
+  })
+}
+
 test "a reader that goes away ends the tool with 141" with scenarios {
   with_tool(() => {
     process = start_command(at_noon)
