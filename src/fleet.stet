@@ -1,6 +1,6 @@
 // The library's entry point. Make a Fleet from the rules, record the log's entries in order, and
 // ask for its `status`. The parts other than status.stet only hold the terms and proofs of claims.
-part breaches, meaning, spread, status
+part breaches, harms, meaning, spread, status
 
 import ./events { Delivery, Discard, Entry, Event, Load, Refusal, Transfer }
 import ./ledger { Ledger, Totals }

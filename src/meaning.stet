@@ -46,6 +46,12 @@ spec fn Fleet.is_pump_or_hose(self, name: Str) -> Bool {
   @ids.get(name) is some(id) and @rules.equipment[id].kind is not :compartment
 }
 
+// Whether this name's load has had a delivery, or has none left aboard.
+spec fn Fleet.is_spent(self, name: Str) -> Bool {
+  @loads.position(name) is some(position)
+    and not (@loads.value_at(position).deliveries.is_empty() and @is_aboard(LoadId(position)))
+}
+
 // Whether this event can happen next.
 spec fn Fleet.is_possible(self, event: Event) -> Bool {
   has_route = (if event.into() is some(into) { @is_compartment(into) })
@@ -57,6 +63,7 @@ spec fn Fleet.is_possible(self, event: Event) -> Bool {
   match event {
     :load(load) => has_route
       and @ledger.loaded + load.liters <= Int.max_value()
+      and not @is_spent(load.name)
       and if @loads.get(load.name) is some(known) { known.product == load.product }
     :transfer(transfer) => has_route and transfer.source != transfer.into
     :deliver(_) | :discard(_) => has_route
@@ -97,6 +104,10 @@ spec fn Fleet.pumps(self, event: Event, id: LoadId) -> Bool {
 
 spec fn Fleet.has_aboard(self, id: EquipmentId, load: LoadId) -> Bool {
   id < @vessels.size and @vessels[id].contents.loads.has(load)
+}
+
+spec fn Fleet.is_aboard(self, load: LoadId) -> Bool {
+  any id in 0..@vessels.size { @has_aboard(id, load) }
 }
 
 // Whether each load that was pumped is now where it went, and has only left what was emptied.

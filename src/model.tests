@@ -57,6 +57,12 @@ pub fn Model.deliveries_of(self, load: Str) -> List<Delivered> {
   })
 }
 
+// Whether no more may be loaded under this name.
+pub fn Model.is_spent(self, load: Str) -> Bool {
+  @products.has(load)
+    and (@compartments_with(load).is_empty() or not @deliveries_of(load).is_empty())
+}
+
 pub fn Model.totals(self) -> Totals {
   var loaded = 0, delivered = 0, discarded = 0
   for row in @rows {
@@ -236,6 +242,7 @@ pub fn Model.add(edit self, entry: Entry) -> Bool {
   var row = Row { entry }
   match entry.event {
     :load(load) => {
+      if @is_spent(load.name) { return false }
       if @products.get_or_insert(load.name, load.product) != load.product { return false }
       row.pumping = Pumping { loads: Set.of([load.name]), via: load.via, into: load.into }
       @pump(edit row, load.liters)

@@ -62,6 +62,13 @@ fn Trial.pick_name(edit self, names: [Text]) -> Text {
   if @rng.below(60) == 0 { @pick<Text>(["A", "H", "typo"]) } else { @pick(names) }
 }
 
+// A name that's spent usually gives way to a new one, so that most loads are accepted.
+fn Trial.pick_load_name(edit self, wanted: Str) -> Text {
+  var name: Text = wanted
+  while @model.is_spent(name) and @rng.below(4) > 0 { name.add("+") }
+  name
+}
+
 // The fleet has to refuse just what the model does.
 fn Trial.add(edit self, event: Event, backdated_by: Duration = 0s) {
   entry = Entry { at: @now - backdated_by, event }
@@ -95,7 +102,10 @@ fn Trial.step(edit self) {
   customer: Text = "Customer{@rng.below(3)}"
 
   match @rng.below(31) {
-    0..=5 => @add(:load(Load { name, product, liters: @pick([1, 2, 2, 5]), into, via }))
+    0..=5 => {
+      load = Load { name: @pick_load_name(name), product, liters: @pick([1, 2, 2, 5]), into, via }
+      @add(:load(load))
+    }
     6..=8 => @add(:transfer(Transfer { liters, source, into, via }))
     9..=13 => @add(:deliver(Delivery { liters, source, customer, via }))
     14..=15 => @add(:discard(Discard { liters, source, via }))
