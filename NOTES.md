@@ -19,16 +19,13 @@
    pumped or washed. A dairy whose hatch seals stay on through a delivery would get false holds.
    A broken seal that's logged just after a delivery that emptied the compartment holds nothing.
    Nor does a new seal that's logged over one that was never checked. Should either be a hold?
-8. **Can a load's name be used again?** It's then the same load, however much later. So a farm's
-   cream that has the same name each day skips the rinse between two creams, with no hold, and one
-   failed result holds every day's. A name could instead be refused once its load has all left.
-9. **Does an interrupted wash leave chemicals behind?** We assume not, so equipment that was fit is
+8. **Does an interrupted wash leave chemicals behind?** We assume not, so equipment that was fit is
    fit again once a caustic wash is aborted. And a wash that ends days later still counts.
-10. **Is a load held for joining a held one?** Not if the part that it joins was never exposed. The
+9. **Is a load held for joining a held one?** Not if the part that it joins was never exposed. The
     compartment isn't called usable, and is listed under the other load's hold.
-11. **Should the report say when a wash will lapse?** It doesn't, so what's usable now may not be
+10. **Should the report say when a wash will lapse?** It doesn't, so what's usable now may not be
     a minute later, and a wash that's started late may no longer be enough.
-12. **Who calls the library?** Only modules in src/ can. For another project to `stet add` it, it
+11. **Who calls the library?** Only modules in src/ can. For another project to `stet add` it, it
     would have to become a package, with the command moved out of src/main.stet.
 
 ## Rules that must always hold
@@ -42,6 +39,8 @@
 5. The wash that I'm told to run makes the equipment fit if I run it now, and no weaker one would.
 6. No load is held without a cause.
 7. An entry that can't have happened is refused, and changes nothing.
+8. Once any of a load has been delivered, or none is left aboard, no more can be loaded under its
+   name.
 
 ## Other rules
 
@@ -53,7 +52,7 @@
 - A wash lapses at exactly its end plus the time that it `lasts`.
 - A wash is interrupted by an abort, another start, pumping or a broken seal, or by ending early.
 - A compartment has to be logged as empty before it's washed, so log what's drained as a discard.
-- A name that's loaded twice is one load, and has to be the same product both times.
+- More that's loaded under a load's name has to be the same product.
 - Loads in one compartment are blended, and whatever is drawn off has some of each until it's empty.
   So liters are counted by compartment, and not by load. Compartments have no capacity.
 - Two products in one compartment are both held, whatever the table says.

@@ -51,6 +51,11 @@ lists the pumps and hoses that were used.
 | A seal is checked | `check T2-front 40211` with the number found, or `check T2-front broken` |
 | A lab result | `lab Walsh-104 failed` or `lab Walsh-104 passed` |
 
+A name may be loaded again only while some of that load is aboard and none of it has been
+delivered, alone or in a blend. After that the entry is refused, though lab results for the load are
+still accepted. A name that's reused sooner is taken for the same load, so it isn't separated from
+the first by a wash. Give each new load a new name.
+
 Begin a log by washing everything. Until then its earlier loads are unknown, and what goes into it
 is held. [NOTES.md](NOTES.md) has the finer rules, and the questions that the spec left open.
 
@@ -85,8 +90,9 @@ such loads and deliveries took 7 s and 3 GB.
 Proved, for any rules and any entries given to `Fleet.record`, as far as what `Fleet.status` returns:
 - Liters loaded equal liters delivered, discarded and still aboard. An entry moves just its own
   liters, from and to just the compartments that it names.
-- An entry is refused only if it can't have happened, and then it changes nothing. All others are
-  accepted.
+- Once any of a load has been delivered, or none is left aboard, no more is loaded under its name.
+- An entry is refused only for that or if it can't have happened, and then it changes nothing. All
+  others are accepted.
 - Pumping a failed load, or pumping from or through contaminated equipment, contaminates every pump,
   hose and compartment that the pumping wets. A broken seal contaminates its own equipment. Nothing
   else does, and it makes no difference how late the lab result comes.

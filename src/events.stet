@@ -74,6 +74,7 @@ pub type Refusal =
   | not_a_compartment(Text)
   | not_a_pump_or_hose(Text)
   | into_itself(Text)
+  | spent_name(Text)
   | other_product(load: Text, was: Product)
   | not_enough(compartment: Text, aboard: Int)
   | too_many_liters
@@ -90,6 +91,8 @@ pub Refusal is Shown {
       :not_a_compartment(name) => "{name} isn't a compartment"
       :not_a_pump_or_hose(name) => "{name} isn't a pump or a hose"
       :into_itself(name) => "{name} can't be pumped into itself"
+      :spent_name(name) =>
+        "some of {name} has been delivered or none is left aboard, so a new load needs a new name"
       :other_product(load, was) => "{load} is already a load of {was.name}"
       :not_enough(name, aboard) => "{name} holds only {aboard} L"
       :too_many_liters => "that's more liters than can be counted"

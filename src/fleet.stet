@@ -136,6 +136,16 @@ fn refusal_for(problem: ledger.Problem, compartment: Str) -> Refusal {
 }
 
 // A name that's loaded again is more of the same load, as when one farm fills two compartments.
+// That can't be so once the load has had a delivery, or has all gone.
+fn Fleet.check_name(self, load: Load) {
+  position = @loads.position(load.name) else return
+  known = @loads.value_at(position)
+  is_spent = not known.deliveries.is_empty()
+    or not @vessels.any(vessel => vessel.contents.loads.has(LoadId(position)))
+  if is_spent { fail Refusal.spent_name(load.name) }
+  if known.product != load.product { fail Refusal.other_product(load.name, known.product) }
+}
+
 fn Fleet.load(edit self, load: Load, at: Moment) {
   claim succeeds == (old self).is_possible(:load(load))
   claim if fails { identical(self, old self) }
@@ -144,10 +154,7 @@ fn Fleet.load(edit self, load: Load, at: Moment) {
   claim if succeeds { @has_excused_no_flush(old self, :load(load), at) }
 
   (into, via) = (@find_compartment(load.into), @find_pumps_and_hoses(load.via))
-  if @loads.get(load.name) is some(known) and known.product != load.product {
-    fail Refusal.other_product(load.name, known.product)
-  }
-
+  @check_name(load)
   @ledger.load(into, load.liters) catch e { fail refusal_for(e, load.into) }
   id = LoadId(@loads.position_or_insert(load.name, LoadRecord { product: load.product }))
   flow = Blend { loads: Set.of([id]), products: Set.of([load.product]) }
