@@ -24,3 +24,46 @@ pub fn no_spent_name_is_loaded(given: Rules, log: [Entry], name: Text) -> ProofO
 
   proof_only(not is_reloaded)
 }
+
+// After a wash has started, its equipment is called fit for nothing until a wash has run in full,
+// and a load is held if it's pumped in or through meanwhile, other than to throw it away.
+pub fn no_unfinished_wash_is_missed(
+  given: Rules,
+  log: [Entry],
+  washed: EquipmentId,
+  victim: LoadId,
+  now: Moment,
+) -> ProofOnly<Bool> {
+  require washed < given.equipment.size
+
+  claim if succeeds { result }
+
+  var fleet = Fleet.new(given)
+  spec name = given.equipment[washed].name
+  spec var is_unfinished = false
+  spec var is_touched = false
+  for entry in log {
+    invariant fleet.is_sound() and fleet.rules == given
+    invariant if is_unfinished { fleet.vessels[washed].surface.washing is not :idle }
+    invariant if is_touched { fleet.breach_of(victim) is not none }
+
+    spec event = entry.event
+    spec before = fleet
+    fleet.record(entry)
+    spec is_touched = is_touched
+      or (is_unfinished
+        and event.wets(name)
+        and before.pumps(event, victim)
+        and event is not :discard(_))
+    spec has_run_in_full =
+      event == :end_wash(name) and before.vessels[washed].surface.can_finish_wash(entry.at)
+    spec is_unfinished = (is_unfinished and not has_run_in_full)
+      or (event is :start_wash(started, _) and started == name)
+  }
+
+  status = fleet.status(now)
+  proof_only(
+    (if is_unfinished { status.equipment[washed].advice.all(advice => advice.wash is not none) })
+      and if is_touched { status.holds.any(hold => hold.load == fleet.loads.key_at(Int(victim))) }
+  )
+}

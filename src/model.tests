@@ -103,6 +103,16 @@ fn Model.running_wash(self, name: Str) -> Int? {
   if @rows[start..].any(row => row.wets(name) or row.broken_seal == name) { none } else { start }
 }
 
+// Whether a wash of this equipment has started since the last one that ran in full.
+fn Model.has_unfinished_wash(self, name: Str) -> Bool {
+  for row in reverse @rows {
+    if row.finished_wash is some((washed, _)) and washed == name { return false }
+    if row.entry.event is :start_wash(washed, _) and washed == name { return true }
+  }
+
+  false
+}
+
 pub fn Model.seal_on(self, name: Str) -> Text? {
   for row in reverse @rows {
     if row.wets(name) or row.pumping?.source == name or row.broken_seal == name { return none }
@@ -152,15 +162,17 @@ fn Model.faults(self, name: Str, product: Product, loads: Set<Text>, now: Moment
     }
   }
 
+  // Any wash mends the faults below, so each is only given if there's no other.
+  if not faults.is_empty() { return faults }
+  if @has_unfinished_wash(name) { return [Fault { strength: 1, reason: :being_washed }] }
+
   has_wash_in_date = @rows.any(row => {
     row.finished_wash is some((washed, used))
       and washed == name
       and now - row.entry.at < @rules.washes[used - 1].lasts
   })
 
-  if not has_wash_in_date { faults.push(Fault { strength: 1, reason: :no_wash_in_date }) }
-  if @running_wash(name) is not none { faults.push(Fault { strength: 1, reason: :being_washed }) }
-  faults
+  if has_wash_in_date { [] } else { [Fault { strength: 1, reason: :no_wash_in_date }] }
 }
 
 // The weakest wash that would mend all of the faults, once for each fault that needs it.
