@@ -19,8 +19,7 @@
    pumped or washed. A dairy whose hatch seals stay on through a delivery would get false holds.
    A broken seal that's logged just after a delivery that emptied the compartment holds nothing.
    Nor does a new seal that's logged over one that was never checked. Should either be a hold?
-8. **Does an interrupted wash leave chemicals behind?** We assume not, so equipment that was fit is
-   fit again once a caustic wash is aborted. And a wash that ends days later still counts.
+8. **Does a wash that ends days later still count?** Yes.
 9. **Is a load held for joining a held one?** Not if the part that it joins was never exposed. The
     compartment isn't called usable, and is listed under the other load's hold.
 10. **Should the report say when a wash will lapse?** It doesn't, so what's usable now may not be
@@ -41,6 +40,7 @@
 7. An entry that can't have happened is refused, and changes nothing.
 8. Once any of a load has been delivered, or none is left aboard, no more can be loaded under its
    name.
+9. After a wash has started, nothing is called fit until a wash has run in full.
 
 ## Other rules
 
@@ -51,6 +51,8 @@
 - Equipment with unknown earlier loads needs the strongest wash that any load or a failure could.
 - A wash lapses at exactly its end plus the time that it `lasts`.
 - A wash is interrupted by an abort, another start, pumping or a broken seal, or by ending early.
+- "Wash not finished" is the reason for a wash only if no residue, unknown earlier loads or
+  contamination asks for one. It comes ahead of "no wash in date".
 - A compartment has to be logged as empty before it's washed, so log what's drained as a discard.
 - More that's loaded under a load's name has to be the same product.
 - Loads in one compartment are blended, and whatever is drawn off has some of each until it's empty.

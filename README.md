@@ -56,6 +56,10 @@ delivered, alone or in a blend. After that the entry is refused, though lab resu
 still accepted. A name that's reused sooner is taken for the same load, so it isn't separated from
 the first by a wash. Give each new load a new name.
 
+From the start of a wash, its equipment is fit for nothing until some wash has run in full, since
+the chemicals have to be rinsed out. The weakest wash will do for that. Every load that goes in or
+through meanwhile is held, but that isn't contamination, so it doesn't spread through residue.
+
 Begin a log by washing everything. Until then its earlier loads are unknown, and what goes into it
 is held. [NOTES.md](NOTES.md) has the finer rules, and the questions that the spec left open.
 
@@ -107,8 +111,10 @@ Proved, for any rules and any entries given to `Fleet.record`, as far as what `F
 - A load is let off its own residue only. Flushing equipment with it doesn't stand in for a wash.
 - A wash that's aborted, started again, too short, pumped through or found with a broken seal
   removes no residue, and doesn't count as a wash in date.
-- Equipment is called fit for a new load just if a wash is in date, none is running, it isn't
-  contaminated, and the table's wash has followed each residue on record. A compartment may be
+- After a wash has started, its equipment is called fit for nothing until a wash has run in full.
+  Every load that's pumped in or through meanwhile is held, unless it's being discarded.
+- Equipment is called fit for a new load just if a wash is in date, the latest one ran in full, it
+  isn't contaminated, and the table's wash has followed each residue on record. A compartment may be
   topped up just if it's fit, and holds no other product and no held load.
 - The wash that's named makes the equipment fit, and no weaker one would. That's if it starts at the
   time of the status, and runs for just the time that it takes.

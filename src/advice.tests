@@ -70,6 +70,10 @@ test "the wash that's named allows for an earlier one that will lapse while it r
     """)
   lapse = at("07:20") + 24h
   fleet.record(Entry { at: lapse - 10m, event: :start_wash("H1", "rinse") })
+  if each(false, true) {
+    fleet.record(Entry { at: lapse - 9m, event: :abort_wash("H1") })
+  }
+
   expect steps(fleet.status(lapse - 6m), "H1") == ["rinse", "full", "rinse", "rinse"]
   expect steps(fleet.status(lapse - 5m), "H1") == ["caustic", "full", "caustic", "rinse"]
 }

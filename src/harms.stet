@@ -50,6 +50,12 @@ pub fn no_unfinished_wash_is_missed(
     spec event = entry.event
     spec before = fleet
     fleet.record(entry)
+    prove if is_unfinished and event.wets(name) and before.pumps(event, victim) {
+      before.pumps_in_breach(event, entry.at) and 0 <= Int(victim) < fleet.loads.size
+    } by {
+      prove before.wets(event, washed) and not before.is_fit_for(event, entry.at, washed)
+    }
+
     spec is_touched = is_touched
       or (is_unfinished
         and event.wets(name)
@@ -62,8 +68,7 @@ pub fn no_unfinished_wash_is_missed(
   }
 
   status = fleet.status(now)
-  proof_only(
-    (if is_unfinished { status.equipment[washed].advice.all(advice => advice.wash is not none) })
-      and if is_touched { status.holds.any(hold => hold.load == fleet.loads.key_at(Int(victim))) }
-  )
+  spec is_offered = status.equipment[washed].advice.any(advice => advice.wash is none)
+  spec is_held = status.holds.any(hold => fleet.loads.position(hold.load) == Int(victim))
+  proof_only(not (is_unfinished and is_offered) and if is_touched { is_held })
 }

@@ -70,8 +70,8 @@ spec fn Fleet.is_possible(self, event: Event) -> Bool {
     :start_wash(name, wash) => @ids.get(name) is some(id)
       and @ledger.aboard[id] == 0
       and @rules.washes.any(listed => listed.name == wash)
-    :end_wash(name) | :abort_wash(name) =>
-      @ids.get(name) is some(id) and @vessels[id].surface.washing is not :idle
+    :end_wash(name) | :abort_wash(name) => @ids.get(name) is some(id)
+      and @vessels[id].surface.washing is :running(_, _, _) | :interrupted
     :seal(name, _) | :check_seal(name, _) => @ids.has(name)
     :lab(load, _) => @loads.has(load)
   }
@@ -208,14 +208,10 @@ spec fn Fleet.has_tracked_surfaces(self, before: Fleet, event: Event, at: Moment
         and since == at
         and wash.name == used
         and @rules.washes.get(strength - 1) == wash
-      :end_wash(name) if name == equipment.name => now.washing is :idle
-        and if was.can_finish_wash(at) {
-          now.has_finished_wash(was, at)
-        } else {
-          now.is_as_dirty_as(was)
-        }
-      :abort_wash(name) if name == equipment.name =>
-        now.washing is :idle and now.is_as_dirty_as(was)
+      :end_wash(name) if name == equipment.name and was.can_finish_wash(at) =>
+        now.washing is :idle and now.has_finished_wash(was, at)
+      :end_wash(name) | :abort_wash(name) if name == equipment.name =>
+        now.washing is :abandoned and now.is_as_dirty_as(was)
       else => if event.wets(equipment.name) {
         now.has_carried(was, at)
       } else if before.finds_seal_broken(event, id) {

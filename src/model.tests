@@ -164,7 +164,7 @@ fn Model.faults(self, name: Str, product: Product, loads: Set<Text>, now: Moment
 
   // Any wash mends the faults below, so each is only given if there's no other.
   if not faults.is_empty() { return faults }
-  if @has_unfinished_wash(name) { return [Fault { strength: 1, reason: :being_washed }] }
+  if @has_unfinished_wash(name) { return [Fault { strength: 1, reason: :wash_not_finished }] }
 
   has_wash_in_date = @rows.any(row => {
     row.finished_wash is some((washed, used))

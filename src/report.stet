@@ -71,7 +71,7 @@ fn describe_reason(wash: RequiredWash) -> Text {
     :residue(product) => "{product.name} residue"
     :unknown_history => "earlier loads unknown"
     :no_wash_in_date => "no wash in date"
-    :being_washed => "wash not finished"
+    :wash_not_finished => "wash not finished"
     :contaminated => "contaminated"
   }
 }

@@ -8,10 +8,15 @@ data Residue { product: Product?, washed: Strength = no_wash }
 
 data FinishedWash { strength: Strength, lapses: Moment }
 
+// What became of the latest wash. Only one that runs in full rinses its chemicals out.
 pub type Washing =
-  | idle
+  | idle  // It ran in full, or there has been none.
   | running(strength: Strength, wash: Wash, since: Moment)
-  | interrupted  // The log has yet to end this wash, but it can no longer count.
+  | interrupted  // The log has yet to end it, but it can no longer count.
+  | abandoned    // The log has ended it, but it didn't run in full.
+
+// Whether the log has started a wash, and has yet to end or abort it.
+fn Washing.is_open(self) -> Bool { self is :running(_, _, _) | :interrupted }
 
 pub type Surface {
   residues: List<Residue> = [Residue { product: none }],
@@ -22,7 +27,12 @@ pub type Surface {
 
 pub data NotBeingWashed {}
 
-pub type Reason = residue(Product) | unknown_history | no_wash_in_date | being_washed | contaminated
+pub type Reason =
+  | residue(Product)
+  | unknown_history
+  | no_wash_in_date
+  | wash_not_finished
+  | contaminated
 
 // The weakest wash that would make a surface fit, and why it's needed.
 pub data Need { wash: Strength, reason: Reason }
@@ -62,9 +72,9 @@ pub spec fn Surface.has_finished_wash(self, before: Surface, now: Moment) -> Boo
     and @in_date_until == max(before.in_date_until else lapses, lapses)
 }
 
-// Whether any wash that was open on `before` is still open, but can no longer count.
+// Whether any wash that was running on `before` is still open, but can no longer count.
 pub spec fn Surface.has_interrupted_wash(self, before: Surface) -> Bool {
-  if before.washing is :idle { @washing is :idle } else { @washing is :interrupted }
+  @washing == if before.washing is :running(_, _, _) { :interrupted } else { before.washing }
 }
 
 // Whether something has gone through since `before`. No earlier wash counts against what it left.
@@ -110,18 +120,19 @@ pub fn Surface.interrupt_wash(edit self) {
 
 pub fn Surface.abort_wash(edit self) {
   claim @is_as_dirty_as(old self)
-  claim @washing is :idle
+  claim fails == (old @washing is :idle | :abandoned)
+  claim @washing == if fails { old @washing } else { :abandoned }
 
-  if @washing is :idle { fail NotBeingWashed {} }
-  @washing = :idle
+  if not @washing.is_open() { fail NotBeingWashed {} }
+  @washing = :abandoned
 }
 
 // Returns the strength of the wash that finished, or `no_wash` if it was interrupted or too short.
 pub fn Surface.end_wash(edit self, now: Moment) -> Strength {
   spec ran_in_full = (old self).can_finish_wash(now)
 
-  claim fails == (old @washing is :idle)
-  claim @washing is :idle
+  claim fails == (old @washing is :idle | :abandoned)
+  claim @washing == if fails { old @washing } else if ran_in_full { :idle } else { :abandoned }
   claim if not ran_in_full { @is_as_dirty_as(old self) and (fails or result == no_wash) }
   claim if ran_in_full {
     succeeds and old @washing is :running(strength, _, _) and result == strength
@@ -130,19 +141,16 @@ pub fn Surface.end_wash(edit self, now: Moment) -> Strength {
   claim @residues == old @residues
   claim if ran_in_full { @has_finished_wash(old self, now) }
 
-  match replace(edit @washing, :idle) {
-    :idle => fail NotBeingWashed {}
-    :interrupted => no_wash
-    :running(strength, wash, since) => {
-      if now - since < wash.takes { return no_wash }
+  if not @washing.is_open() { fail NotBeingWashed {} }
+  :running(strength, wash, since) = replace(edit @washing, :abandoned) else return no_wash
+  if now - since < wash.takes { return no_wash }
 
-      lapses = now + wash.lasts
-      @washes_since_load.retain(earlier => now < earlier.lapses)
-      @washes_since_load.push(FinishedWash { strength, lapses })
-      @in_date_until = max(@in_date_until else lapses, lapses)
-      strength
-    }
-  }
+  lapses = now + wash.lasts
+  @washes_since_load.retain(earlier => now < earlier.lapses)
+  @washes_since_load.push(FinishedWash { strength, lapses })
+  @in_date_until = max(@in_date_until else lapses, lapses)
+  @washing = :idle
+  strength
 }
 
 // Records that a product went in or through, whether or not the surface was fit for it.
@@ -223,7 +231,7 @@ pub spec fn Surface.is_fit(
 ) -> Bool {
   opaque
 
-  @washing is not :running(_, _, _)
+  @washing is :idle
     and (@in_date_until is some(until) and now < until)
     and every residue in @residues {
       (is_same_load and residue.product == product)
@@ -283,7 +291,10 @@ pub fn Surface.need(
   }
 
   if strongest != no_wash { return Need { wash: strongest, reason } }
-  if @washing is :running(_, _, _) { return Need { wash: weakest_wash, reason: :being_washed } }
+  if @washing is not :idle {
+    return Need { wash: weakest_wash, reason: :wash_not_finished }
+  }
+
   if @in_date_until is some(until) and now < until { return none }
   Need { wash: weakest_wash, reason: :no_wash_in_date }
 }

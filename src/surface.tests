@@ -80,7 +80,7 @@ test "a load needn't be separated from itself, but still from other products" {
 test "nothing is fit while it's being washed" {
   var surface = after(:milk)
   surface.start(rinse, hour(1))
-  expect surface.need_for(:milk, hour(2)) == Need { wash: rinse, reason: :being_washed }
+  expect surface.need_for(:milk, hour(2)) == Need { wash: rinse, reason: :wash_not_finished }
 }
 
 type Interruption = aborted | too_short | pumped_through | started_again
