@@ -72,3 +72,47 @@ pub fn no_unfinished_wash_is_missed(
   spec is_held = status.holds.any(hold => fleet.loads.position(hold.load) == Int(victim))
   proof_only(not (is_unfinished and is_offered) and if is_touched { is_held })
 }
+
+// Once a seal has been replaced with no check since it was put on, each load that was under it is
+// held, and its equipment is contaminated until an adequate wash has run in full.
+pub fn no_swapped_seal_is_missed(
+  given: Rules,
+  log: [Entry],
+  sealed: EquipmentId,
+  victim: LoadId,
+  now: Moment,
+) -> ProofOnly<Bool> {
+  require sealed < given.equipment.size
+
+  claim if succeeds { result }
+
+  var fleet = Fleet.new(given)
+  spec name = given.equipment[sealed].name
+  spec var is_checked = false
+  spec var is_soiled = false
+  spec var is_touched = false
+  for entry in log {
+    invariant fleet.is_sound() and fleet.rules == given
+    invariant if is_touched { 0 <= Int(victim) < fleet.loads.size }
+    invariant every failed: Set<LoadId> {
+      (if is_soiled { fleet.is_contaminated(failed, sealed) })
+        and if is_touched { fleet.is_exposed(failed, victim) }
+    }
+
+    spec event = entry.event
+    spec before = fleet
+    spec on_record = before.vessels[sealed].seal
+    fleet.record(entry)
+    spec is_new = event is :seal(place, number) and place == name and on_record != number
+    spec is_swapped = is_new and on_record is not none and not is_checked
+    spec is_touched = is_touched or (is_swapped and before.has_aboard(sealed, victim))
+    spec is_soiled = is_swapped or (is_soiled and not before.washes_out(event, entry.at, sealed))
+    spec is_checked = (is_checked and not is_new) or event == :check_seal(name, on_record)
+  }
+
+  status = fleet.status(now)
+  spec is_held = status.holds.any(hold => fleet.loads.position(hold.load) == Int(victim))
+  proof_only(
+    (if is_soiled { status.equipment[sealed].contaminant is not none }) and if is_touched { is_held }
+  )
+}

@@ -20,6 +20,7 @@ type Row {
   pumping: Pumping? = none,
   unfit: Set<Text> = Set(),  // the equipment that wasn't fit for the pumping
   broken_seal: Text? = none,
+  new_seal: Text? = none,  // the equipment, if it got a number that wasn't on record
   finished_wash: (Text, Int)? = none,  // the equipment, and the wash's strength
   mixed: Set<Text> = Set(),            // the loads in the compartment that was filled or found open
 }
@@ -115,12 +116,18 @@ fn Model.has_unfinished_wash(self, name: Str) -> Bool {
 
 pub fn Model.seal_on(self, name: Str) -> Text? {
   for row in reverse @rows {
+    if row.entry.event is :seal(sealed, number) and sealed == name { return number }
     if row.wets(name) or row.pumping?.source == name or row.broken_seal == name { return none }
     if row.entry.event is :start_wash(washed, _) and washed == name { return none }
-    if row.entry.event is :seal(sealed, number) and sealed == name { return number }
   }
 
   none
+}
+
+// Whether a check has found the seal that's on record since that was put on.
+fn Model.is_seal_checked(self, name: Str) -> Bool {
+  put_on = @rows.find_last_where(row => row.new_seal == name) else return false
+  @rows[put_on..].any(row => row.entry.event == :check_seal(name, @seal_on(name)))
 }
 
 // Whether a wash of at least this strength came at or after this row, and was in date for the next
@@ -285,7 +292,13 @@ pub fn Model.add(edit self, entry: Entry) -> Bool {
         }
       }
     }
-    :seal(_, _) | :lab(_, _) => {}
+    :lab(_, _) => {}
+    :seal(name, number) => if @seal_on(name) != number {
+      row.new_seal = name
+      if @seal_on(name) is not none and not @is_seal_checked(name) {
+        (row.broken_seal, row.mixed) = (name, @loads_in(name))
+      }
+    }
     :check_seal(name, found) => if found is none or found != @seal_on(name) {
       (row.broken_seal, row.mixed) = (name, @loads_in(name))
     }

@@ -175,6 +175,26 @@ test "the fleet agrees with the model after each entry" {
   }
 }
 
+test "the fleet agrees with the model on every short run of seals and checks" {
+  var trial = Trial.new(0)
+  trial.wash("A", "full")
+  trial.add(:load(Load { name: "L", product: :milk, liters: 9, into: "A" }))
+  events: List<Event> = [
+    :seal("A", "1"),
+    :seal("A", "2"),
+    :check_seal("A", "1"),
+    :check_seal("A", "2"),
+    :deliver(Delivery { liters: 1, source: "A", customer: "Mallow", via: ["H"] }),
+  ]
+
+  for _ in 0..5 {
+    trial.now += 5m
+    trial.add(each(events))
+  }
+
+  trial.expect_agreement()
+}
+
 // Whether a new load would be held if it were pumped into this compartment now.
 fn Trial.would_hold(self, compartment: Str, product: Product) -> Bool {
   var fleet = copy @fleet
