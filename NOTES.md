@@ -18,7 +18,6 @@
 7. **How do seals work?** We assume one numbered seal that comes off whenever the equipment is
    pumped or washed. A dairy whose hatch seals stay on through a delivery would get false holds.
    A broken seal that's logged just after a delivery that emptied the compartment holds nothing.
-   Nor does a new seal that's logged over one that was never checked. Should either be a hold?
 8. **Does a wash that ends days later still count?** Yes.
 9. **Is a load held for joining a held one?** Not if the part that it joins was never exposed. The
     compartment isn't called usable, and is listed under the other load's hold.
@@ -41,6 +40,7 @@
 8. Once any of a load has been delivered, or none is left aboard, no more can be loaded under its
    name.
 9. After a wash has started, nothing is called fit until a wash has run in full.
+10. A seal that's replaced unchecked holds and contaminates all that a broken one would.
 
 ## Other rules
 

@@ -60,6 +60,11 @@ From the start of a wash, its equipment is fit for nothing until some wash has r
 the chemicals have to be rinsed out. The weakest wash will do for that. Every load that goes in or
 through meanwhile is held, but that isn't contamination, so it doesn't spread through residue.
 
+A new number over a seal that's still on record counts as a broken seal at that time, unless a check
+has found the old seal intact since it was put on. Either way the new seal goes on record, not yet
+checked. Logging the number that's already on record changes nothing. The log can't tell what
+happened between the check and the new seal, so check a seal just before it's replaced.
+
 Begin a log by washing everything. Until then its earlier loads are unknown, and what goes into it
 is held. [NOTES.md](NOTES.md) has the finer rules, and the questions that the spec left open.
 
@@ -100,6 +105,8 @@ Proved, for any rules and any entries given to `Fleet.record`, as far as what `F
 - Pumping a failed load, or pumping from or through contaminated equipment, contaminates every pump,
   hose and compartment that the pumping wets. A broken seal contaminates its own equipment. Nothing
   else does, and it makes no difference how late the lab result comes.
+- A seal that's replaced unchecked counts as broken, and so does one that a check doesn't find. Each
+  load that's under it is held.
 - Only a wash that's adequate after a failure, and ran in full, ends a contamination.
 - A load is held if it failed, met contamination, was pumped through or into unfit equipment, or was
   mixed with another product. So is one that's mixed with liquid that had either of the last two

@@ -16,11 +16,14 @@ type Blend { loads: Set<LoadId> = Set(), products: Set<Product> = Set(), breach:
 // the fault was that it held another product.
 pub data Breach { equipment: Text, wash: RequiredWash?, at: Moment }
 
+// `is_checked` says that a check has found the seal intact since it was put on.
+data Seal { number: Text, is_checked: Bool = false }
+
 // The state of a compartment, a pump or a hose. Only a compartment has contents.
 type Vessel {
   surface: Surface = Surface.new(),
   contents: Blend = Blend {},
-  seal: Text? = none,               // pumping or washing takes it off
+  seal: Seal? = none,               // pumping or washing takes it off
   last_loads: Set<LoadId> = Set(),  // what last went in, provided that the surface was fit for it
 }
 
@@ -87,7 +90,7 @@ pub fn Fleet.record(edit self, entry: Entry) {
     :start_wash(equipment, wash) => @start_wash(equipment, wash, at)
     :end_wash(equipment) => @end_wash(equipment, at)
     :abort_wash(equipment) => @abort_wash(equipment)
-    :seal(equipment, number) => @seal(equipment, number)
+    :seal(equipment, number) => @seal(equipment, number, at)
     :check_seal(equipment, found) => @check_seal(equipment, found, at)
     :lab(load, result) => @note_lab_result(load, result)
   }
@@ -492,9 +495,20 @@ fn Fleet.abort_wash(edit self, equipment: Str) {
   @vessels[id].surface.abort_wash() catch _ { fail Refusal.not_being_washed(equipment) }
 }
 
-fn Fleet.seal(edit self, equipment: Str, number: Str) {
+// If nobody checked the old seal, then a new one may be hiding an opened hatch.
+fn Fleet.seal(edit self, equipment: Str, number: Text, at: Moment) {
+  claim succeeds == (old self).is_possible(:seal(equipment, number))
+  claim if fails { identical(self, old self) }
+  claim if succeeds { @has_recorded(old self, :seal(equipment, number), at) }
+  claim if succeeds { @has_judged_pumping(old self, :seal(equipment, number), at) }
+
   id = @find(equipment)
-  @vessels[id].seal = number
+  if @vessels[id].seal is some(earlier) {
+    if earlier.number == number { return }
+    if not earlier.is_checked { @note_broken_seal(id, at) }
+  }
+
+  @vessels[id].seal = Seal { number }
 }
 
 // A seal that the log doesn't know of is as bad as a broken one, since anyone may have put it on.
@@ -507,8 +521,14 @@ fn Fleet.check_seal(edit self, equipment: Str, found: Text?, at: Moment) {
   }
 
   id = @find(equipment)
-  if found is not none and found == @vessels[id].seal { return }
+  if edit @vessels[id].seal is some(seal) and found == seal.number {
+    seal.is_checked = true
+  } else {
+    @note_broken_seal(id, at)
+  }
+}
 
+fn Fleet.note_broken_seal(edit self, id: EquipmentId, at: Moment) {
   @vessels[id].seal = none
   @vessels[id].surface.interrupt_wash()
   @contacts.push(:seal_broken(id))

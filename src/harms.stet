@@ -93,6 +93,7 @@ pub fn no_swapped_seal_is_missed(
   spec var is_touched = false
   for entry in log {
     invariant fleet.is_sound() and fleet.rules == given
+    invariant if fleet.vessels[sealed].seal is some(seal) { seal.is_checked == is_checked }
     invariant if is_touched { 0 <= Int(victim) < fleet.loads.size }
     invariant every failed: Set<LoadId> {
       (if is_soiled { fleet.is_contaminated(failed, sealed) })
@@ -101,7 +102,7 @@ pub fn no_swapped_seal_is_missed(
 
     spec event = entry.event
     spec before = fleet
-    spec on_record = before.vessels[sealed].seal
+    spec on_record = before.vessels[sealed].seal?.number
     fleet.record(entry)
     spec is_new = event is :seal(place, number) and place == name and on_record != number
     spec is_swapped = is_new and on_record is not none and not is_checked
@@ -113,6 +114,7 @@ pub fn no_swapped_seal_is_missed(
   status = fleet.status(now)
   spec is_held = status.holds.any(hold => fleet.loads.position(hold.load) == Int(victim))
   proof_only(
-    (if is_soiled { status.equipment[sealed].contaminant is not none }) and if is_touched { is_held }
+    (if is_soiled { status.equipment[sealed].contaminant is not none })
+      and if is_touched { is_held }
   )
 }

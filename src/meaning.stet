@@ -156,24 +156,37 @@ spec fn Fleet.has_noted_failure(self, before: Fleet, event: Event) -> Bool {
   }
 }
 
-// Whether this event, coming next, is a check that doesn't find the seal on record.
+// Whether this event, coming next, is a check that doesn't find the seal on record, or puts a new
+// number over a seal that hasn't been checked.
 spec fn Fleet.finds_seal_broken(self, event: Event, id: Int) -> Bool {
-  event is :check_seal(name, found)
-    and @ids.get(name) == id
-    and (found is none or found != @vessels[id].seal)
+  match event {
+    :check_seal(name, found) =>
+      @ids.get(name) == id and (found is none or found != @vessels[id].seal?.number)
+    :seal(name, number) => @ids.get(name) == id
+      and @vessels[id].seal is some(earlier)
+      and earlier.number != number
+      and not earlier.is_checked
+    else => false
+  }
 }
 
-// Whether each seal is still on, unless its equipment was pumped, washed or found open.
+// Whether each seal is still on, unless it was replaced or its equipment was pumped, washed or
+// found open, and only counts as checked once a check has found it.
 spec fn Fleet.has_tracked_seals(self, before: Fleet, event: Event) -> Bool {
   every id, equipment in @rules.equipment {
     is_opened = event.wets(equipment.name)
       or event.source() == equipment.name
       or (event is :start_wash(name, _) and name == equipment.name)
       or before.finds_seal_broken(event, id)
-    seal = @vessels[id].seal
-    match event {
-      :seal(name, number) if name == equipment.name => seal == number
-      else => if is_opened { seal is none } else { seal == before.vessels[id].seal }
+    (was, seal) = (before.vessels[id].seal, @vessels[id].seal)
+    if event is :seal(name, number) and name == equipment.name and was?.number != number {
+      seal == Seal { number, is_checked: false }
+    } else if is_opened {
+      seal is none
+    } else if event is :check_seal(name, some(number)) and name == equipment.name {
+      seal == Seal { number, is_checked: true }
+    } else {
+      seal == was
     }
   }
 }
@@ -244,8 +257,8 @@ spec fn Fleet.has_noted_contacts(self, before: Fleet, event: Event, at: Moment) 
     :deliver(_) | :discard(_) => added == 1 and before.is_pumping(@contacts[count], event, at)
     :end_wash(name) if @ids.get(name) is some(id) and before.washes_out(event, at, id) =>
       added == 1 and @contacts[count] == :washed_out(id)
-    :check_seal(name, _) if @ids.get(name) is some(id) and before.finds_seal_broken(event, id) =>
-      added == 2
+    :seal(name, _) | :check_seal(name, _)
+      if @ids.get(name) is some(id) and before.finds_seal_broken(event, id) => added == 2
         and @contacts[count] == :seal_broken(id)
         and @is_mixing(@contacts[count + 1], id, at)
     else => added == 0

@@ -20,7 +20,7 @@ type Row {
   pumping: Pumping? = none,
   unfit: Set<Text> = Set(),  // the equipment that wasn't fit for the pumping
   broken_seal: Text? = none,
-  new_seal: Text? = none,  // the equipment, if it got a number that wasn't on record
+  new_seal: Text? = none,              // the equipment, if it got a number that wasn't on record
   finished_wash: (Text, Int)? = none,  // the equipment, and the wash's strength
   mixed: Set<Text> = Set(),            // the loads in the compartment that was filled or found open
 }

@@ -77,7 +77,7 @@ spec fn Fleet.has_spread_to_loads(self, before: Fleet, event: Event, failed: Set
 // The equipment that this event, coming next, fills or finds open.
 spec fn Fleet.disturbs(self, event: Event) -> EquipmentId? {
   if event.into() is some(name) { return @ids.get(name) }
-  if event is :check_seal(name, _)
+  if event is :seal(name, _) | :check_seal(name, _)
       and @ids.get(name) is some(id)
       and @finds_seal_broken(event, id) {
     return id

@@ -98,7 +98,7 @@ pub fn Fleet.status(self, now: Moment) -> Status {
       listed.name == @rules.equipment[id].name
         and listed.kind == @rules.equipment[id].kind
         and listed.liters == @ledger.aboard[id]
-        and listed.seal == @vessels[id].seal
+        and listed.seal == @vessels[id].seal?.number
         and (listed.contaminant is not none) == @is_contaminated(@failed, id)
     }
   }
@@ -127,7 +127,7 @@ fn Fleet.equipment_status(self, id: EquipmentId, traced: Trace, now: Moment) -> 
     kind: @rules.equipment[id].kind,
     liters: @ledger.aboard[id],
     loads: @vessels[id].contents.loads.map(load => @load_name(load)),
-    seal: @vessels[id].seal,
+    seal: @vessels[id].seal?.number,
     contaminant: traced.suspects.get(id).map(origin => @contaminant(origin)),
     advice: Product.all.map(product => @advice(id, product, traced, now)),
   }
