@@ -66,7 +66,7 @@ checked. Logging the number that's already on record changes nothing. The log ca
 happened between the check and the new seal, so check a seal just before it's replaced.
 
 Begin a log by washing everything. Until then its earlier loads are unknown, and what goes into it
-is held. [NOTES.md](NOTES.md) has the finer rules, and the questions that the spec left open.
+is held. [NOTES.md](NOTES.md) has the finer rules.
 
 ## The library
 
@@ -127,7 +127,8 @@ Proved, for any rules and any entries given to `Fleet.record`, as far as what `F
   time of the status, and runs for just the time that it takes.
 
 The proofs are about calls that return, so they don't rule out a panic. src/meaning.stet,
-src/breaches.stet and src/spread.stet say exactly what an entry does.
+src/breaches.stet and src/spread.stet say exactly what an entry does, and src/harms.stet what no log
+can get by with.
 
 Only tested, against a separate, plain model on random logs and tables:
 - That no residue stays on record once a wash has dealt with it, or counts against the load that
