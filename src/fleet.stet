@@ -367,7 +367,7 @@ fn Fleet.wet_all(edit self, ids: [EquipmentId], flow: Blend, at: Moment) -> Brea
     prove if id < old @vessels.size {
       @vessels[id].has_excused_no_flush(old @vessels[id], flow, @rules, at)
     } by {
-      cases ids[..done].has(id)
+      cases ids[..done].has(id)  // whether this is the second time that it's wetted
     }
 
     prove every other: EquipmentId {
