@@ -8,7 +8,8 @@ None.
 
 1. Liters loaded always equal liters delivered, discarded and still aboard.
 2. A failed load puts a hold on everything that it later touched before an adequate wash, including
-   through a shared pump or hose, however late the result comes.
+   through a shared pump or hose, however late the result comes. Only a release or an overturn
+   lifts it.
 3. An interrupted wash clears nothing.
 4. Nothing is called fit for a product unless the table's wash separates that product from every
    earlier load, and a wash is in date.
@@ -19,6 +20,10 @@ None.
    name.
 9. After a wash has started, nothing is called fit until a wash has run in full.
 10. A seal that's replaced unchecked holds and contaminates all that a broken one would.
+11. A load with any cause is held, unless it has been released since that cause both happened and
+    became known.
+12. A release changes nothing in the status but its own load's hold and listing.
+13. A load with a standing failure is held while any of it is aboard.
 
 ## Other rules
 
@@ -46,7 +51,16 @@ None.
   a hose with whey in it is held, but its compartment only counts as having had milk.
 - Two products in one compartment are both held, whatever the table says.
 - A failed result counts from when the load came aboard.
-- No hold is ever lifted, even by a later pass.
+- A failure stands from a failed result until it's overturned. A pass lifts nothing, and repeating a
+  standing failure adds nothing. A failure after an overturn is new, so no earlier release covers it.
+- A release covers the causes that its load has at that line of the log. So the order of the lines
+  decides between entries that have the same time.
+- A load has a contact with contamination when it's pumped through or into equipment that was
+  already contaminated, when contaminated liquid joins it, or when a seal is broken over it. That
+  holds a released load again, even if the liquid that joins it, or that soiled the equipment, is its
+  own. Clean liquid that joins it isn't a contact.
+- A skipped wash or a mixing that a release covered stays covered, even if another part of the same
+  load later joins that liquid.
 - A hold is on the whole load, but only the part that was exposed spreads anything. So a load that
   joins an unexposed part of a held one isn't held, though their compartment is listed under that
   hold.
@@ -54,9 +68,15 @@ None.
   and never the other way.
 - All the pumps and hoses of one pumping share their contamination, in whatever order they're listed.
 - A discard soils its hoses, but a dirty drain hose puts no hold on the rest of the load.
-- A compartment with a held load aboard isn't usable until it's emptied.
-- A hold names the load's first exposure and its first skipped wash or mixing, and equipment its
-  first contaminant, if there were several.
+- A compartment with a held or released load aboard isn't usable until it's emptied. A load with no
+  causes is neither, even if it has had a release.
+- A hold lists every cause that no release covers. If one pumping met a contaminant in several
+  places, the line names the first pump or hose that's listed, or else the receiving compartment.
+- A hose that's listed twice in one pumping counts once. Two pumpings or two breakings of a seal get
+  a line each, even if the lines read the same.
+- A line for a skipped wash or a mixing gives the time of that pumping and is sorted by it, even for
+  a load that joined the liquid later.
+- Equipment names its first contaminant, if there were several.
 - A hold lists every delivery that had some of the load, and every compartment that has some now.
 - Equipment has at most one seal on record. Nothing has to be sealed, and sealing what has no seal
   on record holds nothing.
