@@ -15,7 +15,8 @@ pub type Event =
   | check_seal(equipment: Text, found: Text?)  // none if the seal is broken or missing
   | lab(load: Text, result: LabResult)
 
-pub type LabResult = passed | failed
+// `overturned` withdraws the load's failed results so far.
+pub type LabResult = passed | failed | overturned
 
 pub type Volume = Int where it > 0  // in liters
 
@@ -80,6 +81,7 @@ pub type Refusal =
   | too_many_liters
   | not_empty(compartment: Text, aboard: Int)
   | not_being_washed(Text)
+  | no_standing_failure(Text)
 
 pub Refusal is Shown {
   fn text(self) -> Text {
@@ -98,6 +100,7 @@ pub Refusal is Shown {
       :too_many_liters => "that's more liters than can be counted"
       :not_empty(name, aboard) => "{name} can't be washed with {aboard} L aboard"
       :not_being_washed(name) => "no wash of {name} has been started"
+      :no_standing_failure(name) => "{name} has no failed result to overturn"
     }
   }
 }

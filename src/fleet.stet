@@ -538,5 +538,12 @@ fn Fleet.note_broken_seal(edit self, id: EquipmentId, at: Moment) {
 // A pass doesn't undo an earlier failure.
 fn Fleet.note_lab_result(edit self, load: Str, result: events.LabResult) {
   id = LoadId(@loads.position(load) else fail Refusal.unknown_load(load))
-  if result is :failed { @failed.add(id) }
+  match result {
+    :passed => {}
+    :failed => @failed.add(id)
+    :overturned => {
+      if not @failed.has(id) { fail Refusal.no_standing_failure(load) }
+      @failed.swap_remove(id)
+    }
+  }
 }

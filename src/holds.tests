@@ -1,6 +1,7 @@
 // Which loads are held, for logs that are written as a dispatcher would.
 import ./fleet { Breach, Cause, Delivered, Hold, RequiredWash }
 import ./helpers { at, status_after }
+import ./lines
 
 fn held(log: Str) -> List<Text> { status_after(log).holds.map(hold => hold.load) }
 
@@ -73,6 +74,19 @@ test "no-break spaces can't hide a hose in a customer's name" {
 
 test "a later pass lifts no hold" {
   expect held("06:00 load A milk 1 into T1-front\n07:00 lab A failed\n08:00 lab A passed") == ["A"]
+}
+
+test "an overturn withdraws all of its load's failed results so far, and no other cause" {
+  log = """
+    06:00 load A milk 1 into T1-front via P1
+    06:10 load B milk 1 into T1-rear via P1
+    06:20 load C milk 1 into T2-front via P1
+    07:00 lab B failed
+    """
+  overturned: Text = "{log}\n07:10 lab A failed\n07:20 lab A failed\n08:00 lab A overturned"
+  expect status_after(overturned) == status_after(log)
+  expect held("{overturned}\n09:00 lab A failed") == ["A", "B", "C"]
+  expect held("{overturned}\n09:00 lab A overturned") fails lines.Mistake { line: 8, .. }
 }
 
 test "contamination doesn't flow back to what stayed behind" {

@@ -57,7 +57,7 @@ table usage(verb: Str) -> Str {
   "wash"     => "wash EQUIPMENT, and then start WASH, end or abort"
   "seal"     => "seal EQUIPMENT NUMBER, or for a broken one, check EQUIPMENT broken"
   "check"    => "check EQUIPMENT, and then the seal's number or broken"
-  "lab"      => "lab LOAD, and then passed or failed"
+  "lab"      => "lab LOAD, and then passed, failed or overturned"
   else       => "load, transfer, deliver, discard, wash, seal, check or lab"
 }
 

@@ -104,6 +104,29 @@ test "a name that's reused after its delivery gets no report" with scenarios {
   })
 }
 
+// The example's log, and then lines that begin like "11:30 ".
+fn write_example_and(lines: Str) {
+  dated = lines.lines().map(line => "2027-01-04T{line[..5]}:00Z{line[5..]}\n")
+  write_file("log", "{example_log.utf8_lossy()}{dated.join("")}")
+}
+
+test "an overturned result gives the report of a log without it" with scenarios {
+  with_tool(() => {
+    write_file("log", example_log.utf8_lossy().replace("2027-01-04T11:00:00Z lab", "# lab"))
+    without = run_command(at_noon)
+    expect without.stdout.contains("Loads to hold\n  none\n")
+    expect without.stdout.contains("  milk: T1-front, T1-rear (top up), T2-front\n")
+
+    write_example_and("11:30 lab Walsh-104 overturned")
+    expect run_command(at_noon) == without
+    expect run_command("rules log --at 2027-01-04T11:15:00Z").stdout.contains("failed its lab test")
+
+    write_example_and("11:30 lab Byrne-221 overturned")
+    expect run_command(at_noon)
+      == refusal(1, "log: line 31: Byrne-221 has no failed result to overturn")
+  })
+}
+
 test "a reader that goes away ends the tool with 141" with scenarios {
   with_tool(() => {
     process = start_command(at_noon)

@@ -73,7 +73,8 @@ spec fn Fleet.is_possible(self, event: Event) -> Bool {
     :end_wash(name) | :abort_wash(name) => @ids.get(name) is some(id)
       and @vessels[id].surface.washing is :running(_, _, _) | :interrupted
     :seal(name, _) | :check_seal(name, _) => @ids.has(name)
-    :lab(load, _) => @loads.has(load)
+    :lab(load, result) => @loads.position(load) is some(position)
+      and if result is :overturned { @failed.has(LoadId(position)) }
   }
 }
 
@@ -147,12 +148,14 @@ spec fn Fleet.has_listed_loads(self, before: Fleet, event: Event, at: Moment) ->
   }
 }
 
-// Whether a failed result was noted against its load, and no other load's result changed.
+// Whether a failed result was noted against its load or withdrawn, and no other result changed.
 spec fn Fleet.has_noted_failure(self, before: Fleet, event: Event) -> Bool {
   every id: LoadId {
-    @failed.has(id)
-      == (before.failed.has(id)
-        or (event is :lab(name, :failed) and before.loads.position(name) == Int(id)))
+    @failed.has(id) == match event {
+      :lab(name, :failed) if before.loads.position(name) == Int(id) => true
+      :lab(name, :overturned) if before.loads.position(name) == Int(id) => false
+      else => before.failed.has(id)
+    }
   }
 }
 

@@ -292,7 +292,7 @@ pub fn Model.add(edit self, entry: Entry) -> Bool {
         }
       }
     }
-    :lab(_, _) => {}
+    :lab(load, result) => if result is :overturned and not @failures().has(load) { return false }
     :seal(name, number) => if @seal_on(name) != number {
       row.new_seal = name
       if @seal_on(name) is not none and not @is_seal_checked(name) {
@@ -355,6 +355,19 @@ fn Model.pump(edit self, edit row: Row, liters: Int) {
 
 pub fn Model.breach_of(self, load: Str) -> List<Breach> { @breached.get(load) else [] }
 
+// Each load that has a standing failure, with the row of its first failed result that still counts.
+pub fn Model.failures(self) -> Map<Text, Int> {
+  var failures = Map<Text, Int>()
+  for index, row in @rows {
+    :lab(load, :failed) = row.entry.event else continue
+    if not @rows[index..].any(later => later.entry.event == :lab(load, :overturned)) {
+      _ = failures.get_or_insert(load, index)
+    }
+  }
+
+  failures
+}
+
 pub data Verdict {
   contaminated: Map<Text, Contaminant>,
   tainted: Map<Text, Cause>,  // the loads that failed or were exposed
@@ -365,9 +378,7 @@ data Soiling { row: Int, equipment: Text, contaminant: Contaminant }
 
 pub fn Model.verdict(self) -> Verdict {
   var tainted = Map<Text, Cause>()
-  for row in @rows {
-    if row.entry.event is :lab(load, :failed) { tainted[load] = :failed_lab_test }
-  }
+  for load, _ in @failures() { tainted[load] = :failed_lab_test }
 
   failed = Set.of(tainted.keys())
   var soilings = List<Soiling>()

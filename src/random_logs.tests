@@ -1,7 +1,7 @@
 // Replays generated logs, under generated tables, on the fleet and on the model.
 import random
 import time
-import ./events { Delivery, Discard, Entry, Event, Load, Transfer }
+import ./events { Delivery, Discard, Entry, Event, LabResult, Load, Transfer }
 import ./fleet { Advice, Cause, Fleet, Hold, Status }
 import ./helpers { example_rules }
 import ./model { Model, Verdict }
@@ -101,7 +101,7 @@ fn Trial.step(edit self) {
   seal: Text = "{@rng.below(2)}"
   customer: Text = "Customer{@rng.below(3)}"
 
-  match @rng.below(31) {
+  match @rng.below(32) {
     0..=5 => {
       load = Load { name: @pick_load_name(name), product, liters: @pick([1, 2, 2, 5]), into, via }
       @add(:load(load))
@@ -115,7 +115,8 @@ fn Trial.step(edit self) {
     24 => @add(:abort_wash(anything))
     25..=26 => @add(:seal(anything, seal))
     27 => @add(:check_seal(anything, if @rng.below(4) == 0 { none } else { seal }))
-    28..=29 => @add(:lab(name, @pick(events.LabResult.all)))
+    28..=29 => @add(:lab(name, @pick<LabResult>([:passed, :failed])))
+    30 => @add(:lab(@pick(@model.failures().keys() + [name]), :overturned))
     else => @add(:seal(anything, seal), backdated_by: @pick([1us, 5m]))
   }
 }
