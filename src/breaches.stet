@@ -1,23 +1,52 @@
 // Which loads an entry puts in breach, in the words of `Fleet.record`'s claims. None of this runs.
 part of fleet
 
-// Whether an event put just the right loads and contents in breach.
+// Whether an event made a breach just if it should have, and gave just the right loads and contents
+// each breach.
 spec fn Fleet.has_judged_pumping(self, before: Fleet, event: Event, at: Moment) -> Bool {
-  if before.is_consistent() and before.has_noticed_mixing() {
-    @has_spoiled_contents(before, event, at)
-      and @has_noted_breaches(before, event, at)
-      and @has_noticed_mixing()
+  if before.is_consistent() and before.has_shared_breaches() {
+    before.breaches.is_prefix_of(@breaches)
+      and (@breaches.size > before.breaches.size) == before.pumps_in_breach(event, at)
+      and @has_spoiled_contents(before, event)
+      and @has_noted_breaches(before, event)
+      and @has_shared_breaches()
   }
 }
 
-spec fn Fleet.has_noticed_mixing(self) -> Bool {
-  every vessel in @vessels { vessel.contents.has_noticed_mixing() }
+// Whether each load has every breach of the blends that it's in, and none that isn't listed.
+spec fn Fleet.has_shared_breaches(self) -> Bool {
+  (every vessel in @vessels {
+    vessel.contents.has_noticed_mixing() and is_on_record(@loads, vessel.contents)
+  })
+    and every load: LoadId {
+      every breach: BreachId {
+        if has_breach(@loads, load, breach) { breach < @breaches.size }
+      }
+    }
+}
+
+spec fn has_breach(loads: Map<Text, LoadRecord>, load: LoadId, breach: BreachId) -> Bool {
+  0 <= Int(load) < loads.size and loads.value_at(Int(load)).breaches.has(breach)
+}
+
+spec fn Blend.shares(self, load: LoadId, breach: BreachId) -> Bool {
+  @loads.has(load) and @breaches.has(breach)
+}
+
+spec fn is_on_record(loads: Map<Text, LoadRecord>, blend: Blend) -> Bool {
+  every load: LoadId {
+    every breach: BreachId {
+      if blend.shares(load, breach) { has_breach(loads, load, breach) }
+    }
+  }
 }
 
 // Whether a blend of two products is in breach, as it has to be.
-spec fn Blend.has_noticed_mixing(self) -> Bool { @breach is not none or not @is_mixed() }
-
-spec fn Blend.is_mixed(self) -> Bool { @products.size > 1 }
+spec fn Blend.has_noticed_mixing(self) -> Bool {
+  not @breaches.is_empty() or every one in @products {
+    every other in @products { one == other }
+  }
+}
 
 // Whether this equipment is fit for all that this event, coming next, pumps.
 spec fn Fleet.is_fit_for(self, event: Event, at: Moment, id: EquipmentId) -> Bool {
@@ -28,51 +57,62 @@ spec fn Fleet.is_fit_for(self, event: Event, at: Moment, id: EquipmentId) -> Boo
   }
 }
 
-// Whether this event, coming next, pumps liquid that's in breach, or wets anything that's unfit.
+// Whether this event, coming next, wets anything that's unfit, other than to throw liquid away, or
+// pumps one product on top of another.
 spec fn Fleet.pumps_in_breach(self, event: Event, at: Moment) -> Bool {
   opaque
 
-  (event.source() is some(name)
-      and @ids.get(name) is some(source)
-      and @vessels[source].contents.breach is not none)
-    or any id in 0..@vessels.size { @wets(event, id) and not @is_fit_for(event, at, id) }
+  event is not :discard(_)
+    and ((any id in 0..@vessels.size { @wets(event, id) and not @is_fit_for(event, at, id) })
+      or (event.into() is some(name)
+        and @ids.get(name) is some(into)
+        and any aboard in @vessels[into].contents.products {
+          any pumped: Product { pumped != aboard and @pumps_product(event, pumped) }
+        }))
 }
 
-// Whether a compartment's contents are in breach just if they were already, or what went in was, or
-// they're of two products.
-spec fn Fleet.has_spoiled_contents(self, before: Fleet, event: Event, at: Moment) -> Bool {
+// Whether this event, coming next, pumps liquid that already has this breach.
+spec fn Fleet.pumps_breach(self, event: Event, breach: BreachId) -> Bool {
+  event.source() is some(name)
+    and @ids.get(name) is some(source)
+    and @vessels[source].contents.breaches.has(breach)
+}
+
+// Whether a compartment's contents have just the breaches that they had, those of what went in, and
+// those that this event made.
+spec fn Fleet.has_spoiled_contents(self, before: Fleet, event: Event) -> Bool {
   every id, equipment in @rules.equipment {
     (was, contents) = (before.vessels[id].contents, @vessels[id].contents)
     if event.into() == equipment.name {
-      (contents.breach is not none)
-          == (was.breach is not none or before.pumps_in_breach(event, at) or contents.is_mixed())
+      (every breach: BreachId {
+        contents.breaches.has(breach)
+          == (was.breaches.has(breach)
+            or before.pumps_breach(event, breach)
+            or before.breaches.size <= breach < @breaches.size)
+      })
         and every product: Product {
           contents.products.has(product)
             == (was.products.has(product) or before.pumps_product(event, product))
         }
     } else if event.source() == equipment.name and @ledger.aboard[id] == 0 {
-      contents.breach is none and contents.products.is_empty()
+      contents.breaches.is_empty() and contents.products.is_empty()
     } else {
       identical(contents, was)
     }
   }
 }
 
-// Whether each load kept any breach that it had, and got one just if it was pumped in breach, other
-// than to throw it away, or is among contents in breach that this event added to.
-spec fn Fleet.has_noted_breaches(self, before: Fleet, event: Event, at: Moment) -> Bool {
-  every position in 0..@loads.size {
-    load = LoadId(position)
-    is_in_flow = before.pumps(event, load) and event is not :discard(_)
-    is_in_compartment = event.into() is some(name)
-      and @ids.get(name) is some(into)
-      and @has_aboard(into, load)
-      and @vessels[into].contents.breach is not none
-    if before.breach_of(load) is some(first) {
-      @breach_of(load) == first
-    } else {
-      (@breach_of(load) is not none)
-        == ((is_in_flow and before.pumps_in_breach(event, at)) or is_in_compartment)
+// Whether each load kept its breaches, and gained just those that this event made if it was pumped,
+// and those of the contents that this event added to if it's among them.
+spec fn Fleet.has_noted_breaches(self, before: Fleet, event: Event) -> Bool {
+  every load: LoadId {
+    every breach: BreachId {
+      is_in_flow = before.pumps(event, load) and before.breaches.size <= breach < @breaches.size
+      is_in_compartment = event.into() is some(name)
+        and @ids.get(name) is some(into)
+        and @vessels[into].contents.shares(load, breach)
+      has_breach(@loads, load, breach)
+        == (has_breach(before.loads, load, breach) or is_in_flow or is_in_compartment)
     }
   }
 }
@@ -89,16 +129,13 @@ spec fn Fleet.has_noted_last_loads(self, before: Fleet, event: Event) -> Bool {
 }
 
 // A vessel's last loads are let off the residue of their own product. Whether they're only counted
-// as such if it was fit for them, or the table asks for no wash there anyway, so that flushing it
-// with a load never stands in for a wash.
+// as such if it was fit for them, so that flushing it with a load never stands in for a wash.
 spec fn Fleet.has_excused_no_flush(self, before: Fleet, event: Event, at: Moment) -> Bool {
   opaque
 
   every id, vessel in @vessels {
     if before.wets(event, id) and not vessel.last_loads.is_empty() {
-      before.is_fit_for(event, at, id) or every product: Product {
-        if before.pumps_product(event, product) { before.rules.lets_repeat(product) }
-      }
+      before.is_fit_for(event, at, id)
     }
   }
 }
@@ -113,18 +150,7 @@ spec fn Vessel.has_excused_no_flush(
 ) -> Bool {
   opaque
 
-  @last_loads.is_empty()
-    or before.is_fit_for(flow, given, at)
-    or every product in flow.products { given.lets_repeat(product) }
-}
-
-// Whether a load has kept its breach, or else has one just if `is_due`.
-spec fn is_breach_noted(record: LoadRecord, was: LoadRecord, is_due: Bool) -> Bool {
-  if was.breach is none {
-    (record.breach is not none) == is_due
-  } else {
-    record.breach == was.breach
-  }
+  @last_loads.is_empty() or before.is_fit_for(flow, given, at)
 }
 
 // Whether a breach names this equipment and time, and the strongest wash that any product needed.
@@ -152,9 +178,14 @@ spec fn Fleet.is_described_by(
 spec fn Fleet.is_in_breach(self, flow: Blend, route: Route, at: Moment) -> Bool {
   opaque
 
-  flow.breach is not none or any id, vessel in @vessels {
+  (any id, vessel in @vessels {
     (route.via.has(id) or route.into == id) and not vessel.is_fit_for(flow, @rules, at)
-  }
+  })
+    or (route.into is some(into)
+      and into < @vessels.size
+      and any aboard in @vessels[into].contents.products {
+        any pumped in flow.products { pumped != aboard }
+      })
 }
 
 proof fn breach_is_judged_alike(
@@ -180,10 +211,14 @@ proof fn breach_is_judged_alike(
     flow.products.has(product) == before.pumps_product(event, product)
   }
 
-  require (flow.breach is not none)
-    == (event.source() is some(name)
-      and before.ids.get(name) is some(source)
-      and before.vessels[source].contents.breach is not none)
+  require event is not :discard(_)
+  require if event.into() is some(name) {
+    before.ids.get(name) is some(into)
+      and route.into == into
+      and identical(drawn.vessels[into].contents, before.vessels[into].contents)
+  } else {
+    route.into is none
+  }
 
   claim drawn.is_in_breach(flow, route, at) == before.pumps_in_breach(event, at)
 

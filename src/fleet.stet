@@ -10,11 +10,18 @@ import ./trace { Contact, EquipmentId, LoadId, Touch, Trace }
 
 // Liquid in a compartment or on its way. Loads that have met can't be told apart again, so whatever
 // is drawn off has some of each.
-type Blend { loads: Set<LoadId> = Set(), products: Set<Product> = Set(), breach: Breach? = none }
+type Blend {
+  loads: Set<LoadId> = Set(),
+  products: Set<Product> = Set(),
+  breaches: Set<BreachId> = Set(),  // each of its loads has all of these on record
+}
 
 // A pumping that the rules didn't allow. `wash` is the one that the equipment needed, or none if
 // the fault was that it held another product.
 pub data Breach { equipment: Text, wash: RequiredWash?, at: Moment }
+
+// A position in the fleet's list of breaches, which is in order of time.
+type BreachId = Size
 
 // `is_checked` says that a check has found the seal intact since it was put on.
 data Seal { number: Text, is_checked: Bool = false }
@@ -27,7 +34,11 @@ type Vessel {
   last_loads: Set<LoadId> = Set(),  // what last went in, provided that the surface was fit for it
 }
 
-type LoadRecord { product: Product, deliveries: List<Delivered> = [], breach: Breach? = none }
+type LoadRecord {
+  product: Product,
+  deliveries: List<Delivered> = [],
+  breaches: Set<BreachId> = Set(),
+}
 
 pub type Fleet {
   rules: Rules,
@@ -37,6 +48,7 @@ pub type Fleet {
   loads: Map<Text, LoadRecord> = Map(),  // a LoadId is a position here
   failed: Set<LoadId> = Set(),
   contacts: List<Contact> = [],
+  breaches: List<Breach> = [],
   latest: Moment? = none,
 }
   claim @vessels.size == @rules.equipment.size and @ledger.aboard.size == @rules.equipment.size
@@ -54,7 +66,7 @@ pub fn Fleet.new(take rules: Rules) -> Fleet {
   claim result.latest is none and every vessel in result.vessels {
     vessel.surface.is_unknown()
       and vessel.seal is none
-      and vessel.contents.breach is none
+      and vessel.contents.breaches.is_empty()
       and vessel.contents.products.is_empty()
   }
 
@@ -207,7 +219,7 @@ fn note_delivery(edit loads: Map<Text, LoadRecord>, blend: Blend, delivery: Deli
     added: [Delivered] = if blend.loads.has(LoadId(position)) { [delivery] } else { [] }
     loads.key_at(position) == (old loads).key_at(position)
       and loads.value_at(position).product == was.product
-      and loads.value_at(position).breach == was.breach
+      and identical(loads.value_at(position).breaches, was.breaches)
       and loads.value_at(position).deliveries == was.deliveries + added
   }
 
@@ -248,7 +260,7 @@ fn Fleet.draw(edit self, source: EquipmentId) -> Blend {
   claim @vessels[source].seal is none and @vessels[source].surface == was.surface
   claim if @ledger.aboard[source] == 0 {
     contents = @vessels[source].contents
-    contents.loads.is_empty() and contents.products.is_empty() and contents.breach is none
+    contents.loads.is_empty() and contents.products.is_empty() and contents.breaches.is_empty()
   } else {
     identical(@vessels[source].contents, was.contents)
   }
@@ -264,8 +276,6 @@ fn Fleet.draw(edit self, source: EquipmentId) -> Blend {
 type Route { source: EquipmentId? = none, via: List<EquipmentId>, into: EquipmentId? = none }
 
 fn Fleet.pump(edit self, drawn: Blend, route: Route, at: Moment) {
-  spec is_in_breach = (old self).is_in_breach(drawn, route, at)
-
   claim are_same_loads(@loads, old @loads)
   claim every id, was in old @vessels {
     if route.into == id {
@@ -303,19 +313,26 @@ fn Fleet.pump(edit self, drawn: Blend, route: Route, at: Moment) {
 
   claim if route.into is some(into) { @is_mixing(@contacts[old @contacts.size + 1], into, at) }
 
-  claim if drawn.has_noticed_mixing() and route.into is some(into) and into < @vessels.size {
-    contents = @vessels[into].contents
-    (contents.breach is not none)
-      == (old @vessels[into].contents.breach is not none or is_in_breach or contents.is_mixed())
+  claim (old @breaches).is_prefix_of(@breaches)
+  claim (@breaches.size > old @breaches.size) == (old self).is_in_breach(drawn, route, at)
+  claim if route.into is some(into) {
+    every breach: BreachId {
+      @vessels[into].contents.breaches.has(breach)
+        == ((old @vessels[into]).contents.breaches.has(breach)
+          or drawn.breaches.has(breach)
+          or old @breaches.size <= breach < @breaches.size)
+    }
   }
 
-  claim if drawn.has_noticed_mixing() {
-    every position in 0..@loads.size {
-      is_due = (is_in_breach and drawn.loads.has(LoadId(position)))
-        or (route.into is some(into)
-          and @has_aboard(into, LoadId(position))
-          and @vessels[into].contents.breach is not none)
-      is_breach_noted(@loads.value_at(position), (old @loads).value_at(position), is_due)
+  claim if is_on_record(old @loads, drawn)
+      and (if route.into is some(into) { is_on_record(old @loads, old @vessels[into].contents) }) {
+    every load: LoadId {
+      every breach: BreachId {
+        has_breach(@loads, load, breach)
+          == (has_breach(old @loads, load, breach)
+            or (drawn.loads.has(load) and old @breaches.size <= breach < @breaches.size)
+            or (route.into is some(into) and @vessels[into].contents.shares(load, breach)))
+      }
     }
   }
 
@@ -323,61 +340,67 @@ fn Fleet.pump(edit self, drawn: Blend, route: Route, at: Moment) {
   if route.source is some(source) { sources.insert(0, source) }
   if route.into is some(into) { wetted.push(into) }
 
-  var flow = copy drawn
-  breach = @wet_all(wetted, flow, at)
-  flow.breach = flow.breach else breach
-  note_breach(edit @loads, flow)
-  @contacts.push(:touch(Touch { at, loads: flow.loads.keys(), sources, wetted }))
-  if route.into is some(into) { @mix(flow, into, at) }
+  var found = @wet_all(wetted, drawn, at)
+  if route.into is some(into) and @vessels[into].contents.has_other_product_than(drawn) {
+    found.push(Breach { equipment: @name_of(into), wash: none, at })
+  }
+
+  fresh = @list_breaches(found)
+  note_breaches(edit @loads, drawn.loads, fresh)
+  @contacts.push(:touch(Touch { at, loads: drawn.loads.keys(), sources, wetted }))
+  if route.into is some(into) {
+    @mix(Blend { ..drawn, breaches: fresh.union(drawn.breaches) }, into, at)
+  }
 }
 
-// Wets each surface in turn, and returns the first breach.
-fn Fleet.wet_all(edit self, ids: [EquipmentId], flow: Blend, at: Moment) -> Breach? {
+// Whether the two would make a blend of several products. That's never so if either is empty.
+fn Blend.has_other_product_than(self, flow: Blend) -> Bool {
+  @products.any(aboard => flow.products.any(pumped => pumped != aboard))
+}
+
+// Adds some breaches to the fleet's list, and returns their ids.
+fn Fleet.list_breaches(edit self, found: [Breach]) -> Set<BreachId> {
+  claim @breaches == old @breaches + found
+  claim every id: BreachId {
+    result.has(id) == (old @breaches.size <= id < @breaches.size)
+  }
+
+  var ids = Set<BreachId>()
+  for breach in found {
+    ids.add(@breaches.size)
+    @breaches.push(breach)
+  }
+
+  ids
+}
+
+// Wets each surface once, however often it's listed, and returns a breach for each that was unfit.
+fn Fleet.wet_all(edit self, ids: [EquipmentId], flow: Blend, at: Moment) -> List<Breach> {
   claim @has_wetted(old self, ids, flow, at)
   claim every id, was in old @vessels {
     if ids.has(id) { @vessels[id].has_excused_no_flush(was, flow, @rules, at) }
   }
 
-  claim if not flow.is_mixed() { (result is none) == (old self).are_fit_for(ids, flow, at) }
+  claim result.is_empty() == (old self).are_fit_for(ids, flow, at)
 
-  var first: Breach? = none
+  var found = List<Breach>()
   for done, id in ids {
     invariant @has_wetted(old self, ids[..done], flow, at)
     invariant every other, was in old @vessels {
       if ids[..done].has(other) { @vessels[other].has_excused_no_flush(was, flow, @rules, at) }
     }
 
-    invariant if not flow.is_mixed() {
-      (first is none) == (old self).are_fit_for(ids[..done], flow, at)
-    }
-
-    invariant if not flow.is_mixed() and first is none { @are_fit_for(ids[..done], flow, at) }
-
-    proof if id < @vessels.size {
-      surface.fresh_residue_counts(@vessels[id].surface, (old @vessels[id]).surface, @rules, at)
-    }
-
-    breach = @wet(id, flow, at)
-
-    // A hose that's listed twice is as fit the second time as it was the first.
-    prove if not flow.is_mixed() and first is none and id < old @vessels.size {
-      (breach is none) == (old @vessels[id]).is_fit_for(flow, @rules, at)
-    }
-
-    prove if id < old @vessels.size {
-      @vessels[id].has_excused_no_flush(old @vessels[id], flow, @rules, at)
-    } by {
-      cases ids[..done].has(id)  // whether this is the second time that it's wetted
-    }
+    invariant found.is_empty() == (old self).are_fit_for(ids[..done], flow, at)
 
     prove every other: EquipmentId {
       ids[..done + 1].has(other) == (ids[..done].has(other) or other == id)
     }
 
-    first = first else breach
+    if ids[..done].has(id) { continue }
+    if @wet(id, flow, at) is some(breach) { found.push(breach) }
   }
 
-  first
+  found
 }
 
 // Leaves a flow's residue on a surface, and returns the breach if that wasn't fit for it.
@@ -389,8 +412,6 @@ fn Fleet.wet(edit self, id: EquipmentId, flow: Blend, at: Moment) -> Breach? {
   claim every other, was in old @vessels { other == id or identical(@vessels[other], was) }
   claim (result is none) == (old @vessels[id]).is_fit_for(flow, @rules, at)
   claim if result is not none { @vessels[id].last_loads.is_empty() }
-  claim if result is none and not flow.is_mixed() { @vessels[id].is_fit_for(flow, @rules, at) }
-
   claim if result is some(breach) { (old self).is_described_by(breach, id, flow, at) }
 
   edit vessel = @vessels[id]
@@ -405,22 +426,26 @@ fn Fleet.wet(edit self, id: EquipmentId, flow: Blend, at: Moment) -> Breach? {
   Breach { equipment: @name_of(id), wash: @required_wash(need), at }
 }
 
-fn note_breach(edit loads: Map<Text, LoadRecord>, blend: Blend) {
+fn note_breaches(edit loads: Map<Text, LoadRecord>, ids: Set<LoadId>, breaches: Set<BreachId>) {
   claim are_same_loads(loads, old loads)
-  claim every position in 0..loads.size {
-    is_due = blend.breach is not none and blend.loads.has(LoadId(position))
-    is_breach_noted(loads.value_at(position), (old loads).value_at(position), is_due)
+  claim every load: LoadId {
+    every breach: BreachId {
+      has_breach(loads, load, breach)
+        == (has_breach(old loads, load, breach) or (ids.has(load) and breaches.has(breach)))
+    }
   }
 
-  breach = blend.breach else return
-  for id in blend.loads {
-    invariant every position in 0..loads.size {
-      is_done = blend.loads.has(LoadId(position)) and not _rest.has(LoadId(position))
-      is_breach_noted(loads.value_at(position), (old loads).value_at(position), is_done)
+  if breaches.is_empty() { return }
+  for id in ids {
+    invariant every load: LoadId {
+      is_done = ids.has(load) and not _rest.has(load)
+      every breach: BreachId {
+        has_breach(loads, load, breach)
+          == (has_breach(old loads, load, breach) or (is_done and breaches.has(breach)))
+      }
     }
 
-    edit load = loads.value_at(Int(id))
-    if load.breach is none { load.breach = breach }
+    loads.value_at(Int(id)).breaches.add_all(breaches)
   }
 }
 
@@ -434,24 +459,27 @@ fn Fleet.mix(edit self, flow: Blend, into: EquipmentId, at: Moment) {
   claim (old @contacts).is_prefix_of(@contacts) and @contacts.size == old @contacts.size + 1
   claim @is_mixing(@contacts[old @contacts.size], into, at)
   claim identical(@vessels[into].last_loads, was.last_loads)
-  claim (@vessels[into].contents.breach is not none)
-    == (was.contents.breach is not none
-      or flow.breach is not none
-      or @vessels[into].contents.is_mixed())
-  claim every position in 0..@loads.size {
-    is_due = @vessels[into].contents.breach is not none and @has_aboard(into, LoadId(position))
-    is_breach_noted(@loads.value_at(position), (old @loads).value_at(position), is_due)
+  claim every breach: BreachId {
+    @vessels[into].contents.breaches.has(breach)
+      == (was.contents.breaches.has(breach) or flow.breaches.has(breach))
   }
 
+  claim if is_on_record(old @loads, was.contents) and is_on_record(old @loads, flow) {
+    every load: LoadId {
+      every breach: BreachId {
+        has_breach(@loads, load, breach)
+          == (has_breach(old @loads, load, breach) or @vessels[into].contents.shares(load, breach))
+      }
+    }
+  }
+
+  // Each side's loads have that side's breaches already, so they only need the other's.
   edit contents = @vessels[into].contents
+  note_breaches(edit @loads, contents.loads, flow.breaches.difference(contents.breaches))
+  note_breaches(edit @loads, flow.loads, contents.breaches.difference(flow.breaches))
   contents.loads.add_all(flow.loads)
   contents.products.add_all(flow.products)
-  contents.breach = contents.breach else flow.breach
-  if contents.breach is none and contents.products.size > 1 {
-    contents.breach = Breach { equipment: @rules.equipment[into].name, wash: none, at }
-  }
-
-  note_breach(edit @loads, contents)
+  contents.breaches.add_all(flow.breaches)
   @note_contents_touch(into, at)
 }
 

@@ -59,8 +59,6 @@ test "an entry that can't have happened is refused" {
   }) fails :out_of_order(Moment.epoch())
 }
 
-// No log shows this, since a blend of two products already has the breach of their mixing, and a
-// load keeps its first.
 test "a blend's breach names the strongest wash that any of its products needed" {
   var fleet = fleet_after("06:00 load W whey 1 into T1-front via H1")
   products: List<Product> = each([:milk, :organic], [:organic, :milk], [:whey, :organic, :cream])

@@ -45,12 +45,15 @@ pub fn no_unfinished_wash_is_missed(
   for entry in log {
     invariant fleet.is_sound() and fleet.rules == given
     invariant if is_unfinished { fleet.vessels[washed].surface.washing is not :idle }
-    invariant if is_touched { fleet.breach_of(victim) is not none }
+    invariant if is_touched { fleet.has_any_breach(victim) }
 
     spec event = entry.event
     spec before = fleet
     fleet.record(entry)
-    prove if is_unfinished and event.wets(name) and before.pumps(event, victim) {
+    prove if is_unfinished
+        and event.wets(name)
+        and before.pumps(event, victim)
+        and event is not :discard(_) {
       before.pumps_in_breach(event, entry.at) and 0 <= Int(victim) < fleet.loads.size
     } by {
       prove before.wets(event, washed) and not before.is_fit_for(event, entry.at, washed)

@@ -2,6 +2,7 @@
 import ./fleet { Breach, Cause, Delivered, Hold, RequiredWash }
 import ./helpers { at, status_after }
 import ./lines
+import ./rules { Product }
 
 fn held(log: Str) -> List<Text> { status_after(log).holds.map(hold => hold.load) }
 
@@ -190,16 +191,48 @@ test "a hold lists every compartment that has some of the load, and none that wa
   expect holds[0].aboard == ["T1-rear", "T2-front", "T2-rear"]
 }
 
-test "a hold names the load's first breach, and not one that its blend met later" {
+fn skipped(equipment: Str, clock: Str, wash: Str, residue: Product) -> Cause {
+  needed = RequiredWash { name: wash, reason: :residue(residue) }
+  :breach(Breach { equipment, wash: needed, at: at(clock) })
+}
+
+fn mixed(compartment: Str, clock: Str) -> Cause {
+  :breach(Breach { equipment: compartment, wash: none, at: at(clock) })
+}
+
+test "a hold names every breach of the load's liquid, in order of time" {
   holds = status_after("""
-    06:00 load Whey whey 100 into T2-front via H1
-    06:10 load M milk 100 into T1-front
+    06:00 load Whey whey 100 into T2-front via H1 H2
+    06:10 load M milk 100 into T1-front via H2
     06:20 load O organic 100 into T1-rear
     06:30 transfer 100 from T1-rear into T1-front
     06:40 deliver 200 from T1-front to Mallow via H1
     """).holds
-  wash = RequiredWash { name: "caustic", reason: :residue(:milk) }
   expect holds.map(hold => hold.load) == ["M", "O"]
-  expect holds[each(0, 1)].causes
-    == [Cause.breach(Breach { equipment: "T1-front", wash, at: at("06:30") })]
+  expect holds[each(0, 1)].causes == [
+    skipped("H2", "06:10", "caustic", :whey),
+    skipped("T1-front", "06:30", "caustic", :milk),
+    mixed("T1-front", "06:30"),
+    skipped("H1", "06:40", "full", :whey),
+  ]
+}
+
+test "each pumping onto another product is a breach, but moving the blend to an empty one isn't" {
+  holds = status_after("""
+    06:00 load M milk 100 into T1-front
+    06:10 load W whey 100 into T1-front
+    06:20 transfer 100 from T1-front into T1-rear
+    06:30 load More whey 100 into T1-rear
+    """).holds
+  expect holds[each(0..3)].causes == [mixed("T1-front", "06:10"), mixed("T1-rear", "06:30")]
+}
+
+test "a hose that's listed twice is judged once, as it was before the pumping" {
+  holds = status_after("""
+    06:00 load O organic 100 into T1-front
+    06:10 load M milk 100 into T1-front
+    06:20 deliver 50 from T1-front to Mallow via H1 H1
+    06:30 deliver 50 from T1-front to Mallow via H1 H1
+    """).holds
+  expect holds[0].causes == [mixed("T1-front", "06:10"), skipped("H1", "06:30", "caustic", :milk)]
 }

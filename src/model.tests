@@ -23,6 +23,7 @@ type Row {
   new_seal: Text? = none,              // the equipment, if it got a number that wasn't on record
   finished_wash: (Text, Int)? = none,  // the equipment, and the wash's strength
   mixed: Set<Text> = Set(),            // the loads in the compartment that was filled or found open
+  breaches: Set<Int> = Set(),          // those of the liquid that was pumped, once it had arrived
 }
 
 // One breach, in each way that it could be reported, since several faults may need the same wash.
@@ -34,8 +35,8 @@ pub type Model {
   products: Map<Text, Product> = Map(),
   contents: Map<Text, Set<Text>> = Map(),
   liters: Map<Text, Int> = Map(),
-  spoiled: Map<Text, Wordings> = Map(),   // the first breach of each compartment's contents
-  breached: Map<Text, Wordings> = Map(),  // and of each load
+  breaches: List<Wordings> = [],
+  spoiled: Map<Text, Set<Int>> = Map(),  // the breaches of each compartment's contents
 }
 
 pub fn Model.new(rules: Rules) -> Model { Model { rules } }
@@ -315,19 +316,14 @@ fn Model.drawing(self, source: Str, via: [Text]) -> Pumping {
 fn Model.pump(edit self, edit row: Row, liters: Int) {
   pumping = row.pumping else panic("the row is a pumping")
   at = row.entry.at
-  var breach: Wordings? = if pumping.source is some(source) { @spoiled.get(source) } else { none }
-  for equipment in pumping.wetted() {
+  if pumping.source is some(source) { row.breaches = @spoiled[source] }
+  for equipment in Set.of(pumping.wetted()) {
     faults =
       pumping.loads.keys().flat_map(load => @faults(equipment, @products[load], pumping.loads, at))
     if faults.is_empty() { continue }
     row.unfit.add(equipment)
-    if breach is none {
-      breach = @cures(faults).map(wash => Breach { equipment, wash, at })
-    }
-  }
-
-  if breach is some(wordings) and not pumping.is_waste {
-    for load in pumping.loads { _ = @breached.get_or_insert(load, wordings) }
+    row.breaches.add(@breaches.size)
+    @breaches.push(@cures(faults).map(wash => Breach { equipment, wash, at }))
   }
 
   if pumping.source is some(source) {
@@ -339,21 +335,35 @@ fn Model.pump(edit self, edit row: Row, liters: Int) {
   }
 
   if pumping.into is some(into) {
-    @liters[into] = @liters_in(into) + liters
     row.mixed = @loads_in(into).union(pumping.loads)
-    @contents[into] = row.mixed
-    if breach is none and Set.of(row.mixed.map(load => @products[load])).size > 1 {
-      breach = [Breach { equipment: into, wash: none, at }]
+    if @liters_in(into) > 0 and Set.of(row.mixed.map(load => @products[load])).size > 1 {
+      row.breaches.add(@breaches.size)
+      @breaches.push([Breach { equipment: into, wash: none, at }])
     }
 
-    if breach is some(wordings) { _ = @spoiled.get_or_insert(into, wordings) }
-    if @spoiled.get(into) is some(wordings) {
-      for load in row.mixed { _ = @breached.get_or_insert(load, wordings) }
-    }
+    row.breaches.add_all(@spoiled.get(into) else Set())
+    @liters[into] = @liters_in(into) + liters
+    @contents[into] = row.mixed
+    @spoiled[into] = row.breaches
   }
 }
 
-pub fn Model.breach_of(self, load: Str) -> List<Breach> { @breached.get(load) else [] }
+// The breaches that a load had before this row.
+fn Model.breaches_before(self, load: Str, end: Int) -> Set<Int> {
+  var found = Set<Int>()
+  for row in @rows[..end] {
+    pumping = row.pumping else continue
+    if not pumping.is_waste and (pumping.loads.has(load) or row.mixed.has(load)) {
+      found.add_all(row.breaches)
+    }
+  }
+
+  found
+}
+
+pub fn Model.breaches_of(self, load: Str) -> List<Wordings> {
+  @breaches_before(load, @rows.size).keys().sorted().map(breach => copy @breaches[breach])
+}
 
 // Each load that has a standing failure, with the row of its first failed result that still counts.
 pub fn Model.failures(self) -> Map<Text, Int> {
@@ -412,7 +422,9 @@ pub fn Model.verdict(self) -> Verdict {
   Verdict {
     contaminated: @still_soiled(soilings, @rows.size),
     tainted,
-    held: Set.of(tainted.keys() + @breached.keys()),
+    held: Set.of(
+      tainted.keys() + @products.keys().filter(load => not @breaches_of(load).is_empty())
+    ),
   }
 }
 

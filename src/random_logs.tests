@@ -148,11 +148,11 @@ fn Trial.expect_agreement(self) {
 fn Trial.expect_causes(self, hold: Hold, verdict: Verdict) {
   var causes = List<Cause>()
   if verdict.tainted.get(hold.load) is some(cause) { causes.push(cause) }
-  wordings = @model.breach_of(hold.load).map(breach => Cause.breach(breach))
-  if wordings.is_empty() {
-    expect hold.causes == causes
-  } else {
-    expect wordings.map(breach => causes + [breach]).has(hold.causes)
+  breaches = @model.breaches_of(hold.load)
+  expect hold.causes.size == causes.size + breaches.size
+  expect hold.causes[..causes.size] == causes
+  for index, wordings in breaches {
+    expect hold.causes[causes.size + index] is :breach(breach) and wordings.has(breach)
   }
 }
 

@@ -13,7 +13,7 @@ spec fn Fleet.is_exposed(self, failed: Set<LoadId>, load: LoadId) -> Bool {
 // True of a new fleet, and kept by each public method, so it's true of any fleet that a caller has.
 spec fn Fleet.is_sound(self) -> Bool {
   @is_consistent()
-    and @has_noticed_mixing()
+    and @has_shared_breaches()
     and every failed: Set<LoadId> { @has_traced_contents(failed) }
 }
 

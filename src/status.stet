@@ -39,11 +39,11 @@ pub type Cause =
 pub type Contaminant = failed_load(Text) | broken_seal(Text)
 
 spec fn Fleet.has_cause(self, id: LoadId, traced: Trace) -> Bool {
-  @failed.has(id) or traced.exposures.has(id) or @breach_of(id) is not none
+  @failed.has(id) or traced.exposures.has(id) or @has_any_breach(id)
 }
 
-spec fn Fleet.breach_of(self, id: LoadId) -> Breach? {
-  if 0 <= Int(id) < @loads.size { @loads.value_at(Int(id)).breach } else { none }
+spec fn Fleet.has_any_breach(self, id: LoadId) -> Bool {
+  any breach: BreachId { has_breach(@loads, id, breach) }
 }
 
 // Whether these are the kinds of cause that a load has. One that failed isn't also called exposed.
@@ -51,7 +51,7 @@ spec fn Fleet.is_explained_by(self, id: LoadId, causes: [Cause], traced: Trace) 
   causes.has(:failed_lab_test) == @failed.has(id)
     and causes.any(cause => cause is :exposed(_, _, _))
       == (traced.exposures.has(id) and not @failed.has(id))
-    and causes.any(cause => cause is :breach(_)) == (@breach_of(id) is not none)
+    and causes.any(cause => cause is :breach(_)) == @has_any_breach(id)
 }
 
 // Whether a hold gives a load's product, all its deliveries, and just the compartments it's in.
@@ -233,7 +233,10 @@ fn Fleet.causes(self, id: LoadId, traced: Trace) -> List<Cause> {
     causes.push(:exposed(@contaminant(exposure.origin), equipment, exposure.at))
   }
 
-  if @loads.value_at(Int(id)).breach is some(breach) { causes.push(:breach(breach)) }
+  for breach in @loads.value_at(Int(id)).breaches.keys().sorted() {
+    causes.push(:breach(@breaches[breach]))
+  }
+
   causes
 }
 
