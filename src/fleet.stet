@@ -6,7 +6,7 @@ import ./events { Delivery, Discard, Entry, Event, Load, Refusal, Transfer }
 import ./ledger { Ledger, Totals }
 import ./rules { Product, Rules }
 import ./surface { Need, Surface }
-import ./trace { Contact, EquipmentId, LoadId, Touch, Trace }
+import ./trace { BrokenSeal, Contact, EquipmentId, LoadId, Origin, Pumping, Route, Trace }
 
 // Liquid in a compartment or on its way. Loads that have met can't be told apart again, so whatever
 // is drawn off has some of each.
@@ -249,7 +249,7 @@ fn Fleet.discard(edit self, discard: Discard, at: Moment) {
 
   // What's thrown away still soils the hoses. But it's no longer part of any load, so a dirty
   // drain hose doesn't put a hold on the rest.
-  @contacts.push(:touch(Touch { at, loads: [], sources: [source] + via, wetted: via }))
+  @contacts.push(:pumping(Pumping { at, route: Route { source, via }, loads: [] }))
 }
 
 // Returns what flows out of a compartment, once the ledger has counted it.
@@ -271,9 +271,6 @@ fn Fleet.draw(edit self, source: EquipmentId) -> Blend {
   edit contents = @vessels[source].contents
   if @ledger.aboard[source] == 0 { replace(edit contents, Blend {}) } else { contents }
 }
-
-// `source` and `into` are none for somewhere outside the fleet.
-type Route { source: EquipmentId? = none, via: List<EquipmentId>, into: EquipmentId? = none }
 
 fn Fleet.pump(edit self, drawn: Blend, route: Route, at: Moment) {
   claim are_same_loads(@loads, old @loads)
@@ -300,18 +297,15 @@ fn Fleet.pump(edit self, drawn: Blend, route: Route, at: Moment) {
   }
 
   claim (old @contacts).is_prefix_of(@contacts)
-  claim @contacts.size == old @contacts.size + if route.into is none { 1 } else { 2 }
-  claim @contacts[old @contacts.size] is :touch(touch)
-    and touch.at == at
-    and (every load: LoadId { touch.loads.has(load) == drawn.loads.has(load) })
-    and (every id: EquipmentId {
-      touch.sources.has(id) == (route.via.has(id) or route.source == id)
-    })
-    and every id: EquipmentId {
-      touch.wetted.has(id) == (route.via.has(id) or route.into == id)
+  claim @contacts.size == old @contacts.size + 1
+  claim @contacts[old @contacts.size] is :pumping(pumping)
+    and pumping.at == at
+    and pumping.route == route
+    and every load: LoadId {
+      pumping.loads.has(load) == drawn.loads.has(load)
+        and pumping.joined.has(load)
+          == (route.into is some(into) and (old self).has_aboard(into, load))
     }
-
-  claim if route.into is some(into) { @is_mixing(@contacts[old @contacts.size + 1], into, at) }
 
   claim (old @breaches).is_prefix_of(@breaches)
   claim (@breaches.size > old @breaches.size) == (old self).is_in_breach(drawn, route, at)
@@ -336,20 +330,22 @@ fn Fleet.pump(edit self, drawn: Blend, route: Route, at: Moment) {
     }
   }
 
-  var sources = copy route.via, wetted = copy route.via
-  if route.source is some(source) { sources.insert(0, source) }
-  if route.into is some(into) { wetted.push(into) }
-
-  var found = @wet_all(wetted, drawn, at)
+  var found = @wet_all(route.wetted(), drawn, at)
   if route.into is some(into) and @vessels[into].contents.has_other_product_than(drawn) {
     found.push(Breach { equipment: @name_of(into), wash: none, at })
   }
 
   fresh = @list_breaches(found)
   note_breaches(edit @loads, drawn.loads, fresh)
-  @contacts.push(:touch(Touch { at, loads: drawn.loads.keys(), sources, wetted }))
+  joined: List<LoadId> = if route.into is some(into) {
+    @vessels[into].contents.loads.keys()
+  } else {
+    []
+  }
+
+  @contacts.push(:pumping(Pumping { at, route, loads: drawn.loads.keys(), joined }))
   if route.into is some(into) {
-    @mix(Blend { ..drawn, breaches: fresh.union(drawn.breaches) }, into, at)
+    @mix(Blend { ..drawn, breaches: fresh.union(drawn.breaches) }, into)
   }
 }
 
@@ -449,15 +445,13 @@ fn note_breaches(edit loads: Map<Text, LoadRecord>, ids: Set<LoadId>, breaches: 
   }
 }
 
-fn Fleet.mix(edit self, flow: Blend, into: EquipmentId, at: Moment) {
+fn Fleet.mix(edit self, flow: Blend, into: EquipmentId) {
   spec was = old @vessels[into]
 
   claim @vessels[into].contents.is_mix_of(was.contents, flow)
   claim @vessels[into].surface == was.surface and @vessels[into].seal == was.seal
   claim every id, other in old @vessels { id == into or identical(@vessels[id], other) }
   claim are_same_loads(@loads, old @loads)
-  claim (old @contacts).is_prefix_of(@contacts) and @contacts.size == old @contacts.size + 1
-  claim @is_mixing(@contacts[old @contacts.size], into, at)
   claim identical(@vessels[into].last_loads, was.last_loads)
   claim every breach: BreachId {
     @vessels[into].contents.breaches.has(breach)
@@ -480,13 +474,6 @@ fn Fleet.mix(edit self, flow: Blend, into: EquipmentId, at: Moment) {
   contents.loads.add_all(flow.loads)
   contents.products.add_all(flow.products)
   contents.breaches.add_all(flow.breaches)
-  @note_contents_touch(into, at)
-}
-
-// Each load in a compartment touches it, and through it the others.
-fn Fleet.note_contents_touch(edit self, id: EquipmentId, at: Moment) {
-  loads = @vessels[id].contents.loads.keys()
-  @contacts.push(:touch(Touch { at, loads, sources: [id], wetted: [id] }))
 }
 
 fn Fleet.start_wash(edit self, equipment: Str, wash: Str, at: Moment) {
@@ -559,8 +546,8 @@ fn Fleet.check_seal(edit self, equipment: Str, found: Text?, at: Moment) {
 fn Fleet.note_broken_seal(edit self, id: EquipmentId, at: Moment) {
   @vessels[id].seal = none
   @vessels[id].surface.interrupt_wash()
-  @contacts.push(:seal_broken(id))
-  @note_contents_touch(id, at)
+  loads = @vessels[id].contents.loads.keys()
+  @contacts.push(:seal_broken(BrokenSeal { at, equipment: id, loads }))
 }
 
 // A pass doesn't undo an earlier failure.

@@ -98,9 +98,16 @@ pub fn no_swapped_seal_is_missed(
     invariant fleet.is_sound() and fleet.rules == given
     invariant if fleet.vessels[sealed].seal is some(seal) { seal.is_checked == is_checked }
     invariant if is_touched { 0 <= Int(victim) < fleet.loads.size }
-    invariant every failed: Set<LoadId> {
-      (if is_soiled { fleet.is_contaminated(failed, sealed) })
-        and if is_touched { fleet.is_exposed(failed, victim) }
+    invariant if is_soiled {
+      any origin: Origin {
+        origin is :broken_seal(_, _) and fleet.has_on(sealed, origin)
+      }
+    }
+
+    invariant if is_touched {
+      any origin: Origin {
+        origin is :broken_seal(_, _) and fleet.has_met(victim, origin, 0)
+      }
     }
 
     spec event = entry.event

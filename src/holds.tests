@@ -236,3 +236,23 @@ test "a hose that's listed twice is judged once, as it was before the pumping" {
     """).holds
   expect holds[0].causes == [mixed("T1-front", "06:10"), skipped("H1", "06:30", "caustic", :milk)]
 }
+
+test "a hold names the first contact with each other failed load, even if it failed itself" {
+  holds = status_after("""
+    06:00 load A milk 100 into T1-front via P1
+    06:10 load B milk 100 into T1-rear via H1 P1
+    06:20 load C milk 100 into T2-front via H2
+    06:30 transfer 50 from T2-front into T1-rear
+    06:40 deliver 10 from T2-front to Mallow via P1
+    07:00 lab B failed
+    09:00 lab A failed
+    """).holds
+  expect holds.map(hold => hold.causes) == [
+    [:failed_lab_test],
+    [:failed_lab_test, :exposed(:failed_load("A"), "P1", at("06:10"))],
+    [
+      :exposed(:failed_load("B"), "T1-rear", at("06:30")),
+      :exposed(:failed_load("A"), "T1-rear", at("06:30")),
+    ],
+  ]
+}

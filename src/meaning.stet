@@ -253,30 +253,35 @@ spec fn Fleet.has_noted_contacts(self, before: Fleet, event: Event, at: Moment) 
   count = before.contacts.size
   added = @contacts.size - count
   before.contacts.is_prefix_of(@contacts) and match event {
-    :load(Load { into, .. }) | :transfer(Transfer { into, .. }) => added == 2
-      and before.is_pumping(@contacts[count], event, at)
-      and @ids.get(into) is some(id)
-      and @is_mixing(@contacts[count + 1], id, at)
-    :deliver(_) | :discard(_) => added == 1 and before.is_pumping(@contacts[count], event, at)
+    :load(_) | :transfer(_) | :deliver(_) | :discard(_) =>
+      added == 1 and before.is_pumping(@contacts[count], event, at)
     :end_wash(name) if @ids.get(name) is some(id) and before.washes_out(event, at, id) =>
       added == 1 and @contacts[count] == :washed_out(id)
     :seal(name, _) | :check_seal(name, _)
-      if @ids.get(name) is some(id) and before.finds_seal_broken(event, id) => added == 2
-        and @contacts[count] == :seal_broken(id)
-        and @is_mixing(@contacts[count + 1], id, at)
+      if @ids.get(name) is some(id) and before.finds_seal_broken(event, id) =>
+        added == 1 and before.is_breaking(@contacts[count], id, at)
     else => added == 0
   }
 }
 
 // Whether a contact has just the loads, pumps, hoses and compartments of this event, coming next.
 spec fn Fleet.is_pumping(self, contact: Contact, event: Event, at: Moment) -> Bool {
-  contact is :touch(touch)
-    and touch.at == at
+  contact is :pumping(pumping)
+    and pumping.at == at
     and (every load: LoadId {
-      touch.loads.has(load) == (@pumps(event, load) and event is not :discard(_))
+      pumping.loads.has(load) == (@pumps(event, load) and event is not :discard(_))
+        and pumping.joined.has(load) == @joins(event, load)
     })
-    and (every id: EquipmentId { touch.sources.has(id) == @runs_through(event, id) })
-    and every id: EquipmentId { touch.wetted.has(id) == @wets(event, id) }
+    and (pumping.route.into is none) == (event.into() is none)
+    and every id: EquipmentId {
+      (pumping.route.via.has(id) or pumping.route.source == id) == @runs_through(event, id)
+        and pumping.route.wets(id) == @wets(event, id)
+    }
+}
+
+// Whether this event, coming next, pumps into a compartment that has some of a load.
+spec fn Fleet.joins(self, event: Event, load: LoadId) -> Bool {
+  event.into() is some(name) and @ids.get(name) is some(into) and @has_aboard(into, load)
 }
 
 spec fn Fleet.runs_through(self, event: Event, id: EquipmentId) -> Bool {
@@ -288,13 +293,12 @@ spec fn Fleet.wets(self, event: Event, id: EquipmentId) -> Bool {
   id < @rules.equipment.size and event.wets(@rules.equipment[id].name)
 }
 
-// Whether a contact is between this vessel and all that it now has aboard.
-spec fn Fleet.is_mixing(self, contact: Contact, id: EquipmentId, at: Moment) -> Bool {
-  contact is :touch(touch)
-    and touch.at == at
-    and touch.sources == [id]
-    and touch.wetted == [id]
-    and every load: LoadId { touch.loads.has(load) == @has_aboard(id, load) }
+// Whether a contact is the breaking of this vessel's seal, over all that it has aboard.
+spec fn Fleet.is_breaking(self, contact: Contact, id: EquipmentId, at: Moment) -> Bool {
+  contact is :seal_broken(seal)
+    and seal.at == at
+    and seal.equipment == id
+    and every load: LoadId { seal.loads.has(load) == @has_aboard(id, load) }
 }
 
 // The terms below are only for the claims of `record`'s helpers.

@@ -20,10 +20,10 @@ type Row {
   pumping: Pumping? = none,
   unfit: Set<Text> = Set(),  // the equipment that wasn't fit for the pumping
   broken_seal: Text? = none,
-  new_seal: Text? = none,              // the equipment, if it got a number that wasn't on record
+  new_seal: Text? = none,  // the equipment, if it got a number that wasn't on record
   finished_wash: (Text, Int)? = none,  // the equipment, and the wash's strength
-  mixed: Set<Text> = Set(),            // the loads in the compartment that was filled or found open
-  breaches: Set<Int> = Set(),          // those of the liquid that was pumped, once it had arrived
+  present: Set<Text> = Set(),  // the loads that were in the compartment to be filled, or found open
+  breaches: Set<Int> = Set(),  // those of the liquid that was pumped, once it had arrived
 }
 
 // One breach, in each way that it could be reported, since several faults may need the same wash.
@@ -297,11 +297,11 @@ pub fn Model.add(edit self, entry: Entry) -> Bool {
     :seal(name, number) => if @seal_on(name) != number {
       row.new_seal = name
       if @seal_on(name) is not none and not @is_seal_checked(name) {
-        (row.broken_seal, row.mixed) = (name, @loads_in(name))
+        (row.broken_seal, row.present) = (name, @loads_in(name))
       }
     }
     :check_seal(name, found) => if found is none or found != @seal_on(name) {
-      (row.broken_seal, row.mixed) = (name, @loads_in(name))
+      (row.broken_seal, row.present) = (name, @loads_in(name))
     }
   }
 
@@ -335,15 +335,16 @@ fn Model.pump(edit self, edit row: Row, liters: Int) {
   }
 
   if pumping.into is some(into) {
-    row.mixed = @loads_in(into).union(pumping.loads)
-    if @liters_in(into) > 0 and Set.of(row.mixed.map(load => @products[load])).size > 1 {
+    row.present = @loads_in(into)
+    mixed = @loads_in(into).union(pumping.loads)
+    if @liters_in(into) > 0 and Set.of(mixed.map(load => @products[load])).size > 1 {
       row.breaches.add(@breaches.size)
       @breaches.push([Breach { equipment: into, wash: none, at }])
     }
 
     row.breaches.add_all(@spoiled.get(into) else Set())
     @liters[into] = @liters_in(into) + liters
-    @contents[into] = row.mixed
+    @contents[into] = mixed
     @spoiled[into] = row.breaches
   }
 }
@@ -353,16 +354,12 @@ fn Model.breaches_before(self, load: Str, end: Int) -> Set<Int> {
   var found = Set<Int>()
   for row in @rows[..end] {
     pumping = row.pumping else continue
-    if not pumping.is_waste and (pumping.loads.has(load) or row.mixed.has(load)) {
+    if not pumping.is_waste and (pumping.loads.has(load) or row.present.has(load)) {
       found.add_all(row.breaches)
     }
   }
 
   found
-}
-
-pub fn Model.breaches_of(self, load: Str) -> List<Wordings> {
-  @breaches_before(load, @rows.size).keys().sorted().map(breach => copy @breaches[breach])
 }
 
 // Each load that has a standing failure, with the row of its first failed result that still counts.
@@ -378,85 +375,96 @@ pub fn Model.failures(self) -> Map<Text, Int> {
   failures
 }
 
+// A failed load or the breaking of a seal, and the row that made it known.
+data Source { contaminant: Contaminant, known: Int }
+
+data Soiling { row: Int, equipment: Text, source: Source }
+
+// A load's contact with contamination.
+data Meeting { row: Int, load: Text, source: Source, place: Text }
+
 pub data Verdict {
   contaminated: Map<Text, Contaminant>,
-  tainted: Map<Text, Cause>,  // the loads that failed or were exposed
-  held: Set<Text>,
+  failures: Map<Text, Int>,
+  meetings: List<Meeting>,
 }
 
-data Soiling { row: Int, equipment: Text, contaminant: Contaminant }
-
 pub fn Model.verdict(self) -> Verdict {
-  var tainted = Map<Text, Cause>()
-  for load, _ in @failures() { tainted[load] = :failed_lab_test }
-
-  failed = Set.of(tainted.keys())
-  var soilings = List<Soiling>()
+  failures = @failures()
+  var soilings = List<Soiling>(), meetings = List<Meeting>()
   for index, row in @rows {
-    if row.broken_seal is some(name) {
-      soilings.push(Soiling { row: index, equipment: name, contaminant: :broken_seal(name) })
+    if row.broken_seal is some(place) {
+      source = Source { contaminant: :broken_seal(place), known: index }
+      soilings.push(Soiling { row: index, equipment: place, source })
+      for load in row.present { meetings.push(Meeting { row: index, load, source, place }) }
     }
 
-    if row.pumping is some(pumping) {
-      loads: Set<Text> = if pumping.is_waste { Set() } else { pumping.loads }
-      passed = if pumping.source is some(source) { [source] + pumping.via } else { pumping.via }
-      if met(loads, passed, failed, @still_soiled(soilings, index)) is some((contaminant, place)) {
-        for equipment in pumping.wetted() {
-          soilings.push(Soiling { row: index, equipment, contaminant })
-        }
-
-        for load in loads {
-          _ = tainted.get_or_insert(load, :exposed(contaminant, place, row.entry.at))
-        }
+    pumping = row.pumping else continue
+    loads: Set<Text> = if pumping.is_waste { Set() } else { pumping.loads }
+    for place in pumping.wetted() {
+      for source in @still_on(place, soilings, index) {
+        for load in loads { meetings.push(Meeting { row: index, load, source, place }) }
       }
     }
 
-    vessel = row.broken_seal else row.pumping?.into else continue
-    (contaminant, place) =
-      met(row.mixed, [vessel], failed, @still_soiled(soilings, index)) else continue
-    for load in row.mixed {
-      _ = tainted.get_or_insert(load, :exposed(contaminant, place, row.entry.at))
-    }
-  }
-
-  Verdict {
-    contaminated: @still_soiled(soilings, @rows.size),
-    tainted,
-    held: Set.of(
-      tainted.keys() + @products.keys().filter(load => not @breaches_of(load).is_empty())
-    ),
-  }
-}
-
-// What some loads met on their way through some equipment, and the first of it that was soiled.
-fn met(
-  loads: Set<Text>,
-  passed: [Text],
-  failed: Set<Text>,
-  soiled: Map<Text, Contaminant>,
-) -> (Contaminant, Text?)? {
-  place: Text? = passed.first_where(name => soiled.has(name))
-  for load in loads {
-    if failed.has(load) { return (:failed_load(load), place) }
-  }
-
-  (soiled[try place], place)
-}
-
-// The equipment that was soiled at some row, and has had no adequate wash from there to `end`.
-fn Model.still_soiled(self, soilings: [Soiling], end: Int) -> Map<Text, Contaminant> {
-  var soiled = Map<Text, Contaminant>()
-  for soiling in soilings {
-    is_washed = @rows[soiling.row..end].any(row => {
-      row.finished_wash is some((washed, used))
-        and washed == soiling.equipment
-        and used >= @rules.after_failure
+    var carried = loads.filter_map(load => {
+      Source { contaminant: :failed_load(load), known: try failures.get(load) }
     })
 
-    if not is_washed {
-      _ = soiled.get_or_insert(soiling.equipment, soiling.contaminant)
+    passed = if pumping.source is some(source) { [source] + pumping.via } else { pumping.via }
+    for name in passed { carried.append(@still_on(name, soilings, index)) }
+    for source in Set.of(carried) {
+      for equipment in pumping.wetted() { soilings.push(Soiling { row: index, equipment, source }) }
+      place = pumping.into else continue
+      for load in row.present { meetings.push(Meeting { row: index, load, source, place }) }
     }
   }
 
-  soiled
+  var contaminated = Map<Text, Contaminant>()
+  for equipment in @rules.equipment {
+    if @still_on(equipment.name, soilings, @rows.size).first() is some(source) {
+      contaminated[equipment.name] = source.contaminant
+    }
+  }
+
+  Verdict { contaminated, failures, meetings }
+}
+
+// What soiled this equipment at some row, with no adequate wash from there to `end`.
+fn Model.still_on(self, name: Str, soilings: [Soiling], end: Int) -> List<Source> {
+  soilings.filter_map(soiling => {
+    if soiling.equipment != name { return none }
+    is_washed = @rows[soiling.row..end].any(row => {
+      row.finished_wash is some((washed, used)) and washed == name and used >= @rules.after_failure
+    })
+
+    if is_washed { none } else { soiling.source }
+  })
+}
+
+// A hold's lines, each in every way that it could be worded.
+pub fn Model.causes_of(self, load: Str, verdict: Verdict) -> List<List<Cause>> {
+  var causes = List<List<Cause>>()
+  if verdict.failures.has(load) { causes.push([:failed_lab_test]) }
+
+  meetings = verdict.meetings.filter(meeting => {
+    meeting.load == load and meeting.source.contaminant != :failed_load(load)
+  })
+
+  for index, meeting in meetings {
+    if meetings[..index].any(earlier => earlier.source == meeting.source) { continue }
+    at = @rows[meeting.row].entry.at
+    causes.push([:exposed(meeting.source.contaminant, meeting.place, at)])
+  }
+
+  for breach in @breaches_before(load, @rows.size).keys().sorted() {
+    causes.push(@breaches[breach].map(wording => Cause.breach(wording)))
+  }
+
+  causes
+}
+
+// The loads that have any cause, in order of loading.
+pub fn Model.suspect_loads(self, verdict: Verdict) -> List<Text> {
+  @products.keys().filter(load => not @causes_of(load, verdict).is_empty())
 }

@@ -2,7 +2,7 @@
 import random
 import time
 import ./events { Delivery, Discard, Entry, Event, LabResult, Load, Transfer }
-import ./fleet { Advice, Cause, Fleet, Hold, Status }
+import ./fleet { Advice, Fleet, Hold, Status }
 import ./helpers { example_rules }
 import ./model { Model, Verdict }
 import ./report
@@ -123,8 +123,8 @@ fn Trial.step(edit self) {
 
 fn Trial.expect_agreement(self) {
   (status, verdict) = (@fleet.status(@now), @model.verdict())
-  expect Set.of(status.holds.map(hold => hold.load)) == verdict.held
-  expect status.holds.size == verdict.held.size
+  suspects = @model.suspect_loads(verdict)
+  expect status.holds.map(hold => hold.load) == suspects
   expect status.totals == @model.totals()
 
   for hold in status.holds {
@@ -141,27 +141,22 @@ fn Trial.expect_agreement(self) {
     expect equipment.seal == @model.seal_on(name)
     expect equipment.contaminant == verdict.contaminated.get(name)
     expect equipment.advice.map(advice => advice.product) == Product.all
-    for advice in equipment.advice { @expect_advice(name, advice, verdict) }
+    for advice in equipment.advice { @expect_advice(name, advice, verdict, suspects) }
   }
 }
 
 fn Trial.expect_causes(self, hold: Hold, verdict: Verdict) {
-  var causes = List<Cause>()
-  if verdict.tainted.get(hold.load) is some(cause) { causes.push(cause) }
-  breaches = @model.breaches_of(hold.load)
-  expect hold.causes.size == causes.size + breaches.size
-  expect hold.causes[..causes.size] == causes
-  for index, wordings in breaches {
-    expect hold.causes[causes.size + index] is :breach(breach) and wordings.has(breach)
-  }
+  lines = @model.causes_of(hold.load, verdict)
+  expect hold.causes.size == lines.size
+  for index, wordings in lines { expect wordings.has(hold.causes[index]) }
 }
 
-fn Trial.expect_advice(self, name: Str, advice: Advice, verdict: Verdict) {
+fn Trial.expect_advice(self, name: Str, advice: Advice, verdict: Verdict, suspects: [Text]) {
   washes = @model.washes_needed(name, advice.product, verdict.contaminated.has(name), @now)
   if advice.wash is some(wash) { expect washes.has(wash) } else { expect washes.is_empty() }
 
   is_in_the_way = @model.loads_in(name).any(load => {
-    not washes.is_empty() or verdict.held.has(load) or @model.product_of(load) != advice.product
+    not washes.is_empty() or suspects.has(load) or @model.product_of(load) != advice.product
   })
 
   expect advice.must_empty == is_in_the_way

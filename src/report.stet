@@ -106,7 +106,7 @@ fn describe_cause(cause: Cause) -> Text {
   match cause {
     :failed_lab_test => "failed its lab test"
     :exposed(contaminant, equipment, at) => {
-      place: Text = if equipment is some(name) { " in {name}" } else { "" }
+      place: Text = if contaminant == :broken_seal(equipment) { "" } else { " in {equipment}" }
       "exposed to {describe_contaminant(contaminant)}{place} at {time_text(at)}"
     }
     :breach(breach) => {

@@ -22,7 +22,7 @@ test "each hold is explained" {
         has liquid that entered T2-front at 2027-01-04T06:30:00Z, when that held another product
         aboard T2-front
       O (organic)
-        exposed to a broken seal on T1-rear in T1-rear at 2027-01-04T06:40:00Z
+        exposed to a broken seal on T1-rear at 2027-01-04T06:40:00Z
         has liquid that entered H1 at 2027-01-04T06:10:00Z, when that needed full (whey residue)
         all discarded
     """)
@@ -63,4 +63,27 @@ test "a wash that's running or has lapsed is explained" {
 
 test "a name can't send control characters to the terminal" {
   expect not text(status_after("06:00 load \u{1b}[2J milk 1 into T1-front")).contains("\u{1b}")
+}
+
+test "each breaking of a seal has a line, which only names a place other than the seal's own" {
+  report = text(status_after("""
+    06:00 load A milk 100 into T1-front
+    07:00 check T1-front broken
+    08:00 check T1-front broken
+    09:00 check H1 broken
+    09:10 load B milk 100 into T1-front via H1
+    """))
+  expect report.contains("""
+    Loads to hold
+      A (milk)
+        exposed to a broken seal on T1-front at 2027-01-04T07:00:00Z
+        exposed to a broken seal on T1-front at 2027-01-04T08:00:00Z
+        exposed to a broken seal on H1 in T1-front at 2027-01-04T09:10:00Z
+        aboard T1-front
+      B (milk)
+        exposed to a broken seal on H1 at 2027-01-04T09:10:00Z
+        exposed to a broken seal on T1-front at 2027-01-04T09:10:00Z
+        exposed to a broken seal on T1-front at 2027-01-04T09:10:00Z
+        aboard T1-front
+    """)
 }

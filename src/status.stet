@@ -33,7 +33,7 @@ pub data Delivered { customer: Text, at: Moment }
 
 pub type Cause =
   | failed_lab_test
-  | exposed(contaminant: Contaminant, equipment: Text?, at: Moment)
+  | exposed(contaminant: Contaminant, equipment: Text, at: Moment)
   | breach(Breach)
 
 pub type Contaminant = failed_load(Text) | broken_seal(Text)
@@ -46,11 +46,12 @@ spec fn Fleet.has_any_breach(self, id: LoadId) -> Bool {
   any breach: BreachId { has_breach(@loads, id, breach) }
 }
 
-// Whether these are the kinds of cause that a load has. One that failed isn't also called exposed.
+// Whether these are the kinds of cause that a load has. No load is called exposed to itself.
 spec fn Fleet.is_explained_by(self, id: LoadId, causes: [Cause], traced: Trace) -> Bool {
   causes.has(:failed_lab_test) == @failed.has(id)
-    and causes.any(cause => cause is :exposed(_, _, _))
-      == (traced.exposures.has(id) and not @failed.has(id))
+    and causes.any(cause => cause is :exposed(_, _, _)) == (any origin: Origin {
+      origin != :failed_load(id) and any position: Size { traced.has_met(position, id, origin) }
+    })
     and causes.any(cause => cause is :breach(_)) == @has_any_breach(id)
 }
 
@@ -99,7 +100,7 @@ pub fn Fleet.status(self, now: Moment) -> Status {
         and listed.kind == @rules.equipment[id].kind
         and listed.liters == @ledger.aboard[id]
         and listed.seal == @vessels[id].seal?.number
-        and (listed.contaminant is not none) == @is_contaminated(@failed, id)
+        and (listed.contaminant is not none) == @is_contaminated(id)
     }
   }
 
@@ -128,7 +129,7 @@ fn Fleet.equipment_status(self, id: EquipmentId, traced: Trace, now: Moment) -> 
     liters: @ledger.aboard[id],
     loads: @vessels[id].contents.loads.map(load => @load_name(load)),
     seal: @vessels[id].seal?.number,
-    contaminant: traced.suspects.get(id).map(origin => @contaminant(origin)),
+    contaminant: traced.suspects.get(id).map(origins => @contaminant(origins.key_at(0))),
     advice: Product.all.map(product => @advice(id, product, traced, now)),
   }
 }
@@ -226,11 +227,17 @@ fn Fleet.causes(self, id: LoadId, traced: Trace) -> List<Cause> {
   claim @is_explained_by(id, result, traced)
 
   var causes = List<Cause>()
-  if @failed.has(id) {
-    causes.push(:failed_lab_test)
-  } else if traced.exposures.get(id) is some(exposure) {
-    equipment = exposure.place.map(place => @name_of(place))
-    causes.push(:exposed(@contaminant(exposure.origin), equipment, exposure.at))
+  if @failed.has(id) { causes.push(:failed_lab_test) }
+
+  if traced.exposures.get(id) is some(exposures) {
+    var named = Set.of([Origin.failed_load(id)])
+    for exposure in exposures {
+      for origin in exposure.origins {
+        if named.add(origin) {
+          causes.push(:exposed(@contaminant(origin), @name_of(exposure.place), exposure.at))
+        }
+      }
+    }
   }
 
   for breach in @loads.value_at(Int(id)).breaches.keys().sorted() {
@@ -240,10 +247,10 @@ fn Fleet.causes(self, id: LoadId, traced: Trace) -> List<Cause> {
   causes
 }
 
-fn Fleet.contaminant(self, origin: trace.Origin) -> Contaminant {
+fn Fleet.contaminant(self, origin: Origin) -> Contaminant {
   match origin {
     :failed_load(id) => :failed_load(@load_name(id))
-    :broken_seal(id) => :broken_seal(@name_of(id))
+    :broken_seal(id, _) => :broken_seal(@name_of(id))
   }
 }
 

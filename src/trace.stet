@@ -5,81 +5,130 @@
 pub type LoadId = distinct Int
 pub type EquipmentId = Size
 
-// Some loads were in or passed through `sources`, and wetted `wetted`.
-pub data Touch {
-  at: Moment,
-  loads: List<LoadId>,
-  sources: List<EquipmentId>,
-  wetted: List<EquipmentId>,
+// `source` and `into` are none for somewhere outside the fleet.
+pub data Route { source: EquipmentId? = none, via: List<EquipmentId>, into: EquipmentId? = none }
+
+// The pumps and hoses, and then the receiving compartment.
+pub fn Route.wetted(self) -> List<EquipmentId> {
+  claim every id: EquipmentId { result.has(id) == @wets(id) }
+
+  if @into is some(into) { @via + [into] } else { @via }
 }
 
-pub type Contact = touch(Touch) | seal_broken(EquipmentId) | washed_out(EquipmentId)
+pub spec fn Route.wets(self, id: EquipmentId) -> Bool { @via.has(id) or @into == id }
 
-pub type Origin = failed_load(LoadId) | broken_seal(EquipmentId)
+// `loads` were pumped, and `joined` were already in the receiving compartment.
+pub data Pumping { at: Moment, route: Route, loads: List<LoadId>, joined: List<LoadId> = [] }
 
-// A load's first contact with contamination. `place` is none if no equipment passed it on.
-pub data Exposure { origin: Origin, place: EquipmentId?, at: Moment }
+pub data BrokenSeal { at: Moment, equipment: EquipmentId, loads: List<LoadId> }
+
+pub type Contact = pumping(Pumping) | seal_broken(BrokenSeal) | washed_out(EquipmentId)
+
+// Each breaking of a seal is told apart by its position in the history.
+pub type Origin = failed_load(LoadId) | broken_seal(equipment: EquipmentId, position: Size)
+
+// A contact with contamination, which all the loads that had it share.
+pub data Exposure { origins: Set<Origin>, place: EquipmentId, at: Moment, position: Size }
 
 pub data Trace {
-  suspects: Map<EquipmentId, Origin> = Map(),  // the equipment that's still contaminated
-  exposures: Map<LoadId, Exposure> = Map(),
+  suspects: Map<EquipmentId, Set<Origin>> = Map(),  // what's still on each, in order of arrival
+  exposures: Map<LoadId, List<Frozen<Exposure>>> = Map(),  // in order of time
 }
 
-// Whether this equipment is contaminated after the first `count` contacts.
-pub spec fn is_suspect(
-  history: [Contact],
-  failed: Set<LoadId>,
-  count: Int,
-  id: EquipmentId,
-) -> Bool {
+// Whether an origin contaminates what it reaches. Any load may yet fail, so the terms below follow
+// them all.
+pub spec fn Origin.counts(self, failed: Set<LoadId>) -> Bool {
+  if self is :failed_load(load) { failed.has(load) }
+}
+
+// Whether an origin is on this equipment after the first `count` contacts.
+pub spec fn is_on(history: [Contact], count: Int, id: EquipmentId, origin: Origin) -> Bool {
   decreases count
 
   if not 0 < count <= history.size { return false }
-  was_suspect = is_suspect(history, failed, count - 1, id)
+  was_on = is_on(history, count - 1, id, origin)
   match history[count - 1] {
-    :seal_broken(opened) => was_suspect or opened == id
-    :washed_out(washed) => was_suspect and washed != id
-    :touch(touch) => was_suspect
-      or (touch.wetted.has(id)
-        and ((any load in touch.loads { failed.has(load) })
-          or any source in touch.sources { is_suspect(history, failed, count - 1, source) }))
+    :seal_broken(seal) =>
+      was_on or (seal.equipment == id and origin.is_breaking(seal.equipment, count - 1))
+    :washed_out(washed) => was_on and washed != id
+    :pumping(Pumping { route, loads, .. }) => was_on
+      or (route.wets(id)
+        and ((origin is :failed_load(load) and loads.has(load))
+          or (route.source is some(source) and is_on(history, count - 1, source, origin))
+          or any passed in route.via { is_on(history, count - 1, passed, origin) }))
   }
 }
 
-// Whether this load has failed or met contamination in the first `count` contacts.
-pub spec fn is_exposed(history: [Contact], failed: Set<LoadId>, count: Int, id: LoadId) -> Bool {
-  decreases count
+pub spec fn Origin.is_breaking(self, id: Int, position: Int) -> Bool {
+  self is :broken_seal(opened, when) and opened == id and when == position
+}
 
-  if not 0 < count <= history.size { return false }
-  is_exposed(history, failed, count - 1, id)
-    or (history[count - 1] is :touch(touch)
-      and touch.loads.has(id)
-      and ((any load in touch.loads { failed.has(load) })
-        or any source in touch.sources { is_suspect(history, failed, count - 1, source) }))
+// Whether the contact at this position brought a load and an origin together. Being drawn from a
+// compartment doesn't, and nor does staying in one that clean liquid joins.
+pub spec fn meets(history: [Contact], position: Int, load: LoadId, origin: Origin) -> Bool {
+  if not 0 <= position < history.size { return false }
+  match history[position] {
+    :seal_broken(seal) => seal.loads.has(load) and origin.is_breaking(seal.equipment, position)
+    :washed_out(_) => false
+    :pumping(Pumping { route, loads, joined, .. }) => {
+      is_on_the_way = any passed in route.via { is_on(history, position, passed, origin) }
+      is_waiting = route.into is some(into) and is_on(history, position, into, origin)
+      is_drawn = (origin is :failed_load(bad) and loads.has(bad))
+        or (route.source is some(source) and is_on(history, position, source, origin))
+      (loads.has(load) and (is_on_the_way or is_waiting))
+        or (route.into is not none and joined.has(load) and (is_drawn or is_on_the_way))
+    }
+  }
+}
+
+pub spec fn Trace.has_on(self, id: EquipmentId, origin: Origin) -> Bool {
+  @suspects.get(id) is some(origins) and origins.has(origin)
+}
+
+pub spec fn Trace.has_met(self, position: Int, load: LoadId, origin: Origin) -> Bool {
+  @exposures.get(load) is some(exposures) and any exposure in exposures {
+    exposure.position == position and exposure.origins.has(origin)
+  }
+}
+
+// Whether equipment and loads are only listed if they have some origin.
+pub spec fn Trace.has_no_blanks(self) -> Bool {
+  (every _, origins in @suspects { not origins.is_empty() }) and every _, exposures in @exposures {
+    not exposures.is_empty() and every exposure in exposures { not exposure.origins.is_empty() }
+  }
+}
+
+// Whether this is the trace of the first `count` contacts.
+pub spec fn Trace.follows(self, history: [Contact], count: Int, failed: Set<LoadId>) -> Bool {
+  @has_no_blanks() and every origin: Origin {
+    (every id: EquipmentId {
+      @has_on(id, origin) == (origin.counts(failed) and is_on(history, count, id, origin))
+    })
+      and every load: LoadId {
+        every position: Size {
+          @has_met(position, load, origin)
+            == (origin.counts(failed)
+              and position < count
+              and meets(history, position, load, origin))
+        }
+      }
+  }
 }
 
 pub fn follow(history: [Contact], failed: Set<LoadId>) -> Trace {
-  claim every id: EquipmentId {
-    result.suspects.has(id) == is_suspect(history, failed, history.size, id)
-  }
-
-  claim every id: LoadId {
-    result.exposures.has(id) == is_exposed(history, failed, history.size, id)
-  }
+  claim result.follows(history, history.size, failed)
 
   var trace = Trace {}
-  for count, contact in history {
-    invariant every id: EquipmentId {
-      trace.suspects.has(id) == is_suspect(history, failed, count, id)
-    }
-
-    invariant every id: LoadId {
-      trace.exposures.has(id) == is_exposed(history, failed, count, id)
-    }
+  for position, contact in history {
+    invariant trace.follows(history, position, failed)
 
     match contact {
-      :touch(touch) => trace.spread(touch, failed)
-      :seal_broken(id) => if not trace.suspects.has(id) { trace.suspects[id] = :broken_seal(id) }
+      :pumping(pumping) => trace.spread(pumping, position, failed)
+      :seal_broken(seal) => {
+        origins = Set.of([Origin.broken_seal(seal.equipment, position)])
+        trace.expose(seal.loads, Exposure { origins, place: seal.equipment, at: seal.at, position })
+        trace.contaminate([seal.equipment], origins)
+      }
       :washed_out(id) => trace.suspects.swap_remove(id)
     }
   }
@@ -87,59 +136,57 @@ pub fn follow(history: [Contact], failed: Set<LoadId>) -> Trace {
   trace
 }
 
-fn Trace.spread(edit self, touch: Touch, failed: Set<LoadId>) {
-  spec is_contaminated = (any load in touch.loads { failed.has(load) })
-    or any source in touch.sources { (old @suspects).has(source) }
-
-  claim every id: EquipmentId {
-    @suspects.has(id) == ((old @suspects).has(id) or (is_contaminated and touch.wetted.has(id)))
+fn Trace.spread(edit self, pumping: Pumping, position: Size, failed: Set<LoadId>) {
+  Pumping { at, route, loads, joined } = pumping
+  wetted = route.wetted()
+  for place in wetted {
+    origins = @suspects.get(place) else continue
+    @expose(loads, Exposure { origins, place, at, position })
   }
 
-  claim every id: LoadId {
-    @exposures.has(id) == ((old @exposures).has(id) or (is_contaminated and touch.loads.has(id)))
-  }
-
-  exposure = @exposure_in(touch, failed) else return
-  for id in touch.wetted { _ = @suspects.get_or_insert(id, exposure.origin) }
-  for done, load in touch.loads {
-    invariant every id: LoadId {
-      @exposures.has(id) == ((old @exposures).has(id) or touch.loads[..done].has(id))
-    }
-
-    _ = @exposures.get_or_insert(load, exposure)
-  }
+  origins = @carried_by(pumping, failed)
+  if origins.is_empty() { return }
+  if route.into is some(place) { @expose(joined, Exposure { origins, place, at, position }) }
+  @contaminate(wetted, origins)
 }
 
-fn Trace.exposure_in(self, touch: Touch, failed: Set<LoadId>) -> Exposure? {
-  place: EquipmentId? = touch.sources.first_where(id => @suspects.has(id))
-  origin: Origin = if touch.loads.first_where(id => failed.has(id)) is some(load) {
-    :failed_load(load)
-  } else {
-    @suspects[try place]
+// What a pumping's liquid has in it when it arrives.
+fn Trace.carried_by(self, pumping: Pumping, failed: Set<LoadId>) -> Set<Origin> {
+  var origins = Set<Origin>()
+  for load in pumping.loads {
+    if failed.has(load) { origins.add(:failed_load(load)) }
   }
 
-  Exposure { origin, place, at: touch.at }
+  if pumping.route.source is some(source) and @suspects.get(source) is some(drawn) {
+    origins.add_all(drawn)
+  }
+
+  for id in pumping.route.via {
+    if @suspects.get(id) is some(passed) { origins.add_all(passed) }
+  }
+
+  origins
 }
 
-pub proof fn later_contacts_change_nothing(
-  history: [Contact],
-  longer: [Contact],
-  failed: Set<LoadId>,
-  count: Int,
-) {
+fn Trace.expose(edit self, loads: [LoadId], take exposure: Exposure) {
+  common = Frozen.of(exposure)
+  for load in loads { @exposures.get_or_insert(load, []).push(common) }
+}
+
+fn Trace.contaminate(edit self, ids: [EquipmentId], origins: Set<Origin>) {
+  for id in ids { @suspects.get_or_insert(id, Set()).add_all(origins) }
+}
+
+pub proof fn later_contacts_change_nothing(history: [Contact], longer: [Contact], count: Int) {
   require history.is_prefix_of(longer), 0 <= count <= history.size
 
   claim every id: EquipmentId {
-    is_suspect(longer, failed, count, id) == is_suspect(history, failed, count, id)
+    every origin: Origin {
+      is_on(longer, count, id, origin) == is_on(history, count, id, origin)
+    }
   }
 
-  claim every id: LoadId {
-    is_exposed(longer, failed, count, id) == is_exposed(history, failed, count, id)
-  }
-
-  if count > 0 {
-    later_contacts_change_nothing(history, longer, failed, count - 1)
-  }
+  if count > 0 { later_contacts_change_nothing(history, longer, count - 1) }
 }
 
 // The harm: whatever else happened, a load is exposed if it went through equipment that a failed
@@ -150,17 +197,19 @@ pub proof fn no_contact_is_missed(
   first: Size,
   second: Size,
   common: EquipmentId,
+  bad: LoadId,
   victim: LoadId,
 ) {
-  require first < second < history.size
-  require history[first] is :touch(touch)
-    and touch.wetted.has(common)
-    and touch.loads.any(load => failed.has(load))
-  require history[second] is :touch(touch) and touch.sources.has(common) and touch.loads.has(victim)
+  require first < second < history.size, failed.has(bad)
+  require history[first] is :pumping(pumping)
+    and pumping.route.wets(common)
+    and pumping.loads.has(bad)
+  require history[second] is :pumping(pumping)
+    and pumping.route.wets(common)
+    and pumping.loads.has(victim)
   require every at in first..second { history[at] != :washed_out(common) }
 
-  claim follow(history, failed).exposures.has(victim)
+  claim follow(history, failed).has_met(second, victim, :failed_load(bad))
 
-  prove every count in first + 1..=second { is_suspect(history, failed, count, common) }
-  prove every count in second + 1..=history.size { is_exposed(history, failed, count, victim) }
+  prove every count in first + 1..=second { is_on(history, count, common, :failed_load(bad)) }
 }

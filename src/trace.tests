@@ -3,7 +3,7 @@ const pump: EquipmentId = 1
 
 // A load is pumped through some equipment.
 fn through(load: Size, equipment: [EquipmentId]) -> Contact {
-  :touch(Touch { at: Moment.epoch(), loads: [LoadId(load)], sources: equipment, wetted: equipment })
+  :pumping(Pumping { at: Moment.epoch(), route: Route { via: equipment }, loads: [LoadId(load)] })
 }
 
 // The loads that are exposed if load 1 has failed.
@@ -12,13 +12,14 @@ fn exposed(history: [Contact]) -> List<Int> {
 }
 
 test "a failure reaches later loads, and not earlier ones" {
-  expect exposed([through(0, [hose]), through(1, [hose]), through(2, [hose])]) == [1, 2]
+  expect exposed([through(0, [hose]), through(1, [hose]), through(2, [hose])]) == [2]
 }
 
 test "a failure passes from one piece of equipment to the next" {
   history = [through(1, [hose]), through(2, [hose, pump]), through(3, [pump])]
+  origins = Set.of([Origin.failed_load(LoadId(1))])
   expect follow(history, Set.of([LoadId(1)])).exposures[LoadId(3)]
-    == Exposure { origin: :failed_load(LoadId(1)), place: pump, at: Moment.epoch() }
+    == [Frozen.of(Exposure { origins, place: pump, at: Moment.epoch(), position: 2 })]
 }
 
 test "a wash stops the spread only through what was washed" {
@@ -27,10 +28,11 @@ test "a wash stops the spread only through what was washed" {
     :washed_out(hose),
     through(2, [hose]),
     through(3, [pump]),
-  ]) == [1, 3]
+  ]) == [3]
 }
 
 test "a broken seal spreads until it's washed out" {
-  expect exposed([:seal_broken(hose), through(2, [hose]), :washed_out(hose), through(3, [hose])])
+  seal = BrokenSeal { at: Moment.epoch(), equipment: hose, loads: [] }
+  expect exposed([:seal_broken(seal), through(2, [hose]), :washed_out(hose), through(3, [hose])])
     == [2]
 }
