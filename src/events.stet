@@ -14,6 +14,7 @@ pub type Event =
   | seal(equipment: Text, number: Text)
   | check_seal(equipment: Text, found: Text?)  // none if the seal is broken or missing
   | lab(load: Text, result: LabResult)
+  | release(load: Text, by: Text)
 
 // `overturned` withdraws the load's failed results so far.
 pub type LabResult = passed | failed | overturned
@@ -82,6 +83,7 @@ pub type Refusal =
   | not_empty(compartment: Text, aboard: Int)
   | not_being_washed(Text)
   | no_standing_failure(Text)
+  | failed_and_aboard(Text)
 
 pub Refusal is Shown {
   fn text(self) -> Text {
@@ -101,6 +103,8 @@ pub Refusal is Shown {
       :not_empty(name, aboard) => "{name} can't be washed with {aboard} L aboard"
       :not_being_washed(name) => "no wash of {name} has been started"
       :no_standing_failure(name) => "{name} has no failed result to overturn"
+      :failed_and_aboard(name) =>
+        "{name} failed its lab test, so it can't be released while any is aboard"
     }
   }
 }

@@ -6,7 +6,7 @@ import ./events { Delivery, Discard, Entry, Event, Load, Refusal, Transfer }
 import ./ledger { Ledger, Totals }
 import ./rules { Product, Rules }
 import ./surface { Need, Surface }
-import ./trace { BrokenSeal, Contact, EquipmentId, LoadId, Origin, Pumping, Route, Trace }
+import ./trace { BrokenSeal, Contact, EquipmentId, Failures, LoadId, Origin, Pumping, Route, Trace }
 
 // Liquid in a compartment or on its way. Loads that have met can't be told apart again, so whatever
 // is drawn off has some of each.
@@ -40,15 +40,23 @@ type LoadRecord {
   breaches: Set<BreachId> = Set(),
 }
 
+pub data Release { by: Text, at: Moment }
+
+// A load's latest release, and what was on record at that line of the log. It covers whatever an
+// earlier one did.
+data SignOff { release: Release, failure_count: Size, contact_count: Size, breaches: Set<BreachId> }
+
 pub type Fleet {
   rules: Rules,
   ids: Map<Text, EquipmentId>,
   vessels: List<Vessel>,                 // by EquipmentId
   ledger: Ledger,                        // by EquipmentId
   loads: Map<Text, LoadRecord> = Map(),  // a LoadId is a position here
-  failed: Set<LoadId> = Set(),
+  failed: Failures = Map(),
+  failure_count: Size = 0,  // including those that were overturned
   contacts: List<Contact> = [],
   breaches: List<Breach> = [],
+  sign_offs: Map<LoadId, SignOff> = Map(),
   latest: Moment? = none,
 }
   claim @vessels.size == @rules.equipment.size and @ledger.aboard.size == @rules.equipment.size
@@ -63,6 +71,7 @@ pub type Fleet {
 pub fn Fleet.new(take rules: Rules) -> Fleet {
   claim result.rules == old rules and result.ledger.loaded == 0 and result.is_sound()
   claim result.loads.is_empty() and result.failed.is_empty() and result.contacts.is_empty()
+  claim result.sign_offs.is_empty()
   claim result.latest is none and every vessel in result.vessels {
     vessel.surface.is_unknown()
       and vessel.seal is none
@@ -105,6 +114,7 @@ pub fn Fleet.record(edit self, entry: Entry) {
     :seal(equipment, number) => @seal(equipment, number, at)
     :check_seal(equipment, found) => @check_seal(equipment, found, at)
     :lab(load, result) => @note_lab_result(load, result)
+    :release(load, by) => @release(load, Release { by, at })
   }
 
   @latest = at
@@ -150,13 +160,20 @@ fn refusal_for(problem: ledger.Problem, compartment: Str) -> Refusal {
   }
 }
 
+fn Fleet.find_load(self, name: Str) -> LoadId {
+  LoadId(@loads.position(name) else fail Refusal.unknown_load(name))
+}
+
+fn Fleet.has_some_of(self, load: LoadId) -> Bool {
+  @vessels.any(vessel => vessel.contents.loads.has(load))
+}
+
 // A name that's loaded again is more of the same load, as when one farm fills two compartments.
 // That can't be so once the load has had a delivery, or has all gone.
 fn Fleet.check_name(self, load: Load) {
   position = @loads.position(load.name) else return
   known = @loads.value_at(position)
-  is_spent = not known.deliveries.is_empty()
-    or not @vessels.any(vessel => vessel.contents.loads.has(LoadId(position)))
+  is_spent = not known.deliveries.is_empty() or not @has_some_of(LoadId(position))
   if is_spent { fail Refusal.spent_name(load.name) }
   if known.product != load.product { fail Refusal.other_product(load.name, known.product) }
 }
@@ -550,15 +567,29 @@ fn Fleet.note_broken_seal(edit self, id: EquipmentId, at: Moment) {
   @contacts.push(:seal_broken(BrokenSeal { at, equipment: id, loads }))
 }
 
-// A pass doesn't undo an earlier failure.
+// A pass doesn't undo a standing failure, and another failed result adds nothing to it.
 fn Fleet.note_lab_result(edit self, load: Str, result: events.LabResult) {
-  id = LoadId(@loads.position(load) else fail Refusal.unknown_load(load))
+  id = @find_load(load)
   match result {
     :passed => {}
-    :failed => @failed.add(id)
+    :failed => if not @failed.has(id) {
+      @failed[id] = @failure_count
+      @failure_count += 1
+    }
     :overturned => {
       if not @failed.has(id) { fail Refusal.no_standing_failure(load) }
       @failed.swap_remove(id)
     }
+  }
+}
+
+fn Fleet.release(edit self, load: Str, release: Release) {
+  id = @find_load(load)
+  if @failed.has(id) and @has_some_of(id) { fail Refusal.failed_and_aboard(load) }
+  @sign_offs[id] = SignOff {
+    release,
+    failure_count: @failure_count,
+    contact_count: @contacts.size,
+    breaches: @loads.value_at(Int(id)).breaches,
   }
 }

@@ -45,7 +45,9 @@ pub fn no_unfinished_wash_is_missed(
   for entry in log {
     invariant fleet.is_sound() and fleet.rules == given
     invariant if is_unfinished { fleet.vessels[washed].surface.washing is not :idle }
-    invariant if is_touched { fleet.has_any_breach(victim) }
+    invariant if is_touched {
+      any breach: BreachId { has_breach(fleet.loads, victim, breach) }
+    }
 
     spec event = entry.event
     spec before = fleet

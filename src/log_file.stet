@@ -44,6 +44,7 @@ fn parse_event(words: [Str]) -> Event {
     ["check", equipment, "broken"] => :check_seal(equipment, none)
     ["check", equipment, number] => :check_seal(equipment, number)
     ["lab", load, word] if LabResult.from_name(word) is some(result) => :lab(load, result)
+    ["release", load, "by", who] => :release(load, who)
     [verb, ..] => fail BadLine { message: "expected {usage(verb)}" }
     [] => fail BadLine { message: "expected an event after the time" }
   }
@@ -58,7 +59,8 @@ table usage(verb: Str) -> Str {
   "seal"     => "seal EQUIPMENT NUMBER, or for a broken one, check EQUIPMENT broken"
   "check"    => "check EQUIPMENT, and then the seal's number or broken"
   "lab"      => "lab LOAD, and then passed, failed or overturned"
-  else       => "load, transfer, deliver, discard, wash, seal, check or lab"
+  "release"  => "release LOAD by WHO, where WHO is one word"
+  else       => "load, transfer, deliver, discard, wash, seal, check, lab or release"
 }
 
 fn parse_liters(word: Str) -> Volume {

@@ -28,6 +28,7 @@ test "each kind of event is read" {
   expect event("lab A failed") == :lab("A", :failed)
   expect event("lab A passed") == :lab("A", :passed)
   expect event("lab A overturned") == :lab("A", :overturned)
+  expect event("release A by QA") == :release("A", "QA")
 }
 
 // One that was dropped would never be traced.
@@ -54,6 +55,8 @@ test "a line that can't be read says what was expected" {
   expect mistake("drive T1").starts_with("expected load, transfer, ")
   expect mistake("seal C broken").starts_with("expected seal EQUIPMENT NUMBER")
   expect mistake("lab A maybe") == "expected lab LOAD, and then passed, failed or overturned"
+  expect mistake("release A{each("", " by", " QA", " by Mary Walsh")}")
+    == "expected release LOAD by WHO, where WHO is one word"
   expect mistake("load A skim 1 into C") == "skim isn't milk, organic, cream or whey"
   liters = each("0", "-5", "1.5", "9,000", "9223372036854775808")
   expect mistake("discard {liters} from C") == "{liters} isn't a whole number of liters above 0"

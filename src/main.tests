@@ -127,6 +127,52 @@ test "an overturned result gives the report of a log without it" with scenarios 
   })
 }
 
+// The example's report, with other text in place of its holds.
+fn example_report_with(holds: Str) -> Text {
+  whole = example_report.utf8_lossy()
+  (above, below) = (whole.cut_text("Loads to hold\n").0, whole.cut_text("\nAboard\n").1)
+  "{above}Loads to hold\n{holds}\n\nAboard\n{below else panic("the report has that title")}"
+}
+
+test "a released load is listed apart while it's aboard, and the rest is as before" with scenarios {
+  with_tool(() => {
+    walsh =
+      "  Walsh-104 (milk)\n    failed its lab test\n    delivered to Mallow at 2027-01-04T08:00:00Z"
+    released = "Released\n  Byrne-221 (milk): released by QA at 2027-01-04T11:30:00Z"
+    write_example_and("11:30 release Byrne-221 by QA")
+    expect run_command(at_noon)
+      == CommandResult { stdout: example_report_with("{walsh}\n\n{released}") }
+
+    write_example_and("11:30 release Byrne-221 by QA\n11:40 release Walsh-104 by QA")
+    expect run_command(at_noon).stdout == example_report_with("  none\n\n{released}")
+    expect run_command("rules log --at 2027-01-04T11:15:00Z").stdout
+      == example_report.utf8_lossy().replace("T12:00", "T11:15")
+        + "\nThis leaves out 2 later entries.\n"
+
+    write_example_and("11:30 release Nobody by QA")
+    expect run_command(at_noon) == refusal(1, "log: line 31: nothing named Nobody has been loaded")
+  })
+}
+
+test "a released load is held again if it leaves through a contaminated hose" with scenarios {
+  with_tool(() => {
+    log = "11:30 release Byrne-221 by QA\n11:40 deliver 7500 from T1-rear to Mallow"
+    write_example_and("{log} via H1")
+    expect run_command(at_noon).stdout.contains("""
+        Byrne-221 (milk)
+          exposed to failed load Walsh-104 in H1 at 2027-01-04T11:40:00Z
+          last released by QA at 2027-01-04T11:30:00Z
+          delivered to Mallow at 2027-01-04T11:40:00Z
+
+      Aboard
+      """)
+
+    write_example_and(log)
+    result = run_command(at_noon)
+    expect result.exit_code == 0 and not result.stdout.contains("Byrne-221")
+  })
+}
+
 test "a reader that goes away ends the tool with 141" with scenarios {
   with_tool(() => {
     process = start_command(at_noon)

@@ -8,6 +8,7 @@ spec fn Fleet.has_recorded(self, before: Fleet, event: Event, at: Moment) -> Boo
     and @has_moved_loads(before, event)
     and @has_listed_loads(before, event, at)
     and @has_noted_failure(before, event)
+    and @has_noted_release(before, event, at)
     and @has_tracked_seals(before, event)
     and @has_left_residues(before, event)
     and @has_noted_contacts(before, event, at)
@@ -75,6 +76,8 @@ spec fn Fleet.is_possible(self, event: Event) -> Bool {
     :seal(name, _) | :check_seal(name, _) => @ids.has(name)
     :lab(load, result) => @loads.position(load) is some(position)
       and if result is :overturned { @failed.has(LoadId(position)) }
+    :release(load, _) => @loads.position(load) is some(position)
+      and not (@failed.has(LoadId(position)) and @is_aboard(LoadId(position)))
   }
 }
 
@@ -148,13 +151,42 @@ spec fn Fleet.has_listed_loads(self, before: Fleet, event: Event, at: Moment) ->
   }
 }
 
-// Whether a failed result was noted against its load or withdrawn, and no other result changed.
+// Whether this event, coming next, is a failed result for a load that has no standing failure.
+spec fn Fleet.fails_anew(self, event: Event, id: LoadId) -> Bool {
+  event is :lab(name, :failed) and @loads.position(name) == Int(id) and not @failed.has(id)
+}
+
+// Whether a new failure was given the next number, one that was overturned was withdrawn, and no
+// other result changed.
 spec fn Fleet.has_noted_failure(self, before: Fleet, event: Event) -> Bool {
+  before.failure_count <= @failure_count and every id: LoadId {
+    if before.fails_anew(event, id) {
+      @failed.get(id) == before.failure_count and before.failure_count < @failure_count
+    } else if event is :lab(name, :overturned) and before.loads.position(name) == Int(id) {
+      not @failed.has(id)
+    } else {
+      @failed.get(id) == before.failed.get(id)
+    }
+  }
+}
+
+spec fn Fleet.releases(self, event: Event, id: LoadId) -> Bool {
+  event is :release(name, _) and @loads.position(name) == Int(id)
+}
+
+// Whether a release was noted against its load with all that was on record, and no other changed.
+spec fn Fleet.has_noted_release(self, before: Fleet, event: Event, at: Moment) -> Bool {
   every id: LoadId {
-    @failed.has(id) == match event {
-      :lab(name, :failed) if before.loads.position(name) == Int(id) => true
-      :lab(name, :overturned) if before.loads.position(name) == Int(id) => false
-      else => before.failed.has(id)
+    if event is :release(_, by) and before.releases(event, id) {
+      @sign_offs.get(id) is some(signed)
+        and signed.release == Release { by, at }
+        and signed.failure_count == before.failure_count
+        and signed.contact_count == before.contacts.size
+        and every breach: BreachId {
+          signed.breaches.has(breach) == has_breach(before.loads, id, breach)
+        }
+    } else {
+      identical(@sign_offs.get(id), before.sign_offs.get(id))
     }
   }
 }

@@ -1,7 +1,7 @@
 // A slow, plain model of the rules. It keeps the whole log, and searches it to answer each
 // question. It shares the library's input and output types, and none of its code.
 import ./events { Entry, Event }
-import ./fleet { Breach, Cause, Contaminant, Delivered, RequiredWash }
+import ./fleet { Breach, Cause, Contaminant, Delivered, Release, RequiredWash }
 import ./ledger { Totals }
 import ./rules { Kind, Product, Rules }
 import ./surface { Reason }
@@ -251,7 +251,7 @@ fn Model.has_right_names(self, event: Event) -> Bool {
       @is_one_of(name, Kind.all) and @rules.washes.any(wash => wash.name == used)
     :end_wash(name) | :abort_wash(name) | :seal(name, _) | :check_seal(name, _) =>
       @is_one_of(name, Kind.all)
-    :lab(load, _) => @products.has(load)
+    :lab(load, _) | :release(load, _) => @products.has(load)
   }
 }
 
@@ -294,6 +294,9 @@ pub fn Model.add(edit self, entry: Entry) -> Bool {
       }
     }
     :lab(load, result) => if result is :overturned and not @failures().has(load) { return false }
+    :release(load, _) => if @failures().has(load) and not @compartments_with(load).is_empty() {
+      return false
+    }
     :seal(name, number) => if @seal_on(name) != number {
       row.new_seal = name
       if @seal_on(name) is not none and not @is_seal_checked(name) {
@@ -442,13 +445,32 @@ fn Model.still_on(self, name: Str, soilings: [Soiling], end: Int) -> List<Source
   })
 }
 
-// A hold's lines, each in every way that it could be worded.
-pub fn Model.causes_of(self, load: Str, verdict: Verdict) -> List<List<Cause>> {
+fn Model.release_rows(self, load: Str) -> List<Int> {
+  var found = List<Int>()
+  for index, row in @rows {
+    if row.entry.event is :release(released, _) and released == load { found.push(index) }
+  }
+
+  found
+}
+
+pub fn Model.last_release(self, load: Str) -> Release? {
+  entry = @rows[try @release_rows(load).last()].entry
+  :release(_, by) = entry.event else panic("the row is a release")
+  Release { by, at: entry.at }
+}
+
+// The causes that none of these releases covers, each in every way that it could be worded.
+fn Model.causes_despite(self, load: Str, releases: [Int], verdict: Verdict) -> List<List<Cause>> {
   var causes = List<List<Cause>>()
-  if verdict.failures.has(load) { causes.push([:failed_lab_test]) }
+  if verdict.failures.get(load) is some(known) and not releases.any(release => known < release) {
+    causes.push([:failed_lab_test])
+  }
 
   meetings = verdict.meetings.filter(meeting => {
-    meeting.load == load and meeting.source.contaminant != :failed_load(load)
+    meeting.load == load
+      and meeting.source.contaminant != :failed_load(load)
+      and not releases.any(release => meeting.row < release and meeting.source.known < release)
   })
 
   for index, meeting in meetings {
@@ -457,14 +479,21 @@ pub fn Model.causes_of(self, load: Str, verdict: Verdict) -> List<List<Cause>> {
     causes.push([:exposed(meeting.source.contaminant, meeting.place, at)])
   }
 
-  for breach in @breaches_before(load, @rows.size).keys().sorted() {
+  var breaches = @breaches_before(load, @rows.size)
+  for release in releases { breaches.remove_all(@breaches_before(load, release)) }
+  for breach in breaches.keys().sorted() {
     causes.push(@breaches[breach].map(wording => Cause.breach(wording)))
   }
 
   causes
 }
 
-// The loads that have any cause, in order of loading.
+// The causes that a load's hold should list, or none if it shouldn't be held.
+pub fn Model.causes_of(self, load: Str, verdict: Verdict) -> List<List<Cause>> {
+  @causes_despite(load, @release_rows(load), verdict)
+}
+
+// The loads that have any cause, even one that's covered, in order of loading.
 pub fn Model.suspect_loads(self, verdict: Verdict) -> List<Text> {
-  @products.keys().filter(load => not @causes_of(load, verdict).is_empty())
+  @products.keys().filter(load => not @causes_despite(load, [], verdict).is_empty())
 }

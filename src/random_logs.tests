@@ -2,7 +2,7 @@
 import random
 import time
 import ./events { Delivery, Discard, Entry, Event, LabResult, Load, Transfer }
-import ./fleet { Advice, Fleet, Hold, Status }
+import ./fleet { Advice, Fleet, Hold, Release, Released, Status }
 import ./helpers { example_rules }
 import ./model { Model, Verdict }
 import ./report
@@ -101,7 +101,7 @@ fn Trial.step(edit self) {
   seal: Text = "{@rng.below(2)}"
   customer: Text = "Customer{@rng.below(3)}"
 
-  match @rng.below(32) {
+  match @rng.below(37) {
     0..=5 => {
       load = Load { name: @pick_load_name(name), product, liters: @pick([1, 2, 2, 5]), into, via }
       @add(:load(load))
@@ -117,6 +117,10 @@ fn Trial.step(edit self) {
     27 => @add(:check_seal(anything, if @rng.below(4) == 0 { none } else { seal }))
     28..=29 => @add(:lab(name, @pick<LabResult>([:passed, :failed])))
     30 => @add(:lab(@pick(@model.failures().keys() + [name]), :overturned))
+    31..=35 => {
+      loads = @model.loads_in(source).keys() + @model.failures().keys() + [name]
+      @add(:release(@pick(loads), "QA{@rng.below(2)}"))
+    }
     else => @add(:seal(anything, seal), backdated_by: @pick([1us, 5m]))
   }
 }
@@ -124,11 +128,19 @@ fn Trial.step(edit self) {
 fn Trial.expect_agreement(self) {
   (status, verdict) = (@fleet.status(@now), @model.verdict())
   suspects = @model.suspect_loads(verdict)
-  expect status.holds.map(hold => hold.load) == suspects
+  held = suspects.filter(load => not @model.causes_of(load, verdict).is_empty())
+  expect status.holds.map(hold => hold.load) == held
+  expect status.released == suspects.filter_map(load => {
+    if held.has(load) or @model.compartments_with(load).is_empty() { return none }
+    release = @model.last_release(load) else panic("only a release covers a cause")
+    Released { load, product: @model.product_of(load), release }
+  })
+
   expect status.totals == @model.totals()
 
   for hold in status.holds {
     expect hold.product == @model.product_of(hold.load)
+    expect hold.last_release == @model.last_release(hold.load)
     expect hold.aboard == @model.compartments_with(hold.load)
     expect hold.deliveries == @model.deliveries_of(hold.load)
     @expect_causes(hold, verdict)
@@ -264,6 +276,10 @@ fn lines_about(report_text: Str, hold: Hold) -> List<Text> {
   found
 }
 
+fn release_text(release: Release) -> Text {
+  "released by {release.by} at {time.Timestamp.of(release.at).text()}"
+}
+
 test "the report gives each held load's causes, and everywhere that it went" {
   var trial = Trial.new(each(0..200))
   for _ in 0..60 { trial.step() }
@@ -278,8 +294,18 @@ test "the report gives each held load's causes, and everywhere that it went" {
     aboard = trial.model.compartments_with(hold.load)
     if not aboard.is_empty() { places.push("aboard {aboard.join(", ")}") }
     if places.is_empty() { places.push("all discarded") }
+    if trial.model.last_release(hold.load) is some(release) {
+      places.insert(0, "last {release_text(release)}")
+    }
+
     expect lines_about(printed, hold)[hold.causes.size..] == places
   }
+
+  listings = status.released.map(listed => {
+    Text("  {listed.load} ({listed.product.name}): {release_text(listed.release)}\n")
+  })
+
+  expect printed.contains("\n\nReleased\n{listings.join("")}\nAboard\n") == not listings.is_empty()
 
   for name in compartments {
     liters = trial.model.liters_in(name)

@@ -1,16 +1,20 @@
 // Writes a status for the dispatcher to read.
 import printf
 import time
-import ./fleet { Cause, Contaminant, Delivered, EquipmentStatus, Hold, RequiredWash, Status }
+import ./fleet {
+  Cause, Contaminant, Delivered, EquipmentStatus, Hold, Release, Released, RequiredWash, Status,
+}
 import ./rules { Product }
 
 pub fn text(status: Status) -> Text {
   totals = status.totals
+  released = status.released.map(listed => released_line(listed))
   paragraphs: List<List<Text>> = [
     ["Status at {time_text(status.at)}"],
     section("Usable compartments", Product.all.map(product => usable_line(status, product))),
     section("Required washes", status.equipment.flat_map(equipment => wash_lines(equipment))),
     section("Loads to hold", status.holds.flat_map(hold => hold_lines(hold))),
+    if released.is_empty() { [] } else { section("Released", released) },
     section("Aboard", status.equipment.filter_map(equipment => aboard_line(equipment))),
     [
       "{totals.loaded} L loaded = {totals.delivered} delivered + {totals.discarded} discarded + {totals.aboard} aboard",
@@ -19,6 +23,7 @@ pub fn text(status: Status) -> Text {
 
   // Names come from the files, and mustn't be able to hide a line on a terminal.
   paragraphs
+    .filter(lines => not lines.is_empty())
     .map(lines => lines.map(line => "{printf.replace_control_chars(line)}\n").join(""))
     .join("\n")
 }
@@ -90,6 +95,7 @@ fn hold_lines(hold: Hold) -> List<Text> {
 
   var lines: List<Text> = ["{hold.load} ({hold.product.name})"]
   for cause in hold.causes { lines.push(cause_line(cause)) }
+  if hold.last_release is some(release) { lines.push("  last {describe_release(release)}") }
   for delivery in hold.deliveries { lines.push(delivery_line(delivery)) }
   if not hold.aboard.is_empty() { lines.push("  aboard {hold.aboard.join(", ")}") }
   if hold.aboard.is_empty() and hold.deliveries.is_empty() { lines.push("  all discarded") }
@@ -119,6 +125,14 @@ fn describe_cause(cause: Cause) -> Text {
       "has liquid that entered {breach.equipment} at {time_text(breach.at)}, when that {fault}"
     }
   }
+}
+
+fn released_line(listed: Released) -> Text {
+  "{listed.load} ({listed.product.name}): {describe_release(listed.release)}"
+}
+
+fn describe_release(release: Release) -> Text {
+  "released by {release.by} at {time_text(release.at)}"
 }
 
 fn aboard_line(equipment: EquipmentStatus) -> Text? {

@@ -1,7 +1,13 @@
 // What a fleet tells the dispatcher.
 part of fleet
 
-pub data Status { at: Moment, equipment: List<EquipmentStatus>, holds: List<Hold>, totals: Totals }
+pub data Status {
+  at: Moment,
+  equipment: List<EquipmentStatus>,
+  holds: List<Hold>,
+  released: List<Released>,
+  totals: Totals,
+}
 
 pub data EquipmentStatus {
   name: Text,
@@ -24,10 +30,14 @@ pub fn Advice.may_carry(self) -> Bool { not @must_empty and @wash is none }
 pub data Hold {
   load: Text,
   product: Product,
-  causes: List<Cause>,
+  causes: List<Cause>,  // those that no release covers
+  last_release: Release? = none,
   aboard: List<Text>,  // the compartments that have some of it now
   deliveries: List<Delivered>,
 }
+
+// A load that has some aboard, and whose causes are all covered. `release` is its latest.
+pub data Released { load: Text, product: Product, release: Release }
 
 pub data Delivered { customer: Text, at: Moment }
 
@@ -38,27 +48,62 @@ pub type Cause =
 
 pub type Contaminant = failed_load(Text) | broken_seal(Text)
 
-spec fn Fleet.has_cause(self, id: LoadId, traced: Trace) -> Bool {
-  @failed.has(id) or traced.exposures.has(id) or @has_any_breach(id)
+spec fn Fleet.is_traced_by(self, traced: Trace) -> Bool {
+  traced.follows(@contacts, @contacts.size, @failed)
 }
 
-spec fn Fleet.has_any_breach(self, id: LoadId) -> Bool {
-  any breach: BreachId { has_breach(@loads, id, breach) }
+// Whether a load has any cause, whether or not a release covers it.
+spec fn Fleet.has_cause(self, id: LoadId) -> Bool {
+  @failed.has(id)
+    or (any origin: Origin { origin.counts(@failed) and @has_met(id, origin, 0) })
+    or any breach: BreachId { has_breach(@loads, id, breach) }
 }
 
-// Whether these are the kinds of cause that a load has. No load is called exposed to itself.
-spec fn Fleet.is_explained_by(self, id: LoadId, causes: [Cause], traced: Trace) -> Bool {
-  causes.has(:failed_lab_test) == @failed.has(id)
-    and causes.any(cause => cause is :exposed(_, _, _)) == (any origin: Origin {
-      origin != :failed_load(id) and any position: Size { traced.has_met(position, id, origin) }
-    })
-    and causes.any(cause => cause is :breach(_)) == @has_any_breach(id)
+// Whether `bad` has a standing failure, which wasn't known at the latest release of `id`.
+spec fn Fleet.has_unseen_failure(self, id: LoadId, bad: LoadId) -> Bool {
+  @failed.get(bad) is some(number)
+    and if @sign_offs.get(id) is some(signed) { signed.failure_count <= number }
 }
 
-// Whether a hold gives a load's product, all its deliveries, and just the compartments it's in.
+// Whether a load has met another's failure or a broken seal, and hasn't been released since that
+// both happened and became known.
+spec fn Fleet.has_open_exposure(self, id: LoadId, origin: Origin) -> Bool {
+  is_unseen = origin is :failed_load(bad) and @has_unseen_failure(id, bad)
+  since = if @sign_offs.get(id) is some(signed) and not is_unseen {
+    signed.contact_count
+  } else {
+    0
+  }
+
+  origin != :failed_load(id) and origin.counts(@failed) and @has_met(id, origin, since)
+}
+
+spec fn Fleet.has_open_breach(self, id: LoadId, breach: BreachId) -> Bool {
+  has_breach(@loads, id, breach)
+    and if @sign_offs.get(id) is some(signed) { not signed.breaches.has(breach) }
+}
+
+// Whether a load has a cause that no release covers.
+spec fn Fleet.is_held(self, id: LoadId) -> Bool {
+  @has_unseen_failure(id, id)
+    or (any origin: Origin { @has_open_exposure(id, origin) })
+    or any breach: BreachId { @has_open_breach(id, breach) }
+}
+
+// Whether these are the kinds of cause that a load has, and that no release covers.
+spec fn Fleet.is_explained_by(self, id: LoadId, causes: [Cause]) -> Bool {
+  causes.has(:failed_lab_test) == @has_unseen_failure(id, id)
+    and causes.any(cause => cause is :exposed(_, _, _))
+      == (any origin: Origin { @has_open_exposure(id, origin) })
+    and causes.any(cause => cause is :breach(_))
+      == any breach: BreachId { @has_open_breach(id, breach) }
+}
+
+// Whether a hold gives a load's product, latest release and deliveries, and just where it is now.
 spec fn Fleet.is_located_by(self, id: LoadId, hold: Hold) -> Bool {
   record = @loads.value_at(Int(id))
   hold.product == record.product
+    and hold.last_release == @sign_offs.get(id)?.release
     and hold.deliveries == record.deliveries
     and hold.aboard
       == range_list(0, @vessels.size)
@@ -66,18 +111,35 @@ spec fn Fleet.is_located_by(self, id: LoadId, hold: Hold) -> Bool {
         .map(place => @rules.equipment[place].name)
 }
 
-// Whether the holds are of just the loads that have a cause, and say why and where each went.
-spec fn Fleet.are_holds_right(self, holds: [Hold], traced: Trace) -> Bool {
+// Whether the holds are of just the loads that should be held, and say why and where each went.
+spec fn Fleet.are_holds_right(self, holds: [Hold]) -> Bool {
   (every position in 0..@loads.size {
-    if @has_cause(LoadId(position), traced) {
-      holds.any(hold => hold.load == @loads.key_at(position))
-    }
+    if @is_held(LoadId(position)) { holds.any(hold => hold.load == @loads.key_at(position)) }
   })
     and every hold in holds {
       @loads.position(hold.load) is some(position)
-        and @has_cause(LoadId(position), traced)
-        and @is_explained_by(LoadId(position), hold.causes, traced)
+        and @is_held(LoadId(position))
+        and @is_explained_by(LoadId(position), hold.causes)
         and @is_located_by(LoadId(position), hold)
+    }
+}
+
+spec fn Fleet.is_released(self, id: LoadId) -> Bool {
+  @has_cause(id) and not @is_held(id) and @is_aboard(id)
+}
+
+// Whether these are just the loads aboard whose causes are all covered, with their latest releases.
+spec fn Fleet.are_released_right(self, released: [Released]) -> Bool {
+  (every position in 0..@loads.size {
+    if @is_released(LoadId(position)) {
+      released.any(listed => listed.load == @loads.key_at(position))
+    }
+  })
+    and every listed in released {
+      @loads.position(listed.load) is some(position)
+        and @is_released(LoadId(position))
+        and listed.product == @loads.value_at(position).product
+        and listed.release == @sign_offs.get(LoadId(position))?.release
     }
 }
 
@@ -106,7 +168,7 @@ pub fn Fleet.status(self, now: Moment) -> Status {
 
   // What's proved of the trace and of the advice holds of what's returned.
   claim if succeeds {
-    @are_holds_right(result.holds, trace.follow(@contacts, @failed))
+    @are_holds_right(result.holds) and @are_released_right(result.released)
   }
 
   claim if succeeds {
@@ -119,7 +181,13 @@ pub fn Fleet.status(self, now: Moment) -> Status {
   @check_order(now)
   traced = trace.follow(@contacts, @failed)
   equipment = List.filled_by(@vessels.size, id => @equipment_status(id, traced, now))
-  Status { at: now, equipment, holds: @holds(traced), totals: @totals() }
+  Status {
+    at: now,
+    equipment,
+    holds: @holds(traced),
+    released: @released(traced),
+    totals: @totals(),
+  }
 }
 
 fn Fleet.equipment_status(self, id: EquipmentId, traced: Trace, now: Moment) -> EquipmentStatus {
@@ -151,14 +219,16 @@ fn Fleet.advice(self, id: EquipmentId, product: Product, traced: Trace, now: Mom
   spec vessel = @vessels[id]
   spec is_clean = not traced.suspects.has(id) and vessel.surface.is_fit(@rules, product, now, false)
 
-  // No load is sent into equipment that's contaminated or unfit, or on top of a held load or
-  // another product. All other equipment may be used.
+  // No load is sent into equipment that's contaminated or unfit, or on top of another product or
+  // a load with a cause, even a released one. All other equipment may be used.
   claim result.product == product and (result.wash is none) == is_clean
-  claim result.may_carry()
-    == (is_clean
-      and (vessel.contents.loads.is_empty()
-        or ((every aboard in vessel.contents.products { aboard == product })
-          and every load in vessel.contents.loads { not @has_cause(load, traced) })))
+  claim if @is_traced_by(traced) {
+    result.may_carry()
+      == (is_clean
+        and (vessel.contents.loads.is_empty()
+          or ((every aboard in vessel.contents.products { aboard == product })
+            and every load in vessel.contents.loads { not @has_cause(load) })))
+  }
 
   // The wash makes the equipment fit if it's started now, and no weaker one would.
   claim if result.wash is some(wash) {
@@ -178,7 +248,7 @@ fn Fleet.advice(self, id: EquipmentId, product: Product, traced: Trace, now: Mom
   cure = need.map(least => @vessels[id].surface.cure(@rules, product, least, now))
   may_top_up = need is none
     and contents.products.all(aboard => aboard == product)
-    and contents.loads.all(load => @causes(load, traced).is_empty())
+    and not contents.loads.any(load => @is_suspect(load, traced))
   Advice {
     product,
     must_empty: not contents.loads.is_empty() and not may_top_up,
@@ -191,20 +261,47 @@ fn Fleet.required_wash(self, need: Need) -> RequiredWash {
 }
 
 fn Fleet.holds(self, traced: Trace) -> List<Hold> {
-  claim @are_holds_right(result, traced)
+  claim if @is_traced_by(traced) { @are_holds_right(result) }
 
   var holds = List<Hold>()
   for position in 0..@loads.size {
-    id = LoadId(position)
-    causes = @causes(id, traced)
-    if causes.is_empty() { continue }
-
-    aboard = @compartments_with(id)
-    LoadRecord { product, deliveries, .. } = @loads.value_at(position)
-    holds.push(Hold { load: @load_name(id), product, causes, aboard, deliveries })
+    if @hold(LoadId(position), traced) is some(hold) { holds.push(hold) }
   }
 
   holds
+}
+
+fn Fleet.hold(self, id: LoadId, traced: Trace) -> Hold? {
+  causes = @causes(id, traced)
+  if causes.is_empty() { return none }
+
+  LoadRecord { product, deliveries, .. } = @loads.value_at(Int(id))
+  Hold {
+    load: @load_name(id),
+    product,
+    causes,
+    last_release: @sign_offs.get(id)?.release,
+    aboard: @compartments_with(id),
+    deliveries,
+  }
+}
+
+fn Fleet.released(self, traced: Trace) -> List<Released> {
+  claim if @is_traced_by(traced) { @are_released_right(result) }
+
+  var released = List<Released>()
+  for position in 0..@loads.size {
+    if @listing(LoadId(position), traced) is some(listed) { released.push(listed) }
+  }
+
+  released
+}
+
+fn Fleet.listing(self, id: LoadId, traced: Trace) -> Released? {
+  release = (try @sign_offs.get(id)).release
+  is_listed = @is_suspect(id, traced) and @has_some_of(id) and @causes(id, traced).is_empty()
+  if not is_listed { return none }
+  Released { load: @load_name(id), product: @loads.value_at(Int(id)).product, release }
 }
 
 fn Fleet.compartments_with(self, load: LoadId) -> List<Text> {
@@ -221,18 +318,30 @@ fn Fleet.compartments_with(self, load: LoadId) -> List<Text> {
   names
 }
 
+// Whether a load has any cause. A release cleans nothing, so it makes no difference here.
+fn Fleet.is_suspect(self, id: LoadId, traced: Trace) -> Bool {
+  claim if @is_traced_by(traced) { result == @has_cause(id) }
+
+  @failed.has(id) or traced.exposures.has(id) or not @loads.value_at(Int(id)).breaches.is_empty()
+}
+
 // Why a load is held. The list is empty if it isn't.
 fn Fleet.causes(self, id: LoadId, traced: Trace) -> List<Cause> {
-  claim result.is_empty() == not @has_cause(id, traced)
-  claim @is_explained_by(id, result, traced)
+  claim if @is_traced_by(traced) {
+    result.is_empty() == not @is_held(id) and @is_explained_by(id, result)
+  }
 
+  signed = @sign_offs.get(id)
   var causes = List<Cause>()
-  if @failed.has(id) { causes.push(:failed_lab_test) }
+  if @failed.has(id) and not (signed is some(latest) and latest.knew_of(id, @failed)) {
+    causes.push(:failed_lab_test)
+  }
 
   if traced.exposures.get(id) is some(exposures) {
     var named = Set.of([Origin.failed_load(id)])
     for exposure in exposures {
       for origin in exposure.origins {
+        if signed is some(latest) and latest.covers(origin, exposure.position, @failed) { continue }
         if named.add(origin) {
           causes.push(:exposed(@contaminant(origin), @name_of(exposure.place), exposure.at))
         }
@@ -241,10 +350,25 @@ fn Fleet.causes(self, id: LoadId, traced: Trace) -> List<Cause> {
   }
 
   for breach in @loads.value_at(Int(id)).breaches.keys().sorted() {
+    if signed is some(latest) and latest.breaches.has(breach) { continue }
     causes.push(:breach(@breaches[breach]))
   }
 
   causes
+}
+
+// Whether this load's standing failure was known at the release.
+fn SignOff.knew_of(self, load: LoadId, failed: Failures) -> Bool {
+  failed.get(load) is some(number) and number < @failure_count
+}
+
+// Whether a contact had both happened and become known by the release. A broken seal is known
+// before anything meets it.
+fn SignOff.covers(self, origin: Origin, position: Size, failed: Failures) -> Bool {
+  position < @contact_count and match origin {
+    :failed_load(load) => @knew_of(load, failed)
+    :broken_seal(_, _) => true
+  }
 }
 
 fn Fleet.contaminant(self, origin: Origin) -> Contaminant {

@@ -5,6 +5,9 @@
 pub type LoadId = distinct Int
 pub type EquipmentId = Size
 
+// Each load that has a standing failure, with how many failures were known before that one.
+pub type Failures = Map<LoadId, Size>
+
 // `source` and `into` are none for somewhere outside the fleet.
 pub data Route { source: EquipmentId? = none, via: List<EquipmentId>, into: EquipmentId? = none }
 
@@ -37,7 +40,7 @@ pub data Trace {
 
 // Whether an origin contaminates what it reaches. Any load may yet fail, so the terms below follow
 // them all.
-pub spec fn Origin.counts(self, failed: Set<LoadId>) -> Bool {
+pub spec fn Origin.counts(self, failed: Failures) -> Bool {
   if self is :failed_load(load) { failed.has(load) }
 }
 
@@ -99,7 +102,7 @@ pub spec fn Trace.has_no_blanks(self) -> Bool {
 }
 
 // Whether this is the trace of the first `count` contacts.
-pub spec fn Trace.follows(self, history: [Contact], count: Int, failed: Set<LoadId>) -> Bool {
+pub spec fn Trace.follows(self, history: [Contact], count: Int, failed: Failures) -> Bool {
   @has_no_blanks() and every origin: Origin {
     (every id: EquipmentId {
       @has_on(id, origin) == (origin.counts(failed) and is_on(history, count, id, origin))
@@ -115,7 +118,7 @@ pub spec fn Trace.follows(self, history: [Contact], count: Int, failed: Set<Load
   }
 }
 
-pub fn follow(history: [Contact], failed: Set<LoadId>) -> Trace {
+pub fn follow(history: [Contact], failed: Failures) -> Trace {
   claim result.follows(history, history.size, failed)
 
   var trace = Trace {}
@@ -136,7 +139,7 @@ pub fn follow(history: [Contact], failed: Set<LoadId>) -> Trace {
   trace
 }
 
-fn Trace.spread(edit self, pumping: Pumping, position: Size, failed: Set<LoadId>) {
+fn Trace.spread(edit self, pumping: Pumping, position: Size, failed: Failures) {
   Pumping { at, route, loads, joined } = pumping
   wetted = route.wetted()
   for place in wetted {
@@ -151,7 +154,7 @@ fn Trace.spread(edit self, pumping: Pumping, position: Size, failed: Set<LoadId>
 }
 
 // What a pumping's liquid has in it when it arrives.
-fn Trace.carried_by(self, pumping: Pumping, failed: Set<LoadId>) -> Set<Origin> {
+fn Trace.carried_by(self, pumping: Pumping, failed: Failures) -> Set<Origin> {
   var origins = Set<Origin>()
   for load in pumping.loads {
     if failed.has(load) { origins.add(:failed_load(load)) }
@@ -193,7 +196,7 @@ pub proof fn later_contacts_change_nothing(history: [Contact], longer: [Contact]
 // load had wetted, unless that was washed out in between.
 pub proof fn no_contact_is_missed(
   history: [Contact],
-  failed: Set<LoadId>,
+  failed: Failures,
   first: Size,
   second: Size,
   common: EquipmentId,
