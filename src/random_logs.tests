@@ -203,6 +203,59 @@ test "the fleet agrees with the model on every short run of seals and checks" {
   trial.expect_agreement()
 }
 
+// A step that's nearly always accepted, among a few loads of milk, so that releases, results and
+// contacts meet far more often than they do in `step`.
+fn Trial.step_among_releases(edit self) {
+  @now += @pick([0m, 5m])
+  (source, into) = (@pick(compartments), @pick(compartments))
+  via = List.filled_by(@pick([0, 0, 1, 2]), _ => @pick(pumps_and_hoses))
+  liters = @pick([1, 1, max(1, @model.liters_in(source))])
+  name: Text = "L{@rng.below(5)}"
+
+  match @rng.below(20) {
+    0..=3 => @add(:load(Load { name, product: :milk, liters: 5, into, via }))
+    4..=6 => @add(:transfer(Transfer { liters, source, into, via }))
+    7 => @add(:deliver(Delivery { liters, source, customer: "Mallow", via }))
+    8 => @add(:discard(Discard { liters, source, via }))
+    9 => @wash(@pick(compartments + pumps_and_hoses), "full")
+    10 => @add(:check_seal(@pick(compartments + pumps_and_hoses), none))
+    11..=13 => @add(:lab(name, @pick<LabResult>([:failed, :failed, :overturned])))
+    else => @add(:release(name, "QA"))
+  }
+}
+
+test "the fleet agrees with the model on logs that are full of releases" {
+  set_time_limit(120s)
+  var trial = Trial.new(each(0..300))
+  for _ in 0..40 {
+    trial.step_among_releases()
+    trial.expect_agreement()
+  }
+}
+
+fn without_load(take status: Status, load: Str) -> Status {
+  status.holds.retain(hold => hold.load != load)
+  status.released.retain(listed => listed.load != load)
+  status
+}
+
+test "a release ends its own load's hold, and changes nothing else, then or later" {
+  var trial = Trial.new(each(0..200))
+  for _ in 0..trial.rng.below(30) { trial.step_among_releases() }
+
+  load: Text = "L{trial.rng.below(5)}"
+  var signed = copy trial
+  signed.fleet.record(Entry { at: signed.now, event: :release(load, "Aoife") }) catch _ { return }
+  expect not signed.fleet.status(signed.now).holds.any(hold => hold.load == load)
+
+  for _ in 0..10 {
+    expect without_load(signed.fleet.status(signed.now), load)
+      == without_load(trial.fleet.status(trial.now), load)
+    signed.step_among_releases()
+    trial.step_among_releases()
+  }
+}
+
 // Whether a new load would be held if it were pumped into this compartment now.
 fn Trial.would_hold(self, compartment: Str, product: Product) -> Bool {
   var fleet = copy @fleet

@@ -35,3 +35,16 @@ BEGIN {
 [ "$(grep -c 'failed its lab test' out)" = 365 ]
 [ "$(grep -c 'exposed to failed load' out)" = 365 ]
 grep -qx '492750000 L loaded = 492202500 delivered + 547500 discarded + 0 aboard' out
+
+# The same year, with each hold released on its day.
+awk '{ print } $2 == "lab" {
+  other = $3
+  sub("-a7$", "-b7", other)
+  print $1 " release " $3 " by QA\n" $1 " release " other " by QA"
+}' log > released_log
+
+"$PROGRAM" rules released_log --at 2026-12-31T13:00:00Z > released_out
+
+[ "$(grep -c ' release ' released_log)" = 730 ]
+awk '/^Loads to hold$/ { print; print "  none"; skip = 1 } /^$/ { skip = 0 } !skip' out |
+  diff - released_out

@@ -1,0 +1,208 @@
+// What a release covers, and what holds its load again.
+import ./events { Entry }
+import ./fleet { Cause, Release, Released }
+import ./helpers { at, fleet_after, status_after }
+import ./lines
+import ./report
+
+fn held(log: Str) -> List<Text> { status_after(log).holds.map(hold => hold.load) }
+
+fn released(log: Str) -> List<Text> { status_after(log).released.map(listed => listed.load) }
+
+// The lines of a load's hold in the report, with their times shortened.
+fn hold_of(load: Str, log: Str) -> List<Text> {
+  printed = report.text(status_after(log)).replace("2027-01-04T", "").replace(":00Z", "")
+  (_, below) = printed.cut_text("\n  {load} (")
+  var found = List<Text>()
+  for line in (below else panic("the load is held")).lines()[1..] {
+    detail = line.strip_prefix("    ") else break
+    found.push(detail)
+  }
+
+  found
+}
+
+const shared_pump: Str = """
+  06:00 load A milk 1000 into T1-front via P1
+  06:10 load B milk 1000 into T1-rear via P1
+  06:20 load C milk 1000 into T2-front via P1
+  07:00 lab B failed
+  """
+
+test "a release doesn't cover a contact with a load that fails later" {
+  log: Text = "{shared_pump}\n08:00 release C by QA\n09:00 lab A failed"
+  expect held(log) == ["A", "B", "C"]
+  expect hold_of("B", log)
+    == ["failed its lab test", "exposed to failed load A in P1 at 06:10", "aboard T1-rear"]
+  expect hold_of("C", log) == [
+    "exposed to failed load A in P1 at 06:20",
+    "last released by QA at 08:00",
+    "aboard T2-front",
+  ]
+  expect hold_of("C", "{shared_pump}\n09:00 lab A failed") == [
+    "exposed to failed load A in P1 at 06:20",
+    "exposed to failed load B in P1 at 06:20",
+    "aboard T2-front",
+  ]
+}
+
+test "a failed load can't be released until the last of it has gone" {
+  left =
+    each("", "07:30 discard 999 from T1-rear\n", "07:30 transfer 1000 from T1-rear into T2-rear\n")
+  expect fleet_after("{shared_pump}\n{left}08:00 release B by QA") fails lines.Mistake {
+    message: "B failed its lab test, so it can't be released while any is aboard",
+    ..,
+  }
+
+  closed: Text = "{shared_pump}\n07:30 discard 1000 from T1-rear\n08:00 release B by QA"
+  expect held("{closed}\n08:30 lab B failed") == ["C"] and released(closed).is_empty()
+  expect held("{closed}\n08:30 lab B overturned\n08:40 lab B failed") == ["B", "C"]
+  expect hold_of("B", "{closed}\n09:00 lab A failed")
+    == ["exposed to failed load A in P1 at 06:10", "last released by QA at 08:00", "all discarded"]
+}
+
+test "repeating a standing failure adds nothing, but one after an overturn is new" {
+  log: Text = "{shared_pump}\n08:00 release C by QA"
+  expect held("{log}\n09:00 lab B failed") == ["B"]
+  expect released("{log}\n09:00 lab B failed") == ["C"]
+
+  overturned: Text = "{log}\n08:30 lab B overturned"
+  status = fleet_after(overturned).status(at("08:45"))
+  expect status.holds.is_empty() and not report.text(status).contains("Released")
+  expect hold_of("C", "{overturned}\n09:00 lab B failed")[0]
+    == "exposed to failed load B in P1 at 06:20"
+}
+
+test "a load that joins released liquid is held, and the compartment isn't offered for it" {
+  log = """
+    05:00 wash H1 start caustic
+    05:10 wash H1 abort
+    06:00 load A milk 1000 into T1-front via H1
+    07:00 release A by QA
+    """
+  status = fleet_after(log).status(at("07:30"))
+  expect status.holds.is_empty()
+  expect report.text(status).contains("  milk: T1-rear, T2-front, T2-rear\n")
+
+  joined: Text = "{log}\n08:00 load B milk 1000 into T1-front"
+  expect held(joined) == ["B"] and released(joined) == ["A"]
+  expect hold_of("B", joined) == [
+    "has liquid that entered H1 at 06:00, when that needed rinse (wash not finished)",
+    "aboard T1-front",
+  ]
+}
+
+test "releasing a load that isn't held covers nothing that comes later" {
+  early = "05:00 load W whey 1000 into T1-front via H1\n05:30 release W by QA"
+  expect status_after(early) == status_after("05:00 load W whey 1000 into T1-front via H1")
+
+  log: Text = "{early}\n06:00 load A milk 1000 into T1-front via H1"
+  causes: List<Text> = [
+    "has liquid that entered H1 at 06:00, when that needed caustic (whey residue)",
+    "has liquid that entered T1-front at 06:00, when that needed caustic (whey residue)",
+    "has liquid that entered T1-front at 06:00, when that held another product",
+  ]
+
+  expect hold_of("W", log) == causes + ["last released by QA at 05:30", "aboard T1-front"]
+  expect hold_of("A", log) == causes + ["aboard T1-front"]
+}
+
+test "a release covers one breaking of a seal, and not the next" {
+  opened = """
+    06:00 load A milk 3000 into T1-front
+    06:10 seal T1-front 111
+    07:00 check T1-front 112
+    """
+  resealed: Text = "{opened}\n07:30 release A by QA\n07:40 seal T1-front 222"
+  expect hold_of("A", "{resealed}\n08:00 check T1-front broken") == [
+    "exposed to a broken seal on T1-front at 08:00",
+    "last released by QA at 07:30",
+    "aboard T1-front",
+  ]
+  expect hold_of("A", "{opened}\n07:40 seal T1-front 222\n08:00 check T1-front broken") == [
+    "exposed to a broken seal on T1-front at 07:00",
+    "exposed to a broken seal on T1-front at 08:00",
+    "aboard T1-front",
+  ]
+
+  status = status_after("{resealed}\n08:00 check T1-front 222")
+  expect status.released
+    == [Released { load: "A", product: :milk, release: Release { by: "QA", at: at("07:30") } }]
+  expect report.text(status).contains("  T1-front: empty it, then full before any load (")
+}
+
+// C is released, in T2-front. That, T1-rear and P1 are contaminated by B.
+fn after_release(more: Str) -> Text { "{shared_pump}\n08:00 release C by QA\n{more}" }
+
+test "staying aboard, being drawn off, a discard and clean liquid don't hold a released load" {
+  log = after_release(
+    each(
+      "09:00 deliver 10 from T2-front to Mallow via H1",
+      "09:00 transfer 10 from T2-front into T2-rear via H1",
+      "09:00 discard 10 from T2-front via P1",
+      "09:00 load D milk 10 into T2-front via H1",
+      "09:00 transfer 10 from T1-front into T2-front",
+    )
+  )
+  expect released(log) == ["C"]
+}
+
+test "any later contact holds a released load again, even with what it left there itself" {
+  (more, place) = each(
+    ("09:00 deliver 10 from T2-front to Mallow via H1 P1", "P1"),
+    (
+      "08:30 deliver 10 from T2-front to Mallow via H1\n09:00 deliver 10 from T2-front to Mallow via H1",
+      "H1",
+    ),
+    ("09:00 transfer 10 from T2-front into T1-rear", "T1-rear"),
+    ("09:00 transfer 10 from T1-rear into T2-front", "T2-front"),
+    ("09:00 load D milk 10 into T2-front via P1", "T2-front"),
+    ("09:00 load C milk 10 into T2-front", "T2-front"),
+  )
+  expect status_after(after_release(more)).holds[1].causes
+    == [Cause.exposed(:failed_load("B"), place, at("09:00"))]
+}
+
+test "joining liquid with an older fault holds a released load, unless it had that fault" {
+  log = """
+    06:00 wash H1 start rinse
+    06:10 load A milk 100 into T1-front via H1
+    06:20 load B milk 100 into T1-rear via H1
+    06:30 transfer 50 from T1-rear into T2-front
+    07:00 release B by QA
+    """
+  expect released("{log}\n08:00 transfer 50 from T2-front into T1-rear") == ["B"]
+  expect hold_of("B", "{log}\n08:00 transfer 50 from T2-front into T1-front")[..2] == [
+    "has liquid that entered H1 at 06:10, when that needed rinse (wash not finished)",
+    "last released by QA at 07:00",
+  ]
+}
+
+test "the order of the lines decides between entries that have the same time" {
+  (release, other) = (
+    "08:00 release C by QA",
+    each("08:00 lab A failed", "08:00 check T2-front broken", "08:00 load W whey 1 into T2-front"),
+  )
+  expect held("{shared_pump}\n{release}\n{other}").has("C")
+  expect released("{shared_pump}\n{other}\n{release}") == ["C"]
+}
+
+test "released loads are listed in order of loading, each with its latest release" {
+  var fleet = fleet_after("""
+    06:00 load A milk 1 into T1-front
+    06:10 load W whey 1 into T1-front
+    07:00 release W by QA
+    07:10 release A by QA
+    """)
+  fleet.record(Entry { at: at("07:20"), event: :release("W", "Aoife") })
+  expect report.text(fleet.status(at("12:00"))).contains("""
+    Loads to hold
+      none
+
+    Released
+      A (milk): released by QA at 2027-01-04T07:10:00Z
+      W (whey): released by Aoife at 2027-01-04T07:20:00Z
+
+    Aboard
+    """)
+}
