@@ -13,10 +13,12 @@ spec fn Fleet.has_judged_pumping(self, before: Fleet, event: Event, at: Moment) 
   }
 }
 
-// Whether each load has every breach of the blends that it's in, and none that isn't listed.
+// Whether each load has every breach of the blends that it's in, and all of them are listed.
 spec fn Fleet.has_shared_breaches(self) -> Bool {
   (every vessel in @vessels {
-    vessel.contents.has_noticed_mixing() and is_on_record(@loads, vessel.contents)
+    vessel.contents.has_noticed_mixing()
+      and is_on_record(@loads, vessel.contents)
+      and every breach in vessel.contents.breaches { breach < @breaches.size }
   })
     and every load: LoadId {
       every breach: BreachId {
@@ -186,6 +188,102 @@ spec fn Fleet.is_in_breach(self, flow: Blend, route: Route, at: Moment) -> Bool 
       and any aboard in @vessels[into].contents.products {
         any pumped in flow.products { pumped != aboard }
       })
+}
+
+// The same as `has_judged_pumping`, once the flow has been drawn and its route looked up.
+spec fn Fleet.has_judged_flow(self, before: Fleet, flow: Blend, route: Route, at: Moment) -> Bool {
+  is_ready = is_on_record(before.loads, flow)
+    and if route.into is some(into) {
+      into < before.vessels.size and is_on_record(before.loads, before.vessels[into].contents)
+    }
+
+  before.breaches.is_prefix_of(@breaches)
+    and (@breaches.size > before.breaches.size) == before.is_in_breach(flow, route, at)
+    and (if route.into is some(into) {
+      into < @vessels.size and into < before.vessels.size and every breach: BreachId {
+        @vessels[into].contents.breaches.has(breach)
+          == (before.vessels[into].contents.breaches.has(breach)
+            or flow.breaches.has(breach)
+            or before.breaches.size <= breach < @breaches.size)
+      }
+    })
+    and if is_ready {
+      every load: LoadId {
+        every breach: BreachId {
+          has_breach(@loads, load, breach)
+            == (has_breach(before.loads, load, breach)
+              or (flow.loads.has(load) and before.breaches.size <= breach < @breaches.size)
+              or (route.into is some(into) and @vessels[into].contents.shares(load, breach)))
+        }
+      }
+    }
+}
+
+// For a load or a transfer. `drawn` is the fleet once the flow has been drawn.
+proof fn breaches_are_shared(
+  before: Fleet,
+  drawn: Fleet,
+  after: Fleet,
+  event: Event,
+  flow: Blend,
+  route: Route,
+  at: Moment,
+) {
+  require drawn.rules == before.rules, after.rules == before.rules, identical(after.ids, before.ids)
+  require drawn.breaches == before.breaches
+  require event.into() is some(name) and before.ids.get(name) is some(into) and route.into == into
+  require every load: LoadId { flow.loads.has(load) == before.pumps(event, load) }
+  require every product: Product {
+    flow.products.has(product) == before.pumps_product(event, product)
+  }
+
+  require every breach: BreachId {
+    flow.breaches.has(breach) == before.pumps_breach(event, breach)
+  }
+
+  require every load: LoadId {
+    every breach: BreachId {
+      has_breach(drawn.loads, load, breach) == has_breach(before.loads, load, breach)
+    }
+  }
+
+  require drawn.is_in_breach(flow, route, at) == before.pumps_in_breach(event, at)
+  require after.has_judged_flow(drawn, flow, route, at)
+  require every id, equipment in before.rules.equipment {
+    (was, contents) = (before.vessels[id].contents, after.vessels[id].contents)
+    if route.into == id {
+      identical(drawn.vessels[id].contents, was) and contents.is_mix_of(was, flow)
+    } else if event.source() == equipment.name and after.ledger.aboard[id] == 0 {
+      contents.breaches.is_empty() and contents.products.is_empty()
+    } else {
+      identical(contents, was)
+    }
+  }
+
+  claim after.has_judged_pumping(before, event, at)
+
+  if before.is_consistent() and before.has_shared_breaches() and route.into is some(into) {
+    (was, contents) = (before.vessels[into].contents, after.vessels[into].contents)
+    prove is_on_record(drawn.loads, flow) and is_on_record(drawn.loads, was)
+    if event.source() is some(name) and before.ids.get(name) is some(source) {
+      left = before.vessels[source].contents
+      prove left.has_noticed_mixing()
+      prove if not left.breaches.is_empty() { flow.breaches.has(left.breaches.key_at(0)) }
+      prove every product in flow.products { left.products.has(product) }
+    }
+
+    prove flow.has_noticed_mixing() and was.has_noticed_mixing()
+    prove after.has_spoiled_contents(before, event)
+    prove after.has_noted_breaches(before, event)
+    prove if after.breaches.size > before.breaches.size {
+      contents.breaches.has(before.breaches.size)
+    }
+
+    prove if not was.breaches.is_empty() { contents.breaches.has(was.breaches.key_at(0)) }
+    prove if not flow.breaches.is_empty() { contents.breaches.has(flow.breaches.key_at(0)) }
+    prove contents.has_noticed_mixing()
+    prove every breach in contents.breaches { breach < after.breaches.size }
+  }
 }
 
 proof fn breach_is_judged_alike(

@@ -1,6 +1,6 @@
 // The library's entry point. Make a Fleet from the rules, record the log's entries in order, and
 // ask for its `status`. The parts other than status.stet only hold the terms and proofs of claims.
-part breaches, harms, meaning, spread, status
+part breaches, covers, harms, meaning, spread, status
 
 import ./events { Delivery, Discard, Entry, Event, Load, Refusal, Transfer }
 import ./ledger { Ledger, Totals }
@@ -95,11 +95,12 @@ pub fn Fleet.record(edit self, entry: Entry) {
   claim if fails { identical(self, old self) }
   claim if succeeds { @latest == entry.at and @rules == old @rules }
 
-  // These are spelled out in meaning.stet, breaches.stet and spread.stet.
+  // These are spelled out in meaning.stet, breaches.stet, spread.stet and covers.stet.
   claim if succeeds { @has_recorded(old self, entry.event, entry.at) }
   claim if succeeds { @has_judged_pumping(old self, entry.event, entry.at) }
   claim if succeeds { @has_excused_no_flush(old self, entry.event, entry.at) }
   claim if succeeds and (old self).is_sound() { @has_spread(old self, entry.event, entry.at) }
+  claim if succeeds and (old self).is_sound() { @has_tracked_causes(old self, entry.event) }
 
   Entry { at, event } = entry
   @check_order(at)
@@ -192,7 +193,9 @@ fn Fleet.load(edit self, load: Load, at: Moment) {
   flow = Blend { loads: Set.of([id]), products: Set.of([load.product]) }
   route = Route { via, into }
   proof breach_is_judged_alike(old self, self, :load(load), flow, route, at)
+  spec drawn = self
   @pump(flow, route, at)
+  proof breaches_are_shared(old self, drawn, self, :load(load), flow, route, at)
   proof flush_is_judged_alike(old self, self, :load(load), flow, at)
 }
 
@@ -209,7 +212,9 @@ fn Fleet.transfer(edit self, transfer: Transfer, at: Moment) {
   @ledger.transfer(source, into, transfer.liters) catch e { fail refusal_for(e, transfer.source) }
   (flow, route) = (@draw(source), Route { source, via, into })
   proof breach_is_judged_alike(old self, self, :transfer(transfer), flow, route, at)
+  spec drawn = self
   @pump(flow, route, at)
+  proof breaches_are_shared(old self, drawn, self, :transfer(transfer), flow, route, at)
   proof flush_is_judged_alike(old self, self, :transfer(transfer), flow, at)
 }
 
@@ -324,28 +329,7 @@ fn Fleet.pump(edit self, drawn: Blend, route: Route, at: Moment) {
           == (route.into is some(into) and (old self).has_aboard(into, load))
     }
 
-  claim (old @breaches).is_prefix_of(@breaches)
-  claim (@breaches.size > old @breaches.size) == (old self).is_in_breach(drawn, route, at)
-  claim if route.into is some(into) {
-    every breach: BreachId {
-      @vessels[into].contents.breaches.has(breach)
-        == ((old @vessels[into]).contents.breaches.has(breach)
-          or drawn.breaches.has(breach)
-          or old @breaches.size <= breach < @breaches.size)
-    }
-  }
-
-  claim if is_on_record(old @loads, drawn)
-      and (if route.into is some(into) { is_on_record(old @loads, old @vessels[into].contents) }) {
-    every load: LoadId {
-      every breach: BreachId {
-        has_breach(@loads, load, breach)
-          == (has_breach(old @loads, load, breach)
-            or (drawn.loads.has(load) and old @breaches.size <= breach < @breaches.size)
-            or (route.into is some(into) and @vessels[into].contents.shares(load, breach)))
-      }
-    }
-  }
+  claim @has_judged_flow(old self, drawn, route, at)
 
   var found = @wet_all(route.wetted(), drawn, at)
   if route.into is some(into) and @vessels[into].contents.has_other_product_than(drawn) {

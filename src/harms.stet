@@ -26,7 +26,8 @@ pub fn no_spent_name_is_loaded(given: Rules, log: [Entry], name: Text) -> ProofO
 }
 
 // After a wash has started, its equipment is called fit for nothing until a wash has run in full,
-// and a load is held if it's pumped in or through meanwhile, other than to throw it away.
+// and a load is held if it's pumped in or through meanwhile, other than to throw it away. It stays
+// held until a later release.
 pub fn no_unfinished_wash_is_missed(
   given: Rules,
   log: [Entry],
@@ -42,12 +43,11 @@ pub fn no_unfinished_wash_is_missed(
   spec name = given.equipment[washed].name
   spec var is_unfinished = false
   spec var is_touched = false
+  spec var breach: BreachId = 0
   for entry in log {
     invariant fleet.is_sound() and fleet.rules == given
     invariant if is_unfinished { fleet.vessels[washed].surface.washing is not :idle }
-    invariant if is_touched {
-      any breach: BreachId { has_breach(fleet.loads, victim, breach) }
-    }
+    invariant if is_touched { fleet.has_open_breach(victim, breach) }
 
     spec event = entry.event
     spec before = fleet
@@ -61,11 +61,17 @@ pub fn no_unfinished_wash_is_missed(
       prove before.wets(event, washed) and not before.is_fit_for(event, entry.at, washed)
     }
 
-    spec is_touched = is_touched
+    spec is_touched = (is_touched and not before.releases(event, victim))
       or (is_unfinished
         and event.wets(name)
         and before.pumps(event, victim)
         and event is not :discard(_))
+    spec breach = if before.pumps(event, victim) and before.pumps_in_breach(event, entry.at) {
+      before.breaches.size
+    } else {
+      breach
+    }
+
     spec has_run_in_full =
       event == :end_wash(name) and before.vessels[washed].surface.can_finish_wash(entry.at)
     spec is_unfinished = (is_unfinished and not has_run_in_full)
@@ -79,7 +85,8 @@ pub fn no_unfinished_wash_is_missed(
 }
 
 // Once a seal has been replaced with no check since it was put on, each load that was under it is
-// held, and its equipment is contaminated until an adequate wash has run in full.
+// held until a later release, and its equipment is contaminated until an adequate wash runs in
+// full.
 pub fn no_swapped_seal_is_missed(
   given: Rules,
   log: [Entry],
@@ -95,22 +102,16 @@ pub fn no_swapped_seal_is_missed(
   spec name = given.equipment[sealed].name
   spec var is_checked = false
   spec var is_soiled = false
+  spec var on_equipment = Origin.broken_seal(sealed, 0)
+  spec var on_load = Origin.broken_seal(sealed, 0)
   spec var is_touched = false
   for entry in log {
     invariant fleet.is_sound() and fleet.rules == given
     invariant if fleet.vessels[sealed].seal is some(seal) { seal.is_checked == is_checked }
     invariant if is_touched { 0 <= Int(victim) < fleet.loads.size }
-    invariant if is_soiled {
-      any origin: Origin {
-        origin is :broken_seal(_, _) and fleet.has_on(sealed, origin)
-      }
-    }
-
-    invariant if is_touched {
-      any origin: Origin {
-        origin is :broken_seal(_, _) and fleet.has_met(victim, origin, 0)
-      }
-    }
+    invariant on_equipment is :broken_seal(_, _) and on_load is :broken_seal(_, _)
+    invariant if is_soiled { fleet.has_on(sealed, on_equipment) }
+    invariant if is_touched { fleet.has_open_exposure(victim, on_load) }
 
     spec event = entry.event
     spec before = fleet
@@ -118,7 +119,11 @@ pub fn no_swapped_seal_is_missed(
     fleet.record(entry)
     spec is_new = event is :seal(place, number) and place == name and on_record != number
     spec is_swapped = is_new and on_record is not none and not is_checked
-    spec is_touched = is_touched or (is_swapped and before.has_aboard(sealed, victim))
+    spec is_touched = (is_touched and not before.releases(event, victim))
+      or (is_swapped and before.has_aboard(sealed, victim))
+    spec breaking = Origin.broken_seal(sealed, before.contacts.size)
+    spec on_equipment = if is_swapped { breaking } else { on_equipment }
+    spec on_load = if is_swapped and before.has_aboard(sealed, victim) { breaking } else { on_load }
     spec is_soiled = is_swapped or (is_soiled and not before.washes_out(event, entry.at, sealed))
     spec is_checked = (is_checked and not is_new) or event == :check_seal(name, on_record)
   }

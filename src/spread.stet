@@ -10,18 +10,16 @@ spec fn Fleet.is_contaminated(self, id: EquipmentId) -> Bool {
   any origin: Origin { origin.counts(@failed) and @has_on(id, origin) }
 }
 
-// Whether a load has met an origin, at this position in the history or later.
-spec fn Fleet.has_met(self, load: LoadId, origin: Origin, since: Int) -> Bool {
-  opaque
-
-  any position: Size {
-    since <= position and trace.meets(@contacts, position, load, origin)
-  }
+// The position in the history of a load's latest contact with an origin, or -1 for none.
+spec fn Fleet.last_met(self, load: LoadId, origin: Origin) -> Int {
+  trace.last_met(@contacts, @contacts.size, load, origin)
 }
+
+spec fn Fleet.has_met(self, load: LoadId, origin: Origin) -> Bool { @last_met(load, origin) >= 0 }
 
 // True of a new fleet, and kept by each public method, so it's true of any fleet that a caller has.
 spec fn Fleet.is_sound(self) -> Bool {
-  @is_consistent() and @has_shared_breaches() and @has_traced_contents()
+  @is_consistent() and @has_shared_breaches() and @has_traced_contents() and @has_sound_sign_offs()
 }
 
 // Whether each load is on the compartments that it's in, and has met all else that's on them. So
@@ -31,12 +29,19 @@ spec fn Fleet.has_traced_contents(self) -> Bool {
 
   every id: EquipmentId {
     every load: LoadId {
-      if @has_aboard(id, load) {
-        @has_on(id, :failed_load(load)) and every origin: Origin {
-          if @has_on(id, origin) { origin == :failed_load(load) or @has_met(load, origin, 0) }
-        }
-      }
+      every origin: Origin { @has_traced(id, load, origin) }
     }
+  }
+}
+
+spec fn Fleet.has_traced(self, id: EquipmentId, load: LoadId, origin: Origin) -> Bool {
+  if @has_aboard(id, load) {
+    @rules.equipment[id].kind is :compartment
+      and if origin == :failed_load(load) {
+        @has_on(id, origin)
+      } else {
+        @has_met(load, origin) or not @has_on(id, origin)
+      }
   }
 }
 
@@ -81,15 +86,16 @@ spec fn Fleet.has_spread_to_equipment(self, before: Fleet, event: Event, at: Mom
   }
 }
 
-// Whether each load kept its earlier contacts, and gained just those of this event.
+// Whether each load's latest contact with each origin moved up just if this event was one.
 spec fn Fleet.has_spread_to_loads(self, before: Fleet, event: Event) -> Bool {
   every load: LoadId {
     every origin: Origin {
-      every since: Size {
-        @has_met(load, origin, since)
-          == (before.has_met(load, origin, since)
-            or (since <= before.contacts.size and before.exposes(event, load, origin)))
-      }
+      @last_met(load, origin)
+        == if before.exposes(event, load, origin) {
+          before.contacts.size
+        } else {
+          before.last_met(load, origin)
+        }
     }
   }
 }
@@ -106,8 +112,12 @@ proof fn step_is_sound(before: Fleet, after: Fleet, event: Event, at: Moment) {
   require after.is_step_from(before, event, at)
 
   claim if before.is_sound() { after.is_sound() and after.has_spread(before, event, at) }
+  claim if before.is_sound() { after.has_tracked_causes(before, event) }
 
-  if before.is_sound() { contamination_spreads(before, after, event, at) }
+  if before.is_sound() {
+    contamination_spreads(before, after, event, at)
+    causes_are_tracked(before, after, event, at)
+  }
 }
 
 proof fn contamination_spreads(before: Fleet, after: Fleet, event: Event, at: Moment) {
@@ -119,11 +129,103 @@ proof fn contamination_spreads(before: Fleet, after: Fleet, event: Event, at: Mo
   claim after.has_traced_contents()
 
   trace.later_contacts_change_nothing(before.contacts, after.contacts, before.contacts.size)
+  if event is :load(_) | :transfer(_) | :deliver(_) | :discard(_) {
+    prove every origin: Origin { before.is_pumping_traced(after.contacts, event, origin) } by {
+      pumping_spreads(before, after.contacts, event, at, origin)
+    }
+  }
+
+  prove after.has_spread_to_equipment(before, event, at)
+  prove after.has_spread_to_loads(before, event)
+  contents_stay_traced(before, after, event, at)
+}
+
+// Whether the contact after this fleet's last does with an origin just what this pumping does.
+spec fn Fleet.is_pumping_traced(self, history: [Contact], event: Event, origin: Origin) -> Bool {
+  (every id: EquipmentId {
+    trace.is_on(history, @contacts.size + 1, id, origin)
+      == (@has_on(id, origin) or (@wets(event, id) and @carries(event, origin)))
+  })
+    and every load: LoadId {
+      trace.meets(history, @contacts.size, load, origin) == @exposes(event, load, origin)
+    }
+}
+
+proof fn pumping_spreads(
+  before: Fleet,
+  history: [Contact],
+  event: Event,
+  at: Moment,
+  origin: Origin,
+) {
+  spec count = before.contacts.size
+
+  require event is :load(_) | :transfer(_) | :deliver(_) | :discard(_)
+  require before.contacts.is_prefix_of(history), count < history.size
+  require before.is_pumping(history[count], event, at), before.has_traced_contents()
+
+  claim before.is_pumping_traced(history, event, origin)
+
+  trace.later_contacts_change_nothing(before.contacts, history, count)
+  if history[count] is :pumping(Pumping { route, loads, .. }) {
+    prove every id: EquipmentId {
+      trace.is_on(history, count, id, origin) == before.has_on(id, origin)
+    }
+
+    prove if origin is :failed_load(load)
+        and before.pumps(event, load)
+        and event.source() is some(name)
+        and before.ids.get(name) is some(source) {
+      before.runs_through(event, source) and before.has_on(source, origin)
+    }
+
+    prove every id in route.via { before.runs_through(event, id) and before.wets(event, id) }
+    prove if route.source is some(source) { before.runs_through(event, source) }
+    prove if route.into is some(into) { before.wets(event, into) }
+    prove before.carries(event, origin)
+      == ((origin is :failed_load(load) and loads.has(load))
+        or (route.source is some(source) and trace.is_on(history, count, source, origin))
+        or any passed in route.via { trace.is_on(history, count, passed, origin) })
+    prove (any id: EquipmentId { before.wets(event, id) and before.has_on(id, origin) })
+      == ((route.into is some(into) and trace.is_on(history, count, into, origin))
+        or any passed in route.via { trace.is_on(history, count, passed, origin) })
+  }
+}
+
+proof fn contents_stay_traced(before: Fleet, after: Fleet, event: Event, at: Moment) {
+  require after.is_step_from(before, event, at)
+  require before.is_consistent(), before.has_traced_contents()
+  require after.has_spread_to_equipment(before, event, at), after.has_spread_to_loads(before, event)
+
+  claim after.has_traced_contents()
+
+  prove every id: EquipmentId {
+    every load: LoadId {
+      every origin: Origin { after.has_traced(id, load, origin) }
+    }
+  } by {
+    prove before.has_traced(id, load, origin)
+    if event.source() is some(name) and before.ids.get(name) is some(source) {
+      prove before.has_traced(source, load, origin)
+      prove if origin is :failed_load(other) { before.has_traced(source, other, origin) }
+    }
+
+    prove if before.has_met(load, origin) { after.has_met(load, origin) }
+    prove every other: EquipmentId {
+      if before.runs_through(event, other) {
+        before.wets(event, other) or event.source() == before.rules.equipment[other].name
+      }
+    }
+
+    prove if before.has_aboard(id, load) and before.wets(event, id) { before.joins(event, load) }
+    cases before.has_aboard(id, load)
+  }
 }
 
 // For proofs only. The harm, from the log to the status: however late a load's result comes,
 // another load is held if it was pumped through or into equipment that the failed one had wetted,
-// unless an adequate wash ran in full in between.
+// unless an adequate wash ran in full in between. Only a release lets it off, and only one that was
+// signed while that failure stood, with no such contact since.
 pub fn no_later_load_is_missed(
   given: Rules,
   log: [Entry],
@@ -132,30 +234,41 @@ pub fn no_later_load_is_missed(
   victim: LoadId,
   now: Moment,
 ) -> ProofOnly<Bool> {
+  require victim != bad
+
   claim if succeeds { result }
 
   var fleet = Fleet.new(given)
   spec var is_soiled = false
   spec var is_touched = false
+  spec var is_signed = false
   for entry in log {
     invariant fleet.is_sound()
     invariant if is_touched { 0 <= Int(victim) < fleet.loads.size }
     invariant if is_soiled { fleet.has_on(common, :failed_load(bad)) }
-    invariant if is_touched { victim == bad or fleet.has_met(victim, :failed_load(bad), 0) }
+    invariant if is_touched { fleet.has_met(victim, :failed_load(bad)) }
+    invariant if fleet.failed.has(bad)
+        and not is_signed
+        and fleet.has_met(victim, :failed_load(bad)) {
+      fleet.has_open_exposure(victim, :failed_load(bad))
+    }
 
     spec event = entry.event
     spec before = fleet
     spec is_used = before.runs_through(event, common) or before.wets(event, common)
     fleet.record(entry)
-    spec is_touched = is_touched
-      or (is_soiled and is_used and before.pumps(event, victim) and event is not :discard(_))
+    spec is_pumped = is_soiled and before.pumps(event, victim) and event is not :discard(_)
+    spec is_touched = is_touched or (is_pumped and is_used)
+    spec is_signed = (is_signed or before.releases(event, victim))
+      and fleet.failed.has(bad)
+      and not (is_pumped and before.wets(event, common))
     spec is_soiled = (is_soiled and not before.washes_out(event, entry.at, common))
       or (before.wets(event, common) and before.pumps(event, bad))
   }
 
   holds = fleet.status(now).holds
   proof_only(
-    if is_touched and fleet.failed.has(bad) {
+    if is_touched and fleet.failed.has(bad) and not is_signed {
       holds.any(hold => hold.load == fleet.loads.key_at(Int(victim)))
     }
   )

@@ -49,13 +49,15 @@ pub type Cause =
 pub type Contaminant = failed_load(Text) | broken_seal(Text)
 
 spec fn Fleet.is_traced_by(self, traced: Trace) -> Bool {
+  opaque
+
   traced.follows(@contacts, @contacts.size, @failed)
 }
 
 // Whether a load has any cause, whether or not a release covers it.
 spec fn Fleet.has_cause(self, id: LoadId) -> Bool {
   @failed.has(id)
-    or (any origin: Origin { origin.counts(@failed) and @has_met(id, origin, 0) })
+    or (any origin: Origin { origin.counts(@failed) and @has_met(id, origin) })
     or any breach: BreachId { has_breach(@loads, id, breach) }
 }
 
@@ -75,7 +77,7 @@ spec fn Fleet.has_open_exposure(self, id: LoadId, origin: Origin) -> Bool {
     0
   }
 
-  origin != :failed_load(id) and origin.counts(@failed) and @has_met(id, origin, since)
+  origin != :failed_load(id) and origin.counts(@failed) and @last_met(id, origin) >= since
 }
 
 spec fn Fleet.has_open_breach(self, id: LoadId, breach: BreachId) -> Bool {
@@ -125,6 +127,8 @@ spec fn Fleet.are_holds_right(self, holds: [Hold]) -> Bool {
 }
 
 spec fn Fleet.is_released(self, id: LoadId) -> Bool {
+  opaque
+
   @has_cause(id) and not @is_held(id) and @is_aboard(id)
 }
 
@@ -298,6 +302,8 @@ fn Fleet.released(self, traced: Trace) -> List<Released> {
 }
 
 fn Fleet.listing(self, id: LoadId, traced: Trace) -> Released? {
+  claim if @is_traced_by(traced) { (result is not none) == @is_released(id) }
+
   release = (try @sign_offs.get(id)).release
   is_listed = @is_suspect(id, traced) and @has_some_of(id) and @causes(id, traced).is_empty()
   if not is_listed { return none }
@@ -322,6 +328,7 @@ fn Fleet.compartments_with(self, load: LoadId) -> List<Text> {
 fn Fleet.is_suspect(self, id: LoadId, traced: Trace) -> Bool {
   claim if @is_traced_by(traced) { result == @has_cause(id) }
 
+  proof if @is_traced_by(traced) { exposed_if_met(self, id, traced) }
   @failed.has(id) or traced.exposures.has(id) or not @loads.value_at(Int(id)).breaches.is_empty()
 }
 
@@ -331,30 +338,66 @@ fn Fleet.causes(self, id: LoadId, traced: Trace) -> List<Cause> {
     result.is_empty() == not @is_held(id) and @is_explained_by(id, result)
   }
 
-  signed = @sign_offs.get(id)
   var causes = List<Cause>()
-  if @failed.has(id) and not (signed is some(latest) and latest.knew_of(id, @failed)) {
+  if @failed.has(id) and not (@sign_offs.get(id) is some(signed) and signed.knew_of(id, @failed)) {
     causes.push(:failed_lab_test)
   }
 
-  if traced.exposures.get(id) is some(exposures) {
-    var named = Set.of([Origin.failed_load(id)])
-    for exposure in exposures {
-      for origin in exposure.origins {
-        if signed is some(latest) and latest.covers(origin, exposure.position, @failed) { continue }
-        if named.add(origin) {
-          causes.push(:exposed(@contaminant(origin), @name_of(exposure.place), exposure.at))
-        }
+  causes + @open_exposures(id, traced) + @open_breaches(id)
+}
+
+// The first contact that no release covers, with each origin but the load itself.
+fn Fleet.open_exposures(self, id: LoadId, traced: Trace) -> List<Cause> {
+  claim every cause in result { cause is :exposed(_, _, _) }
+  claim if @is_traced_by(traced) {
+    result.is_empty() == every origin: Origin { not @has_open_exposure(id, origin) }
+  }
+
+  prove every origin: Origin {
+    if @is_traced_by(traced) and @has_open_exposure(id, origin) { traced.exposures.has(id) }
+  } by {
+    latest_contact_decides(self, id, traced, origin)
+  }
+
+  exposures = traced.exposures.get(id) else return []
+  signed = @sign_offs.get(id)
+  var first = Map<Origin, Cause>()
+  for done, exposure in exposures {
+    invariant every _, cause in first { cause is :exposed(_, _, _) }
+    invariant every origin: Origin {
+      first.has(origin) == any earlier in exposures[..done] { @is_open_in(id, earlier, origin) }
+    }
+
+    spec before = first
+    for origin in exposure.origins {
+      invariant every _, cause in first { cause is :exposed(_, _, _) }
+      invariant every other: Origin {
+        first.has(other)
+          == (before.has(other) or (@is_open_in(id, exposure, other) and not _rest.has(other)))
       }
+
+      is_covered = signed is some(latest) and latest.covers(origin, exposure.position, @failed)
+      if is_covered or origin == :failed_load(id) or first.has(origin) { continue }
+      first[origin] = :exposed(@contaminant(origin), @name_of(exposure.place), exposure.at)
     }
   }
 
-  for breach in @loads.value_at(Int(id)).breaches.keys().sorted() {
-    if signed is some(latest) and latest.breaches.has(breach) { continue }
-    causes.push(:breach(@breaches[breach]))
+  prove every origin: Origin {
+    if @is_traced_by(traced) { first.has(origin) == @has_open_exposure(id, origin) }
+  } by {
+    latest_contact_decides(self, id, traced, origin)
   }
 
-  causes
+  first.values()
+}
+
+fn Fleet.open_breaches(self, id: LoadId) -> List<Cause> {
+  claim every cause in result { cause is :breach(_) }
+  claim result.is_empty() == every breach: BreachId { not @has_open_breach(id, breach) }
+
+  var open = @loads.value_at(Int(id)).breaches.keys()
+  if @sign_offs.get(id) is some(signed) { open.retain(breach => not signed.breaches.has(breach)) }
+  open.sorted().map(breach => Cause.breach(@breaches[breach]))
 }
 
 // Whether this load's standing failure was known at the release.

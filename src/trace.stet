@@ -69,6 +69,8 @@ pub spec fn Origin.is_breaking(self, id: Int, position: Int) -> Bool {
 // Whether the contact at this position brought a load and an origin together. Being drawn from a
 // compartment doesn't, and nor does staying in one that clean liquid joins.
 pub spec fn meets(history: [Contact], position: Int, load: LoadId, origin: Origin) -> Bool {
+  opaque
+
   if not 0 <= position < history.size { return false }
   match history[position] {
     :seal_broken(seal) => seal.loads.has(load) and origin.is_breaking(seal.equipment, position)
@@ -84,11 +86,27 @@ pub spec fn meets(history: [Contact], position: Int, load: LoadId, origin: Origi
   }
 }
 
+// The position of a load's latest contact with an origin among the first `count`, or -1 for none.
+pub spec fn last_met(history: [Contact], count: Int, load: LoadId, origin: Origin) -> Int {
+  decreases count
+
+  claim result == -1 or (0 <= result < count and meets(history, result, load, origin))
+  claim every position in 0..count {
+    if meets(history, position, load, origin) { position <= result }
+  }
+
+  if count <= 0 { return -1 }
+  if meets(history, count - 1, load, origin) { return count - 1 }
+  last_met(history, count - 1, load, origin)
+}
+
 pub spec fn Trace.has_on(self, id: EquipmentId, origin: Origin) -> Bool {
   @suspects.get(id) is some(origins) and origins.has(origin)
 }
 
 pub spec fn Trace.has_met(self, position: Int, load: LoadId, origin: Origin) -> Bool {
+  opaque
+
   @exposures.get(load) is some(exposures) and any exposure in exposures {
     exposure.position == position and exposure.origins.has(origin)
   }
@@ -140,9 +158,43 @@ pub fn follow(history: [Contact], failed: Failures) -> Trace {
 }
 
 fn Trace.spread(edit self, pumping: Pumping, position: Size, failed: Failures) {
+  claim if (old self).has_no_blanks() { @has_no_blanks() }
+  claim every id: EquipmentId {
+    every origin: Origin {
+      @has_on(id, origin)
+        == ((old self).has_on(id, origin)
+          or (pumping.route.wets(id) and (old self).carries(pumping, origin, failed)))
+    }
+  }
+
+  claim every load: LoadId {
+    every origin: Origin {
+      is_met = (pumping.loads.has(load)
+          and any id: EquipmentId { pumping.route.wets(id) and (old self).has_on(id, origin) })
+        or (pumping.route.into is not none
+          and pumping.joined.has(load)
+          and (old self).carries(pumping, origin, failed))
+      every when: Size {
+        @has_met(when, load, origin)
+          == ((old self).has_met(when, load, origin) or (when == position and is_met))
+      }
+    }
+  }
+
   Pumping { at, route, loads, joined } = pumping
   wetted = route.wetted()
-  for place in wetted {
+  for done, place in wetted {
+    invariant if (old self).has_no_blanks() { @has_no_blanks() }
+    invariant every load: LoadId {
+      every origin: Origin {
+        is_met = loads.has(load) and any id in wetted[..done] { (old self).has_on(id, origin) }
+        every when: Size {
+          @has_met(when, load, origin)
+            == ((old self).has_met(when, load, origin) or (when == position and is_met))
+        }
+      }
+    }
+
     origins = @suspects.get(place) else continue
     @expose(loads, Exposure { origins, place, at, position })
   }
@@ -153,8 +205,16 @@ fn Trace.spread(edit self, pumping: Pumping, position: Size, failed: Failures) {
   @contaminate(wetted, origins)
 }
 
+spec fn Trace.carries(self, pumping: Pumping, origin: Origin, failed: Failures) -> Bool {
+  (origin is :failed_load(load) and failed.has(load) and pumping.loads.has(load))
+    or (pumping.route.source is some(source) and @has_on(source, origin))
+    or any passed in pumping.route.via { @has_on(passed, origin) }
+}
+
 // What a pumping's liquid has in it when it arrives.
 fn Trace.carried_by(self, pumping: Pumping, failed: Failures) -> Set<Origin> {
+  claim every origin: Origin { result.has(origin) == @carries(pumping, origin, failed) }
+
   var origins = Set<Origin>()
   for load in pumping.loads {
     if failed.has(load) { origins.add(:failed_load(load)) }
@@ -172,11 +232,44 @@ fn Trace.carried_by(self, pumping: Pumping, failed: Failures) -> Set<Origin> {
 }
 
 fn Trace.expose(edit self, loads: [LoadId], take exposure: Exposure) {
+  claim if (old self).has_no_blanks() and not (old exposure).origins.is_empty() { @has_no_blanks() }
+  claim every load: LoadId {
+    every origin: Origin {
+      is_met = loads.has(load) and (old exposure).origins.has(origin)
+      every when: Size {
+        @has_met(when, load, origin)
+          == ((old self).has_met(when, load, origin)
+            or (when == (old exposure).position and is_met))
+      }
+    }
+  }
+
   common = Frozen.of(exposure)
-  for load in loads { @exposures.get_or_insert(load, []).push(common) }
+  for done, exposed in loads {
+    invariant if (old self).has_no_blanks() and not common.origins.is_empty() { @has_no_blanks() }
+    invariant every load: LoadId {
+      every origin: Origin {
+        is_met = loads[..done].has(load) and common.origins.has(origin)
+        every when: Size {
+          @has_met(when, load, origin)
+            == ((old self).has_met(when, load, origin) or (when == common.position and is_met))
+        }
+      }
+    }
+
+    @exposures.get_or_insert(exposed, []).push(common)
+  }
 }
 
 fn Trace.contaminate(edit self, ids: [EquipmentId], origins: Set<Origin>) {
+  claim if (old self).has_no_blanks() and not origins.is_empty() { @has_no_blanks() }
+  claim every id: EquipmentId {
+    every origin: Origin {
+      @has_on(id, origin)
+        == ((old self).has_on(id, origin) or (ids.has(id) and origins.has(origin)))
+    }
+  }
+
   for id in ids { @suspects.get_or_insert(id, Set()).add_all(origins) }
 }
 
@@ -186,6 +279,12 @@ pub proof fn later_contacts_change_nothing(history: [Contact], longer: [Contact]
   claim every id: EquipmentId {
     every origin: Origin {
       is_on(longer, count, id, origin) == is_on(history, count, id, origin)
+    }
+  }
+
+  claim every load: LoadId {
+    every origin: Origin {
+      last_met(longer, count, load, origin) == last_met(history, count, load, origin)
     }
   }
 

@@ -1,0 +1,123 @@
+// Proves which causes each entry opens and closes, in the words of the log and not of the counts
+// that a release keeps. None of this runs.
+part of fleet
+
+// Whether no release counts more than is on record, or covers the failure of a load that's aboard.
+spec fn Fleet.has_sound_sign_offs(self) -> Bool {
+  opaque
+
+  every id: LoadId {
+    (if @failed.get(id) is some(number) {
+      number < @failure_count
+        and 0 <= Int(id) < @loads.size
+        and (@has_unseen_failure(id, id) or not @is_aboard(id))
+    })
+      and if @sign_offs.get(id) is some(signed) {
+        signed.failure_count <= @failure_count
+          and signed.contact_count <= @contacts.size
+          and every breach in signed.breaches { has_breach(@loads, id, breach) }
+      }
+  }
+}
+
+// Whether a release closed all the causes of its own load, an overturn those from its failure, and
+// nothing else closed any. A cause is opened by whichever comes last of happening and being known.
+spec fn Fleet.has_tracked_causes(self, before: Fleet, event: Event) -> Bool {
+  opaque
+
+  @has_tracked_failures(before, event)
+    and @has_tracked_exposures(before, event)
+    and @has_tracked_breaches(before, event)
+}
+
+spec fn Fleet.has_tracked_failures(self, before: Fleet, event: Event) -> Bool {
+  every id: LoadId {
+    @has_unseen_failure(id, id)
+      == (@failed.has(id)
+        and not before.releases(event, id)
+        and (before.has_unseen_failure(id, id) or before.fails_anew(event, id)))
+  }
+}
+
+spec fn Fleet.has_tracked_exposures(self, before: Fleet, event: Event) -> Bool {
+  every id: LoadId {
+    every origin: Origin {
+      is_news = origin is :failed_load(bad) and before.fails_anew(event, bad)
+      @has_open_exposure(id, origin)
+        == (origin != :failed_load(id)
+          and origin.counts(@failed)
+          and not before.releases(event, id)
+          and (before.has_open_exposure(id, origin)
+            or before.exposes(event, id, origin)
+            or (is_news and before.has_met(id, origin))))
+    }
+  }
+}
+
+spec fn Fleet.has_tracked_breaches(self, before: Fleet, event: Event) -> Bool {
+  every id: LoadId {
+    every breach: BreachId {
+      is_gained = has_breach(@loads, id, breach) and not has_breach(before.loads, id, breach)
+      @has_open_breach(id, breach)
+        == (is_gained or (before.has_open_breach(id, breach) and not before.releases(event, id)))
+    }
+  }
+}
+
+proof fn causes_are_tracked(before: Fleet, after: Fleet, event: Event, at: Moment) {
+  require after.is_step_from(before, event, at), before.is_sound()
+  require after.has_spread_to_loads(before, event)
+
+  claim after.has_sound_sign_offs()
+  claim after.has_tracked_failures(before, event)
+  claim after.has_tracked_exposures(before, event)
+  claim after.has_tracked_breaches(before, event)
+}
+
+// Whether a load's exposure has an origin other than itself, which its release doesn't cover.
+spec fn Fleet.is_open_in(self, id: LoadId, exposure: trace.Exposure, origin: Origin) -> Bool {
+  exposure.origins.has(origin)
+    and origin != :failed_load(id)
+    and not (@sign_offs.get(id) is some(signed)
+      and signed.covers(origin, exposure.position, @failed))
+}
+
+// Some contact with an origin isn't covered just if the latest one isn't.
+proof fn latest_contact_decides(fleet: Fleet, id: LoadId, traced: Trace, origin: Origin) {
+  require fleet.is_traced_by(traced)
+
+  claim fleet.has_open_exposure(id, origin)
+    == (traced.exposures.get(id) is some(exposures)
+      and any exposure in exposures { fleet.is_open_in(id, exposure, origin) })
+
+  last = fleet.last_met(id, origin)
+  prove if last >= 0 and origin.counts(fleet.failed) { traced.has_met(last, id, origin) }
+  if traced.exposures.get(id) is some(exposures) {
+    prove every exposure in exposures {
+      if exposure.origins.has(origin) {
+        traced.has_met(exposure.position, id, origin)
+          and origin.counts(fleet.failed)
+          and exposure.position <= last
+      }
+    }
+  }
+}
+
+proof fn exposed_if_met(fleet: Fleet, id: LoadId, traced: Trace) {
+  require fleet.is_traced_by(traced)
+
+  claim traced.exposures.has(id)
+    == any origin: Origin { origin.counts(fleet.failed) and fleet.has_met(id, origin) }
+
+  prove every origin: Origin {
+    if origin.counts(fleet.failed) and fleet.has_met(id, origin) {
+      traced.has_met(fleet.last_met(id, origin), id, origin)
+    }
+  }
+
+  if traced.exposures.get(id) is some(exposures) {
+    origin = exposures[0].origins.key_at(0)
+    prove traced.has_met(exposures[0].position, id, origin)
+    prove origin.counts(fleet.failed) and fleet.has_met(id, origin)
+  }
+}
