@@ -135,3 +135,106 @@ pub fn no_swapped_seal_is_missed(
       and if is_touched { is_held }
   )
 }
+
+// A load with a standing failure is held while any of it is aboard, and after that until it's
+// released. Repeating the failure adds nothing, and one after an overturn is new.
+pub fn no_failure_is_signed_away(
+  given: Rules,
+  log: [Entry],
+  bad: LoadId,
+  now: Moment,
+) -> ProofOnly<Bool> {
+  claim if succeeds { result }
+
+  var fleet = Fleet.new(given)
+  spec var is_standing = false
+  spec var is_signed = false
+  for entry in log {
+    invariant fleet.is_sound() and fleet.failed.has(bad) == is_standing
+    invariant fleet.has_unseen_failure(bad, bad) == (is_standing and not is_signed)
+    invariant if is_signed { is_standing }
+
+    spec event = entry.event
+    spec before = fleet
+    fleet.record(entry)
+    spec is_standing = match event {
+      :lab(name, :failed) if before.loads.position(name) == Int(bad) => true
+      :lab(name, :overturned) if before.loads.position(name) == Int(bad) => false
+      else => is_standing
+    }
+
+    spec is_signed = is_standing and (is_signed or before.releases(event, bad))
+  }
+
+  status = fleet.status(now)
+  spec is_held = status.holds.any(hold => {
+    fleet.loads.position(hold.load) == Int(bad) and hold.causes.has(:failed_lab_test)
+  })
+
+  proof_only(is_held == (is_standing and (fleet.is_aboard(bad) or not is_signed)))
+}
+
+// A load that has met a failed load or a broken seal is held, unless it has been released since its
+// latest contact with that, and since that became known.
+pub fn no_contact_is_signed_away(
+  given: Rules,
+  log: [Entry],
+  origin: Origin,
+  victim: LoadId,
+  now: Moment,
+) -> ProofOnly<Bool> {
+  require origin != :failed_load(victim)
+
+  claim if succeeds { result }
+
+  var fleet = Fleet.new(given)
+  spec var is_met = false
+  spec var is_signed = false
+  for entry in log {
+    invariant fleet.is_sound() and fleet.has_met(victim, origin) == is_met
+    invariant if is_met { 0 <= Int(victim) < fleet.loads.size }
+    invariant if is_signed { origin.counts(fleet.failed) }
+    invariant fleet.has_open_exposure(victim, origin)
+      == (is_met and origin.counts(fleet.failed) and not is_signed)
+
+    spec event = entry.event
+    spec before = fleet
+    fleet.record(entry)
+    spec is_contact = before.exposes(event, victim, origin)
+    spec is_met = is_met or is_contact
+    spec is_signed = (is_signed or before.releases(event, victim))
+      and origin.counts(fleet.failed)
+      and not is_contact
+  }
+
+  status = fleet.status(now)
+  spec is_held = status.holds.any(hold => fleet.loads.position(hold.load) == Int(victim))
+  proof_only(if is_met and origin.counts(fleet.failed) and not is_signed { is_held })
+}
+
+// A load whose liquid has gained a skipped wash or a mixing is held until a later release.
+pub fn no_breach_is_signed_away(
+  given: Rules,
+  log: [Entry],
+  breach: Size,
+  victim: LoadId,
+  now: Moment,
+) -> ProofOnly<Bool> {
+  claim if succeeds { result }
+
+  var fleet = Fleet.new(given)
+  spec var is_unsigned = false
+  for entry in log {
+    invariant fleet.is_sound() and fleet.has_open_breach(victim, breach) == is_unsigned
+
+    spec before = fleet
+    fleet.record(entry)
+    spec is_gained =
+      has_breach(fleet.loads, victim, breach) and not has_breach(before.loads, victim, breach)
+    spec is_unsigned = is_gained or (is_unsigned and not before.releases(entry.event, victim))
+  }
+
+  status = fleet.status(now)
+  spec is_held = status.holds.any(hold => fleet.loads.position(hold.load) == Int(victim))
+  proof_only(if is_unsigned { is_held })
+}
