@@ -121,3 +121,23 @@ proof fn exposed_if_met(fleet: Fleet, id: LoadId, traced: Trace) {
     prove origin.counts(fleet.failed) and fleet.has_met(id, origin)
   }
 }
+
+// Whether all that a status is made from is the same in both, other than the releases.
+spec fn Fleet.is_alike_but_for_sign_offs(self, other: Fleet) -> Bool {
+  @rules == other.rules
+    and identical(@ids, other.ids)
+    and identical(@vessels, other.vessels)
+    and identical(@ledger, other.ledger)
+    and identical(@loads, other.loads)
+    and identical(@failed, other.failed)
+    and identical(@contacts, other.contacts)
+    and identical(@breaches, other.breaches)
+}
+
+proof fn loads_ignore_other_releases(one: Fleet, other: Fleet, id: LoadId, traced: Trace) {
+  require one.is_alike_but_for_sign_offs(other), 0 <= Int(id) < one.loads.size
+  require identical(one.sign_offs.get(id), other.sign_offs.get(id))
+
+  claim one.hold(id, traced) == other.hold(id, traced)
+  claim one.listing(id, traced) == other.listing(id, traced)
+}

@@ -94,6 +94,7 @@ pub fn Fleet.record(edit self, entry: Entry) {
   claim succeeds == (is_in_order and (old self).is_possible(entry.event))
   claim if fails { identical(self, old self) }
   claim if succeeds { @latest == entry.at and @rules == old @rules }
+  claim if succeeds and entry.event is :release(_, _) { @is_alike_but_for_sign_offs(old self) }
 
   // These are spelled out in meaning.stet, breaches.stet, spread.stet and covers.stet.
   claim if succeeds { @has_recorded(old self, entry.event, entry.at) }

@@ -238,3 +238,45 @@ pub fn no_breach_is_signed_away(
   spec is_held = status.holds.any(hold => fleet.loads.position(hold.load) == Int(victim))
   proof_only(if is_unsigned { is_held })
 }
+
+// A release ends its own load's hold, and changes nothing else in the status but that load's
+// listing.
+pub fn a_release_changes_nothing_else(
+  take fleet: Fleet,
+  load: Text,
+  by: Text,
+  at: Moment,
+  now: Moment,
+) -> ProofOnly<Bool> {
+  claim if succeeds and (old fleet).is_sound() { result }
+
+  spec before = fleet
+  was = fleet.status(now)
+  fleet.record(Entry { at, event: :release(load, by) })
+  status = fleet.status(now)
+
+  spec traced = trace.follow(fleet.contacts, fleet.failed)
+  prove if before.is_sound() and before.loads.position(load) is some(position) {
+    before.releases(:release(load, by), LoadId(position)) and not fleet.is_held(LoadId(position))
+  }
+
+  prove every id in 0..fleet.vessels.size { status.equipment[id] == was.equipment[id] }
+  prove every position in 0..fleet.loads.size {
+    if fleet.loads.key_at(position) != load {
+      fleet.hold(LoadId(position), traced) == before.hold(LoadId(position), traced)
+        and fleet.listing(LoadId(position), traced) == before.listing(LoadId(position), traced)
+    }
+  } by {
+    loads_ignore_other_releases(fleet, before, LoadId(position), traced)
+  }
+
+  proof_only(
+    status.at == was.at
+      and status.equipment == was.equipment
+      and status.totals == was.totals
+      and (every hold in status.holds { hold.load != load and was.holds.has(hold) })
+      and (every hold in was.holds { hold.load == load or status.holds.has(hold) })
+      and (every listed in status.released { listed.load == load or was.released.has(listed) })
+      and every listed in was.released { listed.load == load or status.released.has(listed) }
+  )
+}

@@ -87,6 +87,8 @@ spec fn Fleet.has_open_breach(self, id: LoadId, breach: BreachId) -> Bool {
 
 // Whether a load has a cause that no release covers.
 spec fn Fleet.is_held(self, id: LoadId) -> Bool {
+  opaque
+
   @has_unseen_failure(id, id)
     or (any origin: Origin { @has_open_exposure(id, origin) })
     or any breach: BreachId { @has_open_breach(id, breach) }
@@ -94,6 +96,8 @@ spec fn Fleet.is_held(self, id: LoadId) -> Bool {
 
 // Whether these are the kinds of cause that a load has, and that no release covers.
 spec fn Fleet.is_explained_by(self, id: LoadId, causes: [Cause]) -> Bool {
+  opaque
+
   causes.has(:failed_lab_test) == @has_unseen_failure(id, id)
     and causes.any(cause => cause is :exposed(_, _, _))
       == (any origin: Origin { @has_open_exposure(id, origin) })
@@ -103,6 +107,8 @@ spec fn Fleet.is_explained_by(self, id: LoadId, causes: [Cause]) -> Bool {
 
 // Whether a hold gives a load's product, latest release and deliveries, and just where it is now.
 spec fn Fleet.is_located_by(self, id: LoadId, hold: Hold) -> Bool {
+  opaque
+
   record = @loads.value_at(Int(id))
   hold.product == record.product
     and hold.last_release == @sign_offs.get(id)?.release
@@ -180,6 +186,15 @@ pub fn Fleet.status(self, now: Moment) -> Status {
     every id in 0..@vessels.size {
       result.equipment[id].advice == Product.all.map(product => @advice(id, product, found, now))
     }
+  }
+
+  claim if succeeds {
+    found = trace.follow(@contacts, @failed)
+    result.at == now
+      and result.totals == @totals()
+      and result.holds == @holds(found)
+      and result.released == @released(found)
+      and every id, listed in result.equipment { listed == @equipment_status(id, found, now) }
   }
 
   @check_order(now)
@@ -266,9 +281,36 @@ fn Fleet.required_wash(self, need: Need) -> RequiredWash {
 
 fn Fleet.holds(self, traced: Trace) -> List<Hold> {
   claim if @is_traced_by(traced) { @are_holds_right(result) }
+  claim every hold in result {
+    @loads.position(hold.load) is some(position) and @hold(LoadId(position), traced) == hold
+  }
+
+  claim every position in 0..@loads.size {
+    if @hold(LoadId(position), traced) is some(hold) { result.has(hold) }
+  }
 
   var holds = List<Hold>()
   for position in 0..@loads.size {
+    invariant every hold in holds {
+      @loads.position(hold.load) is some(earlier) and @hold(LoadId(earlier), traced) == hold
+    }
+
+    invariant every earlier in 0..position {
+      if @hold(LoadId(earlier), traced) is some(hold) { holds.has(hold) }
+    }
+
+    invariant if @is_traced_by(traced) {
+      (every earlier in 0..position {
+        if @is_held(LoadId(earlier)) { holds.any(hold => hold.load == @loads.key_at(earlier)) }
+      })
+        and every hold in holds {
+          @loads.position(hold.load) is some(earlier)
+            and @is_held(LoadId(earlier))
+            and @is_explained_by(LoadId(earlier), hold.causes)
+            and @is_located_by(LoadId(earlier), hold)
+        }
+    }
+
     if @hold(LoadId(position), traced) is some(hold) { holds.push(hold) }
   }
 
@@ -276,7 +318,15 @@ fn Fleet.holds(self, traced: Trace) -> List<Hold> {
 }
 
 fn Fleet.hold(self, id: LoadId, traced: Trace) -> Hold? {
-  causes = @causes(id, traced)
+  claim if @is_traced_by(traced) {
+    (result is not none) == @is_held(id)
+      and if result is some(hold) {
+        @is_explained_by(id, hold.causes) and @is_located_by(id, hold)
+      }
+  }
+
+  signed = @sign_offs.get(id)
+  causes = @causes(id, signed, traced)
   if causes.is_empty() { return none }
 
   LoadRecord { product, deliveries, .. } = @loads.value_at(Int(id))
@@ -284,7 +334,7 @@ fn Fleet.hold(self, id: LoadId, traced: Trace) -> Hold? {
     load: @load_name(id),
     product,
     causes,
-    last_release: @sign_offs.get(id)?.release,
+    last_release: signed?.release,
     aboard: @compartments_with(id),
     deliveries,
   }
@@ -292,9 +342,38 @@ fn Fleet.hold(self, id: LoadId, traced: Trace) -> Hold? {
 
 fn Fleet.released(self, traced: Trace) -> List<Released> {
   claim if @is_traced_by(traced) { @are_released_right(result) }
+  claim every listed in result {
+    @loads.position(listed.load) is some(position) and @listing(LoadId(position), traced) == listed
+  }
+
+  claim every position in 0..@loads.size {
+    if @listing(LoadId(position), traced) is some(listed) { result.has(listed) }
+  }
 
   var released = List<Released>()
   for position in 0..@loads.size {
+    invariant every listed in released {
+      @loads.position(listed.load) is some(earlier) and @listing(LoadId(earlier), traced) == listed
+    }
+
+    invariant every earlier in 0..position {
+      if @listing(LoadId(earlier), traced) is some(listed) { released.has(listed) }
+    }
+
+    invariant if @is_traced_by(traced) {
+      (every earlier in 0..position {
+        if @is_released(LoadId(earlier)) {
+          released.any(listed => listed.load == @loads.key_at(earlier))
+        }
+      })
+        and every listed in released {
+          @loads.position(listed.load) is some(earlier)
+            and @is_released(LoadId(earlier))
+            and listed.product == @loads.value_at(earlier).product
+            and listed.release == @sign_offs.get(LoadId(earlier))?.release
+        }
+    }
+
     if @listing(LoadId(position), traced) is some(listed) { released.push(listed) }
   }
 
@@ -304,8 +383,10 @@ fn Fleet.released(self, traced: Trace) -> List<Released> {
 fn Fleet.listing(self, id: LoadId, traced: Trace) -> Released? {
   claim if @is_traced_by(traced) { (result is not none) == @is_released(id) }
 
-  release = (try @sign_offs.get(id)).release
-  is_listed = @is_suspect(id, traced) and @has_some_of(id) and @causes(id, traced).is_empty()
+  signed = @sign_offs.get(id)
+  release = (try signed).release
+  is_listed =
+    @is_suspect(id, traced) and @has_some_of(id) and @causes(id, signed, traced).is_empty()
   if not is_listed { return none }
   Released { load: @load_name(id), product: @loads.value_at(Int(id)).product, release }
 }
@@ -332,22 +413,27 @@ fn Fleet.is_suspect(self, id: LoadId, traced: Trace) -> Bool {
   @failed.has(id) or traced.exposures.has(id) or not @loads.value_at(Int(id)).breaches.is_empty()
 }
 
-// Why a load is held. The list is empty if it isn't.
-fn Fleet.causes(self, id: LoadId, traced: Trace) -> List<Cause> {
+// Why a load is held. The list is empty if it isn't. The load's own sign-off is passed in, and no
+// other is read, so that no other load's release can change the answer.
+fn Fleet.causes(self, id: LoadId, signed: read SignOff?, traced: Trace) -> List<Cause> {
+  proved require identical(signed, @sign_offs.get(id))
+
   claim if @is_traced_by(traced) {
     result.is_empty() == not @is_held(id) and @is_explained_by(id, result)
   }
 
   var causes = List<Cause>()
-  if @failed.has(id) and not (@sign_offs.get(id) is some(signed) and signed.knew_of(id, @failed)) {
+  if @failed.has(id) and not (signed is some(latest) and latest.knew_of(id, @failed)) {
     causes.push(:failed_lab_test)
   }
 
-  causes + @open_exposures(id, traced) + @open_breaches(id)
+  causes + @open_exposures(id, signed, traced) + @open_breaches(id, signed)
 }
 
 // The first contact that no release covers, with each origin but the load itself.
-fn Fleet.open_exposures(self, id: LoadId, traced: Trace) -> List<Cause> {
+fn Fleet.open_exposures(self, id: LoadId, signed: read SignOff?, traced: Trace) -> List<Cause> {
+  proved require identical(signed, @sign_offs.get(id))
+
   claim every cause in result { cause is :exposed(_, _, _) }
   claim if @is_traced_by(traced) {
     result.is_empty() == every origin: Origin { not @has_open_exposure(id, origin) }
@@ -360,7 +446,6 @@ fn Fleet.open_exposures(self, id: LoadId, traced: Trace) -> List<Cause> {
   }
 
   exposures = traced.exposures.get(id) else return []
-  signed = @sign_offs.get(id)
   var first = Map<Origin, Cause>()
   for done, exposure in exposures {
     invariant every _, cause in first { cause is :exposed(_, _, _) }
@@ -391,12 +476,14 @@ fn Fleet.open_exposures(self, id: LoadId, traced: Trace) -> List<Cause> {
   first.values()
 }
 
-fn Fleet.open_breaches(self, id: LoadId) -> List<Cause> {
+fn Fleet.open_breaches(self, id: LoadId, signed: read SignOff?) -> List<Cause> {
+  proved require identical(signed, @sign_offs.get(id))
+
   claim every cause in result { cause is :breach(_) }
   claim result.is_empty() == every breach: BreachId { not @has_open_breach(id, breach) }
 
   var open = @loads.value_at(Int(id)).breaches.keys()
-  if @sign_offs.get(id) is some(signed) { open.retain(breach => not signed.breaches.has(breach)) }
+  if signed is some(latest) { open.retain(breach => not latest.breaches.has(breach)) }
   open.sorted().map(breach => Cause.breach(@breaches[breach]))
 }
 
