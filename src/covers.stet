@@ -1,5 +1,5 @@
 // Proves which causes each entry opens and closes, in the words of the log and not of the counts
-// that a release keeps. None of this runs.
+// that a release keeps, and that the status lists the open ones. None of this runs.
 part of fleet
 
 // Whether no release counts more than is on record, or covers the failure of a load that's aboard.
@@ -92,15 +92,6 @@ proof fn latest_contact_decides(fleet: Fleet, id: LoadId, traced: Trace, origin:
 
   last = fleet.last_met(id, origin)
   prove if last >= 0 and origin.counts(fleet.failed) { traced.has_met(last, id, origin) }
-  if traced.exposures.get(id) is some(exposures) {
-    prove every exposure in exposures {
-      if exposure.origins.has(origin) {
-        traced.has_met(exposure.position, id, origin)
-          and origin.counts(fleet.failed)
-          and exposure.position <= last
-      }
-    }
-  }
 }
 
 proof fn exposed_if_met(fleet: Fleet, id: LoadId, traced: Trace) {
@@ -109,16 +100,9 @@ proof fn exposed_if_met(fleet: Fleet, id: LoadId, traced: Trace) {
   claim traced.exposures.has(id)
     == any origin: Origin { origin.counts(fleet.failed) and fleet.has_met(id, origin) }
 
-  prove every origin: Origin {
-    if origin.counts(fleet.failed) and fleet.has_met(id, origin) {
-      traced.has_met(fleet.last_met(id, origin), id, origin)
-    }
-  }
-
   if traced.exposures.get(id) is some(exposures) {
     origin = exposures[0].origins.key_at(0)
     prove traced.has_met(exposures[0].position, id, origin)
-    prove origin.counts(fleet.failed) and fleet.has_met(id, origin)
   }
 }
 

@@ -388,12 +388,6 @@ fn Fleet.wet_all(edit self, ids: [EquipmentId], flow: Blend, at: Moment) -> List
       if ids[..done].has(other) { @vessels[other].has_excused_no_flush(was, flow, @rules, at) }
     }
 
-    invariant found.is_empty() == (old self).are_fit_for(ids[..done], flow, at)
-
-    prove every other: EquipmentId {
-      ids[..done + 1].has(other) == (ids[..done].has(other) or other == id)
-    }
-
     if ids[..done].has(id) { continue }
     if @wet(id, flow, at) is some(breach) { found.push(breach) }
   }

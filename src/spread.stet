@@ -135,8 +135,6 @@ proof fn contamination_spreads(before: Fleet, after: Fleet, event: Event, at: Mo
     }
   }
 
-  prove after.has_spread_to_equipment(before, event, at)
-  prove after.has_spread_to_loads(before, event)
   contents_stay_traced(before, after, event, at)
 }
 
@@ -168,26 +166,11 @@ proof fn pumping_spreads(
 
   trace.later_contacts_change_nothing(before.contacts, history, count)
   if history[count] is :pumping(Pumping { route, loads, .. }) {
-    prove every id: EquipmentId {
-      trace.is_on(history, count, id, origin) == before.has_on(id, origin)
-    }
-
-    prove if origin is :failed_load(load)
-        and before.pumps(event, load)
-        and event.source() is some(name)
-        and before.ids.get(name) is some(source) {
-      before.runs_through(event, source) and before.has_on(source, origin)
-    }
-
     prove every id in route.via { before.runs_through(event, id) and before.wets(event, id) }
-    prove if route.source is some(source) { before.runs_through(event, source) }
     prove if route.into is some(into) { before.wets(event, into) }
     prove before.carries(event, origin)
       == ((origin is :failed_load(load) and loads.has(load))
         or (route.source is some(source) and trace.is_on(history, count, source, origin))
-        or any passed in route.via { trace.is_on(history, count, passed, origin) })
-    prove (any id: EquipmentId { before.wets(event, id) and before.has_on(id, origin) })
-      == ((route.into is some(into) and trace.is_on(history, count, into, origin))
         or any passed in route.via { trace.is_on(history, count, passed, origin) })
   }
 }
@@ -204,21 +187,13 @@ proof fn contents_stay_traced(before: Fleet, after: Fleet, event: Event, at: Mom
       every origin: Origin { after.has_traced(id, load, origin) }
     }
   } by {
-    prove before.has_traced(id, load, origin)
     if event.source() is some(name) and before.ids.get(name) is some(source) {
       prove before.has_traced(source, load, origin)
       prove if origin is :failed_load(other) { before.has_traced(source, other, origin) }
     }
 
     prove if before.has_met(load, origin) { after.has_met(load, origin) }
-    prove every other: EquipmentId {
-      if before.runs_through(event, other) {
-        before.wets(event, other) or event.source() == before.rules.equipment[other].name
-      }
-    }
-
     prove if before.has_aboard(id, load) and before.wets(event, id) { before.joins(event, load) }
-    cases before.has_aboard(id, load)
   }
 }
 

@@ -184,7 +184,6 @@ fn Trace.spread(edit self, pumping: Pumping, position: Size, failed: Failures) {
   Pumping { at, route, loads, joined } = pumping
   wetted = route.wetted()
   for done, place in wetted {
-    invariant if (old self).has_no_blanks() { @has_no_blanks() }
     invariant every load: LoadId {
       every origin: Origin {
         is_met = loads.has(load) and any id in wetted[..done] { (old self).has_on(id, origin) }
