@@ -52,13 +52,14 @@ None.
 - Two products in one compartment are both held, whatever the table says.
 - A failed result counts from when the load came aboard.
 - A failure stands from a failed result until it's overturned. A pass lifts nothing, and repeating a
-  standing failure adds nothing. A failure after an overturn is new, so no earlier release covers it.
+  standing failure adds nothing. A failure after an overturn is new, so no earlier release covers
+  it.
 - A release covers the causes that its load has at that line of the log. So the order of the lines
   decides between entries that have the same time.
 - A load has a contact with contamination when it's pumped through or into equipment that was
   already contaminated, when contaminated liquid joins it, or when a seal is broken over it. That
-  holds a released load again, even if the liquid that joins it, or that soiled the equipment, is its
-  own. Clean liquid that joins it isn't a contact.
+  holds a released load again, even if the liquid that joins it, or that soiled the equipment, is
+  its own. Clean liquid that joins it isn't a contact.
 - A skipped wash or a mixing that a release covered stays covered, even if another part of the same
   load later joins that liquid.
 - A hold is on the whole load, but only the part that was exposed spreads anything. So a load that
@@ -66,7 +67,8 @@ None.
   hold.
 - A pumping carries contamination from its source, through its pumps and hoses, to where it ends,
   and never the other way.
-- All the pumps and hoses of one pumping share their contamination, in whatever order they're listed.
+- All the pumps and hoses of one pumping share their contamination, in whatever order they're
+  listed.
 - A discard soils its hoses, but a dirty drain hose puts no hold on the rest of the load.
 - A compartment with a held or released load aboard isn't usable until it's emptied. A load with no
   causes is neither, even if it has had a release.

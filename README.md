@@ -1,8 +1,8 @@
 # Milk tanker wash status
 
-A library, and a small command, that replays a dairy's log of pumping, washes, seal checks and lab
-results. It says what each tanker compartment may carry next, which wash would make a compartment,
-pump or hose fit, and which loads to hold.
+A library, and a small command, that replays a dairy's log of pumping, washes, seal checks, lab
+results and releases. It says what each tanker compartment may carry next, which wash would make a
+compartment, pump or hose fit, and which loads to hold.
 
     stet build
     tmp/main example/rules.txt example/log.txt --at 2027-01-04T12:00:00Z
@@ -50,11 +50,13 @@ lists the pumps and hoses that were used.
 | A seal is put on | `seal T2-front 40211` |
 | A seal is checked | `check T2-front 40211` with the number found, or `check T2-front broken` |
 | A lab result | `lab Walsh-104 failed` or `lab Walsh-104 passed` |
+| A false alarm | `lab Walsh-104 overturned` |
+| A hold is signed off | `release Byrne-221 by QA`, where the signer is one word |
 
 A name may be loaded again only while some of that load is aboard and none of it has been
-delivered, alone or in a blend. After that the entry is refused, though lab results for the load are
-still accepted. A name that's reused sooner is taken for the same load, so it isn't separated from
-the first by a wash. Give each new load a new name.
+delivered, alone or in a blend. After that the entry is refused, though lab results and releases for
+the load are still accepted. A name that's reused sooner is taken for the same load, so it isn't
+separated from the first by a wash. Give each new load a new name.
 
 From the start of a wash, its equipment is fit for nothing until some wash has run in full, since
 the chemicals have to be rinsed out. The weakest wash will do for that. Every load that goes in or
@@ -67,6 +69,32 @@ happened between the check and the new seal, so check a seal just before it's re
 
 Begin a log by washing everything. Until then its earlier loads are unknown, and what goes into it
 is held. [NOTES.md](NOTES.md) has the finer rules.
+
+## Ending a hold
+
+A hold lists every cause that no release covers: the load's own failure, then each other failed load
+and each breaking of a seal that reached it, and then each skipped wash or mixing of its liquid.
+
+`overturned` withdraws a load's failed results so far, as if they'd never been logged. It's refused
+unless the load has a standing failure. `passed` lifts nothing.
+
+`release` covers the causes that its load has at that line of the log, and no others. It's refused
+for a load with a standing failure while any of that is aboard. A load whose causes are all covered
+is listed under "Released" while some is aboard. A release is for its own load and cleans nothing,
+so contamination spreads as before, a load that joins the liquid is held, and its compartment can't
+be topped up.
+
+A released load is held again by:
+- A new failure, of its own or of any load whose contamination reached it, even before the release.
+- A later broken seal over it, unfit pumping or mixing, or joining liquid with a fault that it
+  didn't have.
+- A later contact with contamination, even the same as before: a pump, hose or receiving compartment
+  that was already contaminated, or contaminated liquid that joins it. Staying in its compartment,
+  being drawn from it and a discard aren't contacts.
+
+**So a hose needs washing between two deliveries of contaminated milk, even released milk.** The
+first contaminates the hose, and the second is held again unless the hose has had the wash for a
+failure. The same goes for a pump.
 
 ## The library
 
@@ -90,29 +118,40 @@ no files and no clock. From a module in src/:
 src/events.stet lists the events and refusals, and src/status.stet what a status holds.
 `log_file.each_entry` reads a log's text, and `report.text` writes a status.
 
-A year of 150 compartments, which is 440,000 entries, takes about 0.3 s and 110 MB. A compartment
-that's never emptied costs more, since each delivery from it has some of every load so far: 5,000
-such loads and deliveries took 7 s and 3 GB.
+A year of 150 compartments, which is 440,000 entries, takes about 0.3 s and 100 MB, with or without
+a release for each hold. A compartment that's never emptied costs more, since each delivery from it
+has some of every load so far: 5,000 such loads and deliveries took 7 s and 3 GB. If a wash is
+skipped each time too, then every load lists every skip, and 1,000 took 3 s and 1.3 GB.
 
 ## What's proved, and what's only tested
 
-Proved, for any rules and any entries given to `Fleet.record`, as far as what `Fleet.status` returns:
+Proved, for any rules and any entries given to `Fleet.record`, as far as what `Fleet.status`
+returns:
 - Liters loaded equal liters delivered, discarded and still aboard. An entry moves just its own
   liters, from and to just the compartments that it names.
 - Once any of a load has been delivered, or none is left aboard, no more is loaded under its name.
-- An entry is refused only for that or if it can't have happened, and then it changes nothing. All
-  others are accepted.
+- An entry is refused only for that, if it can't have happened, if it overturns no standing failure,
+  or if it releases a load that has one while any is aboard. Then it changes nothing. All others are
+  accepted.
 - Pumping a failed load, or pumping from or through contaminated equipment, contaminates every pump,
   hose and compartment that the pumping wets. A broken seal contaminates its own equipment. Nothing
   else does, and it makes no difference how late the lab result comes.
 - A seal that's replaced unchecked counts as broken, and so does one that a check doesn't find. Each
   load that's under it is held.
-- Only a wash that's adequate after a failure, and ran in full, ends a contamination.
+- Only a wash that's adequate after a failure, and ran in full, ends a contamination, unless it came
+  from a failure that's overturned.
 - A load is held if it failed, met contamination, was pumped through or into unfit equipment, or was
   mixed with another product. So is one that's mixed with liquid that had either of the last two
-  faults. What's discarded puts no hold on the rest. No other load is held, and no hold is lifted.
-- A hold gives the right kinds of cause, every delivery that had some of the load, and just the
-  compartments that have some now.
+  faults. What's discarded puts no hold on the rest. No other load is held.
+- Wherever this list says that a load is held, that lasts until it has been released since the cause
+  both happened and became known, or the failure behind it is overturned. Nothing else lifts a hold.
+  Just the things listed under "Ending a hold" hold a released load again.
+- A load with a standing failure is held while any of it is aboard.
+- A release ends its own load's hold. Every other hold and listing, all the equipment and the totals
+  are just as they were before it.
+- A hold gives the right kinds of cause, the latest release, every delivery that had some of the
+  load, and just the compartments that have some now.
+- A load is listed as released just if it has causes, they're all covered, and some is aboard.
 - A pumping leaves its residue on all that it wets, and takes off the seals of all that it uses. No
   residue is forgotten, or counted as washed by a wash that had lapsed.
 - A load is let off its own residue only. Flushing equipment with it doesn't stand in for a wash.
@@ -122,17 +161,18 @@ Proved, for any rules and any entries given to `Fleet.record`, as far as what `F
   Every load that's pumped in or through meanwhile is held, unless it's being discarded.
 - Equipment is called fit for a new load just if a wash is in date, the latest one ran in full, it
   isn't contaminated, and the table's wash has followed each residue on record. A compartment may be
-  topped up just if it's fit, and holds no other product and no held load.
+  topped up just if it's fit, and holds no other product and no held or released load.
 - The wash that's named makes the equipment fit, and no weaker one would. That's if it starts at the
   time of the status, and runs for just the time that it takes.
 
 The proofs are about calls that return, so they don't rule out a panic. src/meaning.stet,
-src/breaches.stet and src/spread.stet say exactly what an entry does, and src/harms.stet what no log
-can get by with.
+src/breaches.stet, src/spread.stet and src/covers.stet say exactly what an entry does, and
+src/harms.stet what no log can get by with.
 
 Only tested, against a separate, plain model on random logs and tables:
 - That no residue stays on record once a wash has dealt with it, or counts against the load that
   left it in fit equipment. A slip there would ask for a needless wash, or hold a good load.
+- That a hold has just one line for each cause that isn't covered, and the order of lines and loads.
 - The details of a cause: which failed load, seal or skipped wash it names, where and when. Also the
   reason that's given for a wash, whether a compartment has to be emptied before it, and the loads
   that are listed as aboard each compartment.

@@ -12,7 +12,7 @@ import ./rules_file
 // Replays a tanker log, and lists usable compartments, required washes and loads to hold.
 data Options {
   rules: cli.File,      // the washes, the table and the equipment
-  log: cli.File,        // the pumping, washes, seal checks and lab results
+  log: cli.File,        // the pumping, washes, seal checks, lab results and releases
   at: time.Timestamp?,  // report as of this time, such as 2027-01-07T06:30:00Z, and not now
 }
 
