@@ -2,7 +2,14 @@
 
 ## Open questions about the spec
 
-None.
+**Where should the extra liters go when a `last` delivery reads high?** The ticket accepts a reading
+up to 1% above the liters on record, and adds it all to the delivered total. But 9050 L delivered
+out of 9000 loaded breaks rule 1, which is from SPEC.md. So for now **any reading above the liters
+on record is refused**, with both figures, and the dispatcher has to log the figure on record in its
+place. To accept it, one of these has to give:
+- The report's last line gains a term, such as `9000 L loaded + 50 gained = 9050 delivered + ...`.
+- The loaded total goes up by the extra, and no longer matches the farms' figures.
+- The delivered total goes up by just the liters on record, and no longer matches what's paid for.
 
 ## Rules that must always hold
 
@@ -24,6 +31,9 @@ None.
     became known.
 12. A release changes nothing in the status but its own load's hold and listing.
 13. A load with a standing failure is held while any of it is aboard.
+14. After a `last` delivery, nothing is aboard that compartment.
+15. After a `last` delivery, the holds, releases, usable compartments and required washes are just
+    what a plain delivery of everything in the compartment would have given.
 
 ## Other rules
 
@@ -42,7 +52,10 @@ None.
 - A wash is interrupted by an abort, another start, pumping or a broken seal, or by ending early.
 - "Wash not finished" is the reason for a wash only if no residue, unknown earlier loads or
   contamination asks for one. It comes ahead of "no wash in date".
-- A compartment has to be logged as empty before it's washed, so log what's drained as a discard.
+- A compartment has to be logged as empty before it's washed, so mark the delivery that ran it dry
+  as `last`, or log what's drained as a discard.
+- The 1% for a `last` delivery is of what the compartment has at that line, and not of what was
+  loaded. So with under 100 L left, the reading has to be exact.
 - More that's loaded under a load's name has to be the same product.
 - Loads in one compartment are blended, and whatever is drawn off has some of each until it's empty.
   So liters are counted by compartment, and not by load. Compartments have no capacity.
