@@ -24,8 +24,15 @@ pub type Volume = Int where it > 0  // in liters
 // In each of these, `via` names the pumps and hoses that were used, in any order.
 pub data Load { name: Text, product: Product, liters: Volume, into: Text, via: List<Text> = [] }
 pub data Transfer { liters: Volume, source: Text, into: Text, via: List<Text> = [] }
-pub data Delivery { liters: Volume, source: Text, customer: Text, via: List<Text> = [] }
 pub data Discard { liters: Volume, source: Text, via: List<Text> = [] }
+
+pub data Delivery {
+  liters: Volume,
+  source: Text,
+  customer: Text,
+  via: List<Text> = [],
+  is_last: Bool = false,  // it emptied the compartment, and `liters` is the plant's reading
+}
 
 // For claims: how much an event pumps, out of which compartment, into which, and through what.
 pub spec fn Event.liters(self) -> Int {
@@ -79,6 +86,8 @@ pub type Refusal =
   | spent_name(Text)
   | other_product(load: Text, was: Product)
   | not_enough(compartment: Text, aboard: Int)
+  | reading_far_off(compartment: Text, aboard: Int, reading: Int)
+  | reading_high(compartment: Text, aboard: Int, reading: Int)
   | too_many_liters
   | not_empty(compartment: Text, aboard: Int)
   | not_being_washed(Text)
@@ -99,6 +108,9 @@ pub Refusal is Shown {
         "some of {name} has been delivered or none is left aboard, so a new load needs a new name"
       :other_product(load, was) => "{load} is already a load of {was.name}"
       :not_enough(name, aboard) => "{name} holds only {aboard} L"
+      :reading_far_off(name, aboard, reading) =>
+        "a reading of {reading} L isn't within 1% of the {aboard} L that {name} holds"
+      :reading_high(name, aboard, reading) => "a reading of {reading} L would deliver more than was loaded, so log the {aboard} L that {name} holds"
       :too_many_liters => "that's more liters than can be counted"
       :not_empty(name, aboard) => "{name} can't be washed with {aboard} L aboard"
       :not_being_washed(name) => "no wash of {name} has been started"

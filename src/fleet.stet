@@ -158,6 +158,8 @@ fn Fleet.find_pumps_and_hoses(self, names: [Text]) -> List<EquipmentId> {
 fn refusal_for(problem: ledger.Problem, compartment: Str) -> Refusal {
   match problem {
     :not_enough(aboard) => :not_enough(compartment, aboard)
+    :reading_far_off(aboard, reading) => :reading_far_off(compartment, aboard, reading)
+    :reading_high(aboard, reading) => :reading_high(compartment, aboard, reading)
     :too_many_to_count => :too_many_liters
   }
 }
@@ -227,7 +229,12 @@ fn Fleet.deliver(edit self, delivery: Delivery, at: Moment) {
   claim if succeeds { @has_excused_no_flush(old self, :deliver(delivery), at) }
 
   (source, via) = (@find_compartment(delivery.source), @find_pumps_and_hoses(delivery.via))
-  @ledger.deliver(source, delivery.liters) catch e { fail refusal_for(e, delivery.source) }
+  if delivery.is_last {
+    @ledger.deliver_last(source, delivery.liters) catch e { fail refusal_for(e, delivery.source) }
+  } else {
+    @ledger.deliver(source, delivery.liters) catch e { fail refusal_for(e, delivery.source) }
+  }
+
   (flow, route) = (@draw(source), Route { source, via })
   note_delivery(edit @loads, flow, Delivered { customer: delivery.customer, at })
   proof breach_is_judged_alike(old self, self, :deliver(delivery), flow, route, at)

@@ -22,6 +22,24 @@ test "liters are followed through loads, transfers, deliveries and discards" {
   expect fleet.totals() == Totals { loaded: 150, delivered: 75, discarded: 5, aboard: 70 }
 }
 
+test "a last delivery empties its compartment, and what the meter missed is discarded" {
+  var fleet = loaded_fleet()
+  last = Delivery { liters: 99, source: "T1-front", customer: "Mallow", is_last: true }
+  expect fleet.add(:deliver(Delivery { ..last, liters: 98 })) fails :reading_far_off(
+    "T1-front",
+    100,
+    98,
+  )
+  expect fleet.add(:deliver(Delivery { ..last, liters: 101 })) fails :reading_high(
+    "T1-front",
+    100,
+    101,
+  )
+  fleet.add(:deliver(last))
+  fleet.add(:start_wash("T1-front", "full"))
+  expect fleet.totals() == Totals { loaded: 100, delivered: 99, discarded: 1, aboard: 0 }
+}
+
 test "an entry has to name things that exist, and are of the right kind" {
   var fleet = loaded_fleet()
   expect fleet.add(milk("B", 1, "T9")) fails :unknown_equipment("T9")

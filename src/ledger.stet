@@ -4,7 +4,11 @@ pub type Liters = Int where it >= 0
 
 pub data Totals { loaded: Liters, delivered: Liters, discarded: Liters, aboard: Liters }
 
-pub type Problem = not_enough(Liters) | too_many_to_count
+pub type Problem =
+  | not_enough(Liters)
+  | reading_far_off(aboard: Liters, reading: Liters)
+  | reading_high(aboard: Liters, reading: Liters)
+  | too_many_to_count
 
 pub type Ledger {
   pub readonly aboard: List<Liters>,  // by compartment
@@ -66,6 +70,29 @@ pub fn Ledger.deliver(edit self, source: Size, liters: Liters) {
 
   draw(edit @aboard[source], liters)
   @delivered += liters
+}
+
+// Empties a compartment. What the plant's meter didn't see counts as discarded.
+pub fn Ledger.deliver_last(edit self, source: Size, reading: Liters) {
+  require source < @aboard.size
+
+  claim succeeds == (99 * old @aboard[source] <= 100 * reading <= 100 * old @aboard[source])
+  claim if fails { identical(self, old self) }
+  claim if succeeds { @aboard == (old @aboard).with_item_at(source, 0) }
+  claim if succeeds { @delivered == old @delivered + reading }
+  claim @loaded == old @loaded
+
+  aboard = @aboard[source]
+  unseen = aboard - reading
+
+  // The difference is whole liters, so it's over 1% just if it's over the whole part of that.
+  if unseen.abs() > aboard / 100 { fail Problem.reading_far_off(aboard, reading) }
+
+  // Liters that were never loaded can't be delivered, or the totals wouldn't balance.
+  if unseen < 0 { fail Problem.reading_high(aboard, reading) }
+
+  @deliver(source, reading)
+  @discard(source, unseen)
 }
 
 pub fn Ledger.discard(edit self, source: Size, liters: Liters) {

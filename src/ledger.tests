@@ -23,3 +23,35 @@ test "a load that would overflow the count is refused" {
   expect ledger.load(1, 1) fails :too_many_to_count
   expect ledger.totals().aboard == Int.max_value()
 }
+
+test "a last delivery may read up to 1% low, with nothing rounded" {
+  (aboard, lowest) = each((9000, 8910), (199, 198), (200, 198), (100, 99), (99, 99), (1, 1))
+  var ledger = Ledger.new(2)
+  ledger.load(0, aboard)
+  ledger.load(1, 500)
+  expect ledger.deliver_last(0, lowest - 1) fails :reading_far_off(aboard, lowest - 1)
+  ledger.deliver_last(0, lowest)
+  expect ledger.aboard == [0, 500]
+  expect ledger.totals()
+    == Totals { loaded: aboard + 500, delivered: lowest, discarded: aboard - lowest, aboard: 500 }
+}
+
+test "a last delivery can't count more than is aboard" {
+  var ledger = Ledger.new(2)
+  ledger.load(0, 9000)
+  reading = each(9001, 9090)
+  expect ledger.deliver_last(0, reading) fails :reading_high(9000, reading)
+  expect ledger.deliver_last(0, 9091) fails :reading_far_off(9000, 9091)
+  expect ledger.deliver_last(1, 1) fails :reading_far_off(0, 1)
+  expect ledger.totals() == Totals { loaded: 9000, delivered: 0, discarded: 0, aboard: 9000 }
+}
+
+test "a last delivery's reading is judged without overflow" {
+  most = Int.max_value()
+  var ledger = Ledger.new(2)
+  ledger.load(0, most)
+  expect ledger.deliver_last(0, 1) fails :reading_far_off(most, 1)
+  expect ledger.deliver_last(1, most) fails :reading_far_off(0, most)
+  ledger.deliver_last(0, most - most / 100)
+  expect ledger.totals().discarded == most / 100
+}
