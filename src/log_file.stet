@@ -35,6 +35,13 @@ fn parse_event(words: [Str]) -> Event {
       customer,
       via: parse_via(words[6..]),
     })
+    ["deliver", "last", liters, "from", source, "to", customer, ..] => :deliver(Delivery {
+      liters: parse_liters(liters),
+      source,
+      customer,
+      via: parse_via(words[7..]),
+      is_last: true,
+    })
     ["discard", liters, "from", source, ..] =>
       :discard(Discard { liters: parse_liters(liters), source, via: parse_via(words[4..]) })
     ["wash", equipment, "start", wash] => :start_wash(equipment, wash)
@@ -53,7 +60,7 @@ fn parse_event(words: [Str]) -> Event {
 table usage(verb: Str) -> Str {
   "load"     => "load NAME PRODUCT LITERS into COMPARTMENT [via ...]"
   "transfer" => "transfer LITERS from COMPARTMENT into COMPARTMENT [via ...]"
-  "deliver"  => "deliver LITERS from COMPARTMENT to CUSTOMER [via ...]"
+  "deliver"  => "deliver [last] LITERS from COMPARTMENT to CUSTOMER [via ...]"
   "discard"  => "discard LITERS from COMPARTMENT [via ...]"
   "wash"     => "wash EQUIPMENT, and then start WASH, end or abort"
   "seal"     => "seal EQUIPMENT NUMBER, or for a broken one, check EQUIPMENT broken"

@@ -18,6 +18,8 @@ test "each kind of event is read" {
     == :transfer(Transfer { liters: 5, source: "C", into: "D", via: ["H"] })
   expect event("deliver 5 from C to #2 via H")
     == :deliver(Delivery { liters: 5, source: "C", customer: "#2", via: ["H"] })
+  expect event("deliver last 5 from C to Mallow")
+    == :deliver(Delivery { liters: 5, source: "C", customer: "Mallow", is_last: true })
   expect event("discard 5 from C") == :discard(Discard { liters: 5, source: "C" })
   expect event("wash C start full") == :start_wash("C", "full")
   expect event("wash C end") == :end_wash("C")
@@ -41,6 +43,8 @@ test "every pump and hose of every kind of pumping is read" {
     == :transfer(Transfer { liters: 9, source: "C", into: "D", via })
   expect event("deliver 9 from C to Mallow {ending}")
     == :deliver(Delivery { liters: 9, source: "C", customer: "Mallow", via })
+  expect event("deliver last 9 from C to Mallow {ending}")
+    == :deliver(Delivery { liters: 9, source: "C", customer: "Mallow", via, is_last: true })
   expect event("discard 9 from C {ending}") == :discard(Discard { liters: 9, source: "C", via })
 }
 
@@ -62,6 +66,15 @@ test "a line that can't be read says what was expected" {
   expect mistake("discard {liters} from C") == "{liters} isn't a whole number of liters above 0"
   expect mistake("discard 1 from C {each("via", "H1", "# via H1")}")
     == "expected the end of the line, or via and some pumps or hoses"
+}
+
+test "only a delivery takes the word last, and it still needs its liters" {
+  expect mistake("transfer last 5 from C into D").starts_with("expected transfer LITERS ")
+  expect mistake("discard last 5 from C").starts_with("expected discard LITERS ")
+  expect mistake("deliver 5 last from C to Mallow").starts_with("expected deliver [last] LITERS ")
+  expect mistake("deliver last from C to Mallow") == "last isn't a whole number of liters above 0"
+  expect event("deliver 5 from last to last")
+    == :deliver(Delivery { liters: 5, source: "last", customer: "last" })
 }
 
 test "a refusal is reported with its line, counting blank lines and comments" {

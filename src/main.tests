@@ -173,6 +173,41 @@ test "a released load is held again if it leaves through a contaminated hose" wi
   })
 }
 
+test "a last delivery stands in for the discard that followed it" with scenarios {
+  with_tool(() => {
+    log = example_log.utf8_lossy().replace("deliver 8980", "deliver last 8980")
+    write_file("log", log.replace("2027-01-04T08:10:00Z discard 20 from T1-front\n", ""))
+    expect run_command(at_noon) == CommandResult { stdout: example_report.utf8_lossy() }
+
+    write_file("log", log)
+    expect run_command(at_noon) == refusal(1, "log: line 23: T1-front holds only 0 L")
+  })
+}
+
+test "a last delivery leaves none of a released load aboard, and cleans nothing" with scenarios {
+  with_tool(() => {
+    write_example_and(
+      "11:30 release Byrne-221 by QA\n11:40 deliver last 7490 from T1-rear to Mallow"
+    )
+    printed = run_command(at_noon).stdout
+    expect printed.contains(
+      "  T1-rear: full before any load (contaminated by failed load Walsh-104)\n"
+    )
+    expect printed.ends_with("""
+      Loads to hold
+        Walsh-104 (milk)
+          failed its lab test
+          delivered to Mallow at 2027-01-04T08:00:00Z
+
+      Aboard
+        none
+
+      28500 L loaded = 28470 delivered + 30 discarded + 0 aboard
+
+      """)
+  })
+}
+
 test "a reader that goes away ends the tool with 141" with scenarios {
   with_tool(() => {
     process = start_command(at_noon)

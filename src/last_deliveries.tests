@@ -1,0 +1,79 @@
+// Deliveries that say that they emptied their compartment.
+import ./fleet { Delivered }
+import ./helpers { at, status_after }
+import ./lines
+import ./report
+
+fn last_line(log: Str) -> Text {
+  report.text(status_after(log)).lines().last() else panic("a report has lines")
+}
+
+fn mistake(log: Str) -> Text {
+  _ = status_after(log) catch lines.Mistake(e) { return "{e}" }
+  "nothing"
+}
+
+fn delivered_and_washed(amount: Str) -> Text {
+  """
+    06:00 load A milk 9000 into T1-front
+    07:00 deliver {amount} from T1-front to Mallow
+    07:10 wash T1-front start full
+    07:55 wash T1-front end
+    """
+}
+
+test "a compartment can be washed after its last delivery, with no discard" {
+  log = delivered_and_washed("last 8988")
+  expect status_after(log).equipment[0].advice.all(advice => advice.may_carry())
+  expect last_line(log) == "9000 L loaded = 8988 delivered + 12 discarded + 0 aboard"
+  expect mistake(delivered_and_washed("8988"))
+    == "line 3: T1-front can't be washed with 12 L aboard"
+}
+
+test "the reading has to be within 1% of what's aboard" {
+  expect last_line(delivered_and_washed("last 9000"))
+    == "9000 L loaded = 9000 delivered + 0 discarded + 0 aboard"
+  expect last_line(delivered_and_washed("last 8910"))
+    == "9000 L loaded = 8910 delivered + 90 discarded + 0 aboard"
+  expect mistake(delivered_and_washed("last 0"))
+    == "line 2: 0 isn't a whole number of liters above 0"
+  reading = each(8909, 9091, 9100)
+  expect mistake(delivered_and_washed("last {reading}"))
+    == "line 2: a reading of {reading} L isn't within 1% of the 9000 L that T1-front holds"
+}
+
+// See the open question in NOTES.md.
+test "a reading that's a little high is refused, since the totals couldn't balance" {
+  reading = each(9001, 9090)
+  expect mistake(delivered_and_washed("last {reading}"))
+    == "line 2: a reading of {reading} L would deliver more than was loaded, so log the 9000 L that T1-front holds"
+}
+
+test "the 1% is of what's left, and not of what was loaded" {
+  start = "06:00 load A milk 9000 into T1-front\n07:00 deliver 8801 from T1-front to Mallow"
+  log: Text = "{start}\n08:00 deliver last 198 from T1-front to Ballineen"
+  expect last_line(log) == "9000 L loaded = 8999 delivered + 1 discarded + 0 aboard"
+  expect mistake(log.replace("198", "197"))
+    == "line 3: a reading of 197 L isn't within 1% of the 199 L that T1-front holds"
+  expect mistake("{log}\n08:10 deliver last 1 from T1-front to Mallow")
+    == "line 4: a reading of 1 L isn't within 1% of the 0 L that T1-front holds"
+}
+
+test "a last delivery takes all of a blend, is listed once, and contaminates its hose" {
+  log = """
+    06:00 load A milk 4000 into T1-front
+    06:30 load B milk 5000 into T1-front
+    07:00 deliver last 8990 from T1-front to Mallow via H1
+    07:30 load C milk 2000 into T1-rear via H1
+    09:00 lab A failed
+    """
+  holds = status_after(log).holds
+  expect holds.map(hold => hold.load) == ["A", "B", "C"]
+  for hold in holds[..2] {
+    expect hold.deliveries == [Delivered { customer: "Mallow", at: at("07:00") }]
+    expect hold.aboard.is_empty()
+  }
+
+  expect holds[2].causes == [:exposed(:failed_load("A"), "H1", at("07:30"))]
+  expect status_after("{log}\n09:30 release A by QA").holds.map(hold => hold.load) == ["B", "C"]
+}
