@@ -24,6 +24,7 @@ type Row {
   finished_wash: (Text, Int)? = none,  // the equipment, and the wash's strength
   present: Set<Text> = Set(),  // the loads that were in the compartment to be filled, or found open
   breaches: Set<Int> = Set(),  // those of the liquid that was pumped, once it had arrived
+  unmetered: Int = 0,  // the liters of a last delivery that the plant's meter didn't see
 }
 
 // One breach, in each way that it could be reported, since several faults may need the same wash.
@@ -70,7 +71,10 @@ pub fn Model.totals(self) -> Totals {
   for row in @rows {
     match row.entry.event {
       :load(load) => loaded += load.liters
-      :deliver(delivery) => delivered += delivery.liters
+      :deliver(delivery) => {
+        delivered += delivery.liters
+        discarded += row.unmetered
+      }
       :discard(discard) => discarded += discard.liters
       else => {}
     }
@@ -274,8 +278,11 @@ pub fn Model.add(edit self, entry: Entry) -> Bool {
     }
     :deliver(delivery) => {
       if delivery.liters > @liters_in(delivery.source) { return false }
+      liters = if delivery.is_last { @liters_in(delivery.source) } else { delivery.liters }
+      row.unmetered = liters - delivery.liters
+      if row.unmetered * 100 > liters { return false }
       row.pumping = @drawing(delivery.source, delivery.via)
-      @pump(edit row, delivery.liters)
+      @pump(edit row, liters)
     }
     :discard(discard) => {
       if discard.liters > @liters_in(discard.source) { return false }

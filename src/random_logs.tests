@@ -256,6 +256,49 @@ test "a release ends its own load's hold, and changes nothing else, then or late
   }
 }
 
+// Fills a compartment far enough that 1% of it is some liters, and carries on for a few steps. Then
+// returns a plain delivery of all that it has, if it has any.
+fn Trial.fill_for_delivery(edit self) -> Delivery? {
+  (source, via) = (@pick(compartments), List.filled_by(@rng.below(3), _ => @pick(pumps_and_hoses)))
+  name = @pick_load_name("L{@rng.below(5)}")
+  @add(:load(Load { name, product: :milk, liters: @pick([99, 100, 199, 9000]), into: source }))
+  for _ in 0..@rng.below(6) {
+    if @rng.below(2) == 0 { @step() } else { @step_among_releases() }
+  }
+
+  liters = @model.liters_in(source)
+  if liters == 0 { none } else { Delivery { liters, source, customer: "Mallow", via } }
+}
+
+test "the fleet agrees with the model on last deliveries that read low, right and high" {
+  var trial = Trial.new(each(0..150))
+  for _ in 0..8 {
+    whole = trial.fill_for_delivery() else continue
+    margin = whole.liters / 100
+    error = trial.pick([-margin - 1, -margin, -margin, -1, 0, 1, margin, margin + 1])
+    trial.add(:deliver(Delivery { ..whole, liters: max(1, whole.liters + error), is_last: true }))
+    trial.expect_agreement()
+  }
+}
+
+test "a last delivery differs from a plain one of everything only in the totals, then or later" {
+  var plain = Trial.new(each(0..150))
+  var metered = copy plain, unseen = 0
+  for _ in 0..8 {
+    _ = metered.fill_for_delivery()
+    whole = plain.fill_for_delivery() else continue
+    reading = whole.liters - whole.liters / 100
+    plain.add(:deliver(whole))
+    metered.add(:deliver(Delivery { ..whole, liters: reading, is_last: true }))
+    unseen += whole.liters - reading
+
+    var expected = plain.fleet.status(plain.now)
+    expected.totals.delivered -= unseen
+    expected.totals.discarded += unseen
+    expect metered.fleet.status(metered.now) == expected
+  }
+}
+
 // Whether a new load would be held if it were pumped into this compartment now.
 fn Trial.would_hold(self, compartment: Str, product: Product) -> Bool {
   var fleet = copy @fleet

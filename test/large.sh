@@ -48,3 +48,11 @@ awk '{ print } $2 == "lab" {
 [ "$(grep -c ' release ' released_log)" = 730 ]
 awk '/^Loads to hold$/ { print; print "  none"; skip = 1 } /^$/ { skip = 0 } !skip' out |
   diff - released_out
+
+# The same year, with each delivery marked as the last in place of its discard.
+awk '$2 == "deliver" { $2 = "deliver last" } $2 != "discard"' log > last_log
+
+"$PROGRAM" rules last_log --at 2026-12-31T13:00:00Z > last_out
+
+[ "$(grep -c ' deliver last ' last_log)" = 54750 ]
+diff out last_out
