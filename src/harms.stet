@@ -280,3 +280,23 @@ pub fn a_release_changes_nothing_else(
       and every listed in was.released { listed.load == load or status.released.has(listed) }
   )
 }
+
+// After a last delivery, nothing is aboard its compartment.
+pub fn a_last_delivery_leaves_nothing(
+  take fleet: Fleet,
+  last: Delivery,
+  at: Moment,
+  now: Moment,
+) -> ProofOnly<Bool> {
+  require last.is_last
+
+  claim if succeeds and (old fleet).is_sound() { result }
+
+  fleet.record(Entry { at, event: :deliver(last) })
+  status = fleet.status(now)
+  proof_only(
+    every listed in status.equipment {
+      if listed.name == last.source { listed.liters == 0 and listed.loads.is_empty() }
+    }
+  )
+}

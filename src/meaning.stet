@@ -67,7 +67,11 @@ spec fn Fleet.is_possible(self, event: Event) -> Bool {
       and not @is_spent(load.name)
       and if @loads.get(load.name) is some(known) { known.product == load.product }
     :transfer(transfer) => has_route and transfer.source != transfer.into
-    :deliver(_) | :discard(_) => has_route
+    :deliver(delivery) => has_route
+      and if delivery.is_last {
+        100 * delivery.liters >= 99 * @ledger.aboard[@ids[delivery.source]]
+      }
+    :discard(_) => has_route
     :start_wash(name, wash) => @ids.get(name) is some(id)
       and @ledger.aboard[id] == 0
       and @rules.washes.any(listed => listed.name == wash)
@@ -81,18 +85,27 @@ spec fn Fleet.is_possible(self, event: Event) -> Bool {
   }
 }
 
+// The liters that this event, coming next, takes out over and above the plant's reading.
+spec fn Fleet.unmetered(self, event: Event) -> Int {
+  if event is :deliver(delivery) and delivery.is_last and @ids.get(delivery.source) is some(id) {
+    @ledger.aboard[id] - delivery.liters
+  } else {
+    0
+  }
+}
+
 // Whether the ledger moved by just the liters of this event.
 spec fn Fleet.has_counted(self, before: Fleet, event: Event) -> Bool {
-  liters = event.liters()
+  (liters, unmetered) = (event.liters(), before.unmetered(event))
   @ledger.loaded == before.ledger.loaded + (if event is :load(_) { liters } else { 0 })
     and @ledger.delivered
       == before.ledger.delivered + (if event is :deliver(_) { liters } else { 0 })
     and @ledger.discarded
-      == before.ledger.discarded + (if event is :discard(_) { liters } else { 0 })
+      == before.ledger.discarded + (if event is :discard(_) { liters } else { unmetered })
     and @ledger.aboard.size == before.ledger.aboard.size
     and every id, equipment in @rules.equipment {
       gained = if event.into() == equipment.name { liters } else { 0 }
-      lost = if event.source() == equipment.name { liters } else { 0 }
+      lost = if event.source() == equipment.name { liters + unmetered } else { 0 }
       @ledger.aboard[id] == before.ledger.aboard[id] + gained - lost
     }
 }
