@@ -95,6 +95,9 @@ pub fn Fleet.record(edit self, entry: Entry) {
   claim if fails { identical(self, old self) }
   claim if succeeds { @latest == entry.at and @rules == old @rules }
   claim if succeeds and entry.event is :release(_, _) { @is_alike_but_for_sign_offs(old self) }
+  claim if succeeds and entry.event is :deliver(delivery) {
+    @has_delivered_plainly(old self, delivery, entry.at)
+  }
 
   // These are spelled out in meaning.stet, breaches.stet, spread.stet and covers.stet.
   claim if succeeds { @has_recorded(old self, entry.event, entry.at) }
@@ -108,6 +111,7 @@ pub fn Fleet.record(edit self, entry: Entry) {
   match event {
     :load(load) => @load(load, at)
     :transfer(transfer) => @transfer(transfer, at)
+    :deliver(delivery) if delivery.is_last => @deliver_last(delivery, at)
     :deliver(delivery) => @deliver(delivery, at)
     :discard(discard) => @discard(discard, at)
     :start_wash(equipment, wash) => @start_wash(equipment, wash, at)
@@ -222,6 +226,8 @@ fn Fleet.transfer(edit self, transfer: Transfer, at: Moment) {
 }
 
 fn Fleet.deliver(edit self, delivery: Delivery, at: Moment) {
+  require not delivery.is_last
+
   claim succeeds == (old self).is_possible(:deliver(delivery))
   claim if fails { identical(self, old self) }
   claim if succeeds { @has_recorded(old self, :deliver(delivery), at) }
@@ -229,17 +235,30 @@ fn Fleet.deliver(edit self, delivery: Delivery, at: Moment) {
   claim if succeeds { @has_excused_no_flush(old self, :deliver(delivery), at) }
 
   (source, via) = (@find_compartment(delivery.source), @find_pumps_and_hoses(delivery.via))
-  if delivery.is_last {
-    @ledger.deliver_last(source, delivery.liters) catch e { fail refusal_for(e, delivery.source) }
-  } else {
-    @ledger.deliver(source, delivery.liters) catch e { fail refusal_for(e, delivery.source) }
-  }
-
+  @ledger.deliver(source, delivery.liters) catch e { fail refusal_for(e, delivery.source) }
   (flow, route) = (@draw(source), Route { source, via })
   note_delivery(edit @loads, flow, Delivered { customer: delivery.customer, at })
   proof breach_is_judged_alike(old self, self, :deliver(delivery), flow, route, at)
   @pump(flow, route, at)
   proof flush_is_judged_alike(old self, self, :deliver(delivery), flow, at)
+}
+
+// This is a plain delivery of all that's aboard. Then what the meter didn't see is written off.
+fn Fleet.deliver_last(edit self, delivery: Delivery, at: Moment) {
+  require delivery.is_last
+
+  claim succeeds == (old self).is_possible(:deliver(delivery))
+  claim if fails { identical(self, old self) }
+  claim if succeeds { @has_recorded(old self, :deliver(delivery), at) }
+  claim if succeeds { @has_judged_pumping(old self, :deliver(delivery), at) }
+  claim if succeeds { @has_excused_no_flush(old self, :deliver(delivery), at) }
+  claim if succeeds { @has_delivered_plainly(old self, delivery, at) }
+
+  source = @find_compartment(delivery.source)
+  @ledger.check_reading(source, delivery.liters) catch e { fail refusal_for(e, delivery.source) }
+  aboard = @ledger.aboard[source]
+  @deliver(Delivery { ..delivery, liters: aboard, is_last: false }, at)
+  @ledger.write_off(aboard - delivery.liters)
 }
 
 fn note_delivery(edit loads: Map<Text, LoadRecord>, blend: Blend, delivery: Delivered) {

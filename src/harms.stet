@@ -300,3 +300,46 @@ pub fn a_last_delivery_leaves_nothing(
     }
   )
 }
+
+// But for the totals, a last delivery gives the status of a plain one of all that was aboard.
+pub fn a_last_delivery_is_a_plain_one(
+  fleet: Fleet,
+  last: Delivery,
+  whole: Delivery,
+  at: Moment,
+  now: Moment,
+) -> ProofOnly<Bool> {
+  require last.is_last, whole == Delivery { ..last, liters: whole.liters, is_last: false }
+  require fleet.ids.get(last.source) is some(id) and whole.liters == fleet.ledger.aboard[id]
+
+  claim if succeeds { result }
+
+  var metered = copy fleet, plain = copy fleet
+  metered.record(Entry { at, event: :deliver(last) })
+  plain.record(Entry { at, event: :deliver(whole) })
+  (status, expected) = (metered.status(now), plain.status(now))
+  proof_only(status == Status { ..expected, totals: status.totals })
+}
+
+// Whether all but the totals and the time is just as a plain delivery would have left it. For a
+// last delivery, that's one of all that was aboard.
+spec fn Fleet.has_delivered_plainly(self, before: Fleet, delivery: Delivery, at: Moment) -> Bool {
+  opaque
+
+  before.after_plain_delivery(delivery, at) is some(plain)
+    and @ledger.aboard == plain.ledger.aboard
+    and identical(self, Fleet { ..plain, ledger: @ledger, latest: @latest })
+}
+
+// A claim can't make a call that edits, so this makes it on a copy.
+fn Fleet.after_plain_delivery(self, delivery: Delivery, at: Moment) -> Fleet? {
+  var after = copy self
+  if delivery.is_last {
+    liters = @ledger.aboard[try @ids.get(delivery.source)]
+    after.deliver(Delivery { ..delivery, liters, is_last: false }, at) catch _ { return none }
+  } else {
+    after.deliver(delivery, at) catch _ { return none }
+  }
+
+  after
+}

@@ -72,27 +72,28 @@ pub fn Ledger.deliver(edit self, source: Size, liters: Liters) {
   @delivered += liters
 }
 
-// Empties a compartment. What the plant's meter didn't see counts as discarded.
-pub fn Ledger.deliver_last(edit self, source: Size, reading: Liters) {
+// Fails unless a plant's reading can stand for all that's in a compartment.
+pub fn Ledger.check_reading(self, source: Size, reading: Liters) {
   require source < @aboard.size
 
-  claim succeeds == (99 * old @aboard[source] <= 100 * reading <= 100 * old @aboard[source])
-  claim if fails { identical(self, old self) }
-  claim if succeeds { @aboard == (old @aboard).with_item_at(source, 0) }
-  claim if succeeds { @delivered == old @delivered + reading }
-  claim @loaded == old @loaded
-
-  aboard = @aboard[source]
-  unseen = aboard - reading
+  claim succeeds == (99 * @aboard[source] <= 100 * reading <= 100 * @aboard[source])
 
   // The difference is whole liters, so it's over 1% just if it's over the whole part of that.
-  if unseen.abs() > aboard / 100 { fail Problem.reading_far_off(aboard, reading) }
+  aboard = @aboard[source]
+  if (aboard - reading).abs() > aboard / 100 { fail Problem.reading_far_off(aboard, reading) }
 
   // Liters that were never loaded can't be delivered, or the totals wouldn't balance.
-  if unseen < 0 { fail Problem.reading_high(aboard, reading) }
+  if reading > aboard { fail Problem.reading_high(aboard, reading) }
+}
 
-  @deliver(source, reading)
-  @discard(source, unseen)
+// Counts some of the liters that were delivered as discarded instead.
+pub fn Ledger.write_off(edit self, liters: Liters) {
+  require liters <= @delivered
+
+  claim @delivered == old @delivered - liters and @discarded == old @discarded + liters
+
+  @delivered -= liters
+  @discarded += liters
 }
 
 pub fn Ledger.discard(edit self, source: Size, liters: Liters) {

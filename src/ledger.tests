@@ -29,8 +29,10 @@ test "a last delivery may read up to 1% low, with nothing rounded" {
   var ledger = Ledger.new(2)
   ledger.load(0, aboard)
   ledger.load(1, 500)
-  expect ledger.deliver_last(0, lowest - 1) fails :reading_far_off(aboard, lowest - 1)
-  ledger.deliver_last(0, lowest)
+  expect ledger.check_reading(0, lowest - 1) fails :reading_far_off(aboard, lowest - 1)
+  ledger.check_reading(0, lowest)
+  ledger.deliver(0, aboard)
+  ledger.write_off(aboard - lowest)
   expect ledger.aboard == [0, 500]
   expect ledger.totals()
     == Totals { loaded: aboard + 500, delivered: lowest, discarded: aboard - lowest, aboard: 500 }
@@ -40,9 +42,9 @@ test "a last delivery can't count more than is aboard" {
   var ledger = Ledger.new(2)
   ledger.load(0, 9000)
   reading = each(9001, 9090)
-  expect ledger.deliver_last(0, reading) fails :reading_high(9000, reading)
-  expect ledger.deliver_last(0, 9091) fails :reading_far_off(9000, 9091)
-  expect ledger.deliver_last(1, 1) fails :reading_far_off(0, 1)
+  expect ledger.check_reading(0, reading) fails :reading_high(9000, reading)
+  expect ledger.check_reading(0, 9091) fails :reading_far_off(9000, 9091)
+  expect ledger.check_reading(1, 1) fails :reading_far_off(0, 1)
   expect ledger.totals() == Totals { loaded: 9000, delivered: 0, discarded: 0, aboard: 9000 }
 }
 
@@ -50,8 +52,10 @@ test "a last delivery's reading is judged without overflow" {
   most = Int.max_value()
   var ledger = Ledger.new(2)
   ledger.load(0, most)
-  expect ledger.deliver_last(0, 1) fails :reading_far_off(most, 1)
-  expect ledger.deliver_last(1, most) fails :reading_far_off(0, most)
-  ledger.deliver_last(0, most - most / 100)
+  expect ledger.check_reading(0, 1) fails :reading_far_off(most, 1)
+  expect ledger.check_reading(1, most) fails :reading_far_off(0, most)
+  ledger.check_reading(0, most - most / 100)
+  ledger.deliver(0, most)
+  ledger.write_off(most / 100)
   expect ledger.totals().discarded == most / 100
 }
