@@ -46,12 +46,22 @@ lists the pumps and hoses that were used.
 | A load comes aboard | `load Walsh-104 milk 9000 into T1-front via P1 H1` |
 | It moves | `transfer 4000 from T1-front into T2-front via H1` |
 | It leaves | `deliver 4980 from T1-front to Mallow via H1`, `discard 20 from T1-front` |
+| A delivery empties its compartment | `deliver last 8988 from T1-front to Mallow via H1` |
 | A wash | `wash T1-front start full`, and then `wash T1-front end` or `wash T1-front abort` |
 | A seal is put on | `seal T2-front 40211` |
 | A seal is checked | `check T2-front 40211` with the number found, or `check T2-front broken` |
 | A lab result | `lab Walsh-104 failed` or `lab Walsh-104 passed` |
 | A false alarm | `lab Walsh-104 overturned` |
 | A hold is signed off | `release Byrne-221 by QA`, where the signer is one word |
+
+With `last`, the liters are the plant's reading, which may be up to 1% below what the compartment
+has on record at that line. The reading counts as delivered and the rest as discarded, so the
+compartment can be washed with no discard logged. In every other way it's a plain delivery of all
+that was there. A reading that's more than 1% off is refused as a likely slip.
+
+**A reading above the liters on record is refused too, even within 1%,** since more would have been
+delivered than was loaded. Log the figure on record in its place, which the message gives.
+[NOTES.md](NOTES.md) has this as an open question.
 
 A name may be loaded again only while some of that load is aboard and none of it has been
 delivered, alone or in a blend. After that the entry is refused, though lab results and releases for
@@ -115,8 +125,9 @@ no files and no clock. From a module in src/:
       tankers.status(now).holds.map(hold => hold.load)
     }
 
-src/events.stet lists the events and refusals, and src/status.stet what a status holds.
-`log_file.each_entry` reads a log's text, and `report.text` writes a status.
+src/events.stet lists the events and refusals, and src/status.stet what a status holds. For
+`deliver last`, give the `Delivery` `is_last: true`. `log_file.each_entry` reads a log's text, and
+`report.text` writes a status.
 
 A year of 150 compartments, which is 440,000 entries, takes about 0.3 s and 100 MB, with or without
 a release for each hold. A compartment that's never emptied costs more, since each delivery from it
@@ -128,11 +139,15 @@ skipped each time too, then every load lists every skip, and 1,000 took 3 s and 
 Proved, for any rules and any entries given to `Fleet.record`, as far as what `Fleet.status`
 returns:
 - Liters loaded equal liters delivered, discarded and still aboard. An entry moves just its own
-  liters, from and to just the compartments that it names.
+  liters, from and to just the compartments that it names. A `last` delivery also discards what its
+  reading left.
+- A `last` delivery is refused if its reading is under 99% or over 100% of the liters on record.
+  After one, nothing is aboard that compartment, and but for the totals, the status is just what a
+  plain delivery of everything in it would have given.
 - Once any of a load has been delivered, or none is left aboard, no more is loaded under its name.
-- An entry is refused only for that, if it can't have happened, if it overturns no standing failure,
-  or if it releases a load that has one while any is aboard. Then it changes nothing. All others are
-  accepted.
+- An entry is refused only for such a reading or name, if it can't have happened, if it overturns no
+  standing failure, or if it releases a load that has one while any is aboard. Then it changes
+  nothing. All others are accepted.
 - Pumping a failed load, or pumping from or through contaminated equipment, contaminates every pump,
   hose and compartment that the pumping wets. A broken seal contaminates its own equipment. Nothing
   else does, and it makes no difference how late the lab result comes.
