@@ -58,6 +58,9 @@ pub fn no_unfinished_wash_is_missed(
         and event is not :discard(_) {
       before.pumps_in_breach(event, entry.at) and 0 <= Int(victim) < fleet.loads.size
     } by {
+      // The load's own product is one that the equipment wasn't fit for.
+      prove 0 <= Int(victim) < fleet.loads.size
+        and before.pumps_product(event, fleet.loads.value_at(Int(victim)).product)
       prove before.wets(event, washed) and not before.is_fit_for(event, entry.at, washed)
     }
 
