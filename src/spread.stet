@@ -167,7 +167,6 @@ proof fn pumping_spreads(
   trace.later_contacts_change_nothing(before.contacts, history, count)
   if history[count] is :pumping(Pumping { route, loads, .. }) {
     prove every id in route.via { before.runs_through(event, id) and before.wets(event, id) }
-    prove if route.into is some(into) { before.wets(event, into) }
     prove before.carries(event, origin)
       == ((origin is :failed_load(load) and loads.has(load))
         or (route.source is some(source) and trace.is_on(history, count, source, origin))
