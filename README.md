@@ -136,65 +136,88 @@ skipped each time too, then every load lists every skip, and 1,000 took 3 s and 
 
 ## What's proved, and what's only tested
 
-Proved, for any rules and any entries given to `Fleet.record`, as far as what `Fleet.status`
-returns:
+The proofs cover the library, from the entries given to `Fleet.record` to what `Fleet.status`
+returns, for any rules and any entries. **Reading the two files and printing the report are only
+tested.** The proofs don't rule out a panic. [REVIEWS.md](REVIEWS.md) lists cases where these rules
+may not be enough.
+
+### Proved
+
+Liters and entries:
 - Liters loaded equal liters delivered, discarded and still aboard. An entry moves just its own
-  liters, from and to just the compartments that it names. A `last` delivery also discards what its
-  reading left.
-- A `last` delivery is refused if its reading is under 99% or over 100% of the liters on record.
-  After one, nothing is aboard that compartment, and but for the totals, the status is just what a
+  liters, between just the compartments that it names. A `last` delivery also discards the liters
+  that its reading missed.
+- After a `last` delivery, its compartment is empty. But for the totals, the status is just what a
   plain delivery of everything in it would have given.
-- Once any of a load has been delivered, or none is left aboard, no more is loaded under its name.
-- An entry is refused only for such a reading or name, if it can't have happened, if it overturns no
-  standing failure, or if it releases a load that has one while any is aboard. Then it changes
-  nothing. All others are accepted.
-- Pumping a failed load, or pumping from or through contaminated equipment, contaminates every pump,
-  hose and compartment that the pumping wets. A broken seal contaminates its own equipment. Nothing
-  else does, and it makes no difference how late the lab result comes.
-- A seal that's replaced unchecked counts as broken, and so does one that a check doesn't find. Each
-  load that's under it is held.
-- Only a wash that's adequate after a failure, and ran in full, ends a contamination, unless it came
-  from a failure that's overturned.
-- A load is held if it failed, met contamination, was pumped through or into unfit equipment, or was
-  mixed with another product. So is one that's mixed with liquid that had either of the last two
-  faults. What's discarded puts no hold on the rest. No other load is held.
-- Wherever this list says that a load is held, that lasts until it has been released since the cause
-  both happened and became known, or the failure behind it is overturned. Nothing else lifts a hold.
-  Just the things listed under "Ending a hold" hold a released load again.
+- A refused entry changes nothing. These are refused, and all others are accepted:
+  - An entry that's out of order or can't have happened, such as washing a loaded compartment.
+  - A `last` reading that's under 99% or over 100% of the liters on record.
+  - Reusing a load's name once any of it has been delivered or none is left aboard, or for another
+    product.
+  - Overturning a result when the load has no standing failure.
+  - Releasing a load that has a standing failure while any of it is aboard.
+
+Contamination and seals:
+- Pumping a failed load contaminates the pumps, hoses and receiving compartment, however late the
+  lab result comes. So does pumping from or through contaminated equipment. A broken seal
+  contaminates its own equipment. Nothing else contaminates anything.
+- Only the wash for a failure, or a stronger one, ends a contamination, and only if it runs in full.
+  Overturning a failure also ends the contamination that came from it.
+- A seal counts as broken if a check doesn't find it, or if it's replaced without ever having been
+  checked. That holds the loads that are in the compartment then, but not one that has already gone.
+- Pumping takes the seals off all that it uses, checked or not. That isn't a broken seal.
+
+Holds and releases:
+- A load is held for these causes, and no others:
+  - It failed its lab test, or met contamination.
+  - It went into or through unfit equipment, or was mixed with another product.
+  - It was mixed with liquid that had either of those two faults.
+- What happens to discarded liquid puts no hold on the rest of its load.
+- A cause ends only if the load is released after that cause happened and became known, or if the
+  failure behind it is overturned. Only the things listed under "Ending a hold" hold a released
+  load again.
 - A load with a standing failure is held while any of it is aboard.
-- A release ends its own load's hold. Every other hold and listing, all the equipment and the totals
-  are just as they were before it.
+- A release ends its own load's hold, and changes nothing about any other load, the equipment or the
+  totals.
 - A hold gives the right kinds of cause, the latest release, every delivery that had some of the
   load, and just the compartments that have some now.
-- A load is listed as released just if it has causes, they're all covered, and some is aboard.
-- A pumping leaves its residue on all that it wets, and takes off the seals of all that it uses. No
-  residue is forgotten, or counted as washed by a wash that had lapsed.
-- A load is let off its own residue only. Flushing equipment with it doesn't stand in for a wash.
-- A wash that's aborted, started again, too short, pumped through or found with a broken seal
-  removes no residue, and doesn't count as a wash in date.
-- After a wash has started, its equipment is called fit for nothing until a wash has run in full.
-  Every load that's pumped in or through meanwhile is held, unless it's being discarded.
-- Equipment is called fit for a new load just if a wash is in date, the latest one ran in full, it
-  isn't contaminated, and the table's wash has followed each residue on record. A compartment may be
-  topped up just if it's fit, and holds no other product and no held or released load.
-- The wash that's named makes the equipment fit, and no weaker one would. That's if it starts at the
-  time of the status, and runs for just the time that it takes.
+- A load is listed as released exactly when it has causes, a release covers them all, and some of it
+  is aboard.
 
-The proofs are about calls that return, so they don't rule out a panic. src/meaning.stet,
-src/breaches.stet, src/spread.stet and src/covers.stet say exactly what an entry does, and
-src/harms.stet what no log can get by with.
+Washes:
+- A pumping leaves its product's residue in its pumps, hoses and receiving compartment. No residue
+  is forgotten, or counted as washed by a wash that had lapsed.
+- The only residue that doesn't count against a load is its own, in equipment that was fit for it.
+  So flushing equipment with a load doesn't stand in for a wash.
+- A wash clears nothing, and doesn't count as in date, if it's aborted, started again or too short,
+  or if a pumping or a broken seal interrupts it.
+- Once a wash has started, its equipment is fit for nothing until a wash has run in full. So a load
+  that goes in or through meanwhile is held, unless it's being discarded.
+- Equipment is called fit for a new load exactly when it has a wash in date, its latest wash ran in
+  full, it isn't contaminated, and each residue on record has had the wash that the table asks for.
+- A compartment may be topped up exactly when it's fit, and has no other product and no held or
+  released load in it.
+- The wash that's named makes the equipment fit, and no weaker one would. That's if the equipment is
+  empty, and the wash starts at the time of the status and runs for just the time that it takes. How
+  long the equipment then stays fit isn't promised.
 
-Only tested, against a separate, plain model on random logs and tables:
-- That no residue stays on record once a wash has dealt with it, or counts against the load that
-  left it in fit equipment. A slip there would ask for a needless wash, or hold a good load.
-- That a hold has just one line for each cause that isn't covered, and the order of lines and loads.
-- The details of a cause: which failed load, seal or skipped wash it names, where and when. Also the
-  reason that's given for a wash, whether a compartment has to be emptied before it, and the loads
-  that are listed as aboard each compartment.
-- That the report prints the status in full. Only one step of that is proved: the lines that are
-  made for a hold leave out no cause or delivery.
+src/meaning.stet, src/breaches.stet, src/spread.stet and src/covers.stet say exactly what an entry
+does. src/harms.stet has the proofs about whole logs.
 
-Only tested, in other ways:
+### Only tested
+
+Against a separate, plain model, on random logs and tables:
+- That a residue stops counting once a wash has dealt with it, and doesn't count against the load
+  that left it in fit equipment. The proofs above take the residues on record as given, so a slip
+  here could ask for a needless wash, or hold a good load.
+- That a hold has one line for each cause that no release covers, and the order of lines and loads.
+- The details of a cause: which failed load, seal or skipped wash it names, where and when.
+- The reason that's given for a wash, whether a compartment has to be emptied before it, and the
+  loads that are listed as aboard each compartment.
+- That the report prints the status in full. It's proved that each cause and delivery in a hold has
+  a line, but not what that line says.
+
+In other ways:
 - That doing as the status advises never gets a new load held.
 - Reading the two files, `--at`, which refusal is given, and the report's wording.
 
