@@ -63,3 +63,63 @@ Two more slips in the files go unnoticed:
   log with no final line end get a warning?
 - **Washes that are listed out of order are believed.** With `rinse` listed last, a 5-minute rinse
   clears a failed load. Should a wash that's listed as stronger but takes less time get a warning?
+
+## 2027-01-07, second review, at 744f4cf
+
+**No bug found.** I looked where the review above didn't.
+
+### What I tried
+
+- 30,000 random logs and tables through the built program, with the whole report compared byte for
+  byte against a model of my own. That takes in the reason for each wash, the wash that a hold says
+  was skipped, the order of lines, and `--at` partway through a log. Rows, columns and equipment
+  were shuffled, and stronger washes could be quicker or lapse sooner. All agreed. I wrote the model
+  after reading the code, so it could share a misreading of the spec.
+- 1,339 single slips in the example files: a word dropped, doubled, swapped or in capitals, or a
+  line split or repeated. None caused a panic, and 1,271 were refused. Those that changed the report
+  were valid entries or rules as they stood, or had a comment after them, as below.
+- 25 ways to write a time, in the log and in `--at`, 28 durations and 13 ways to write liters. Each
+  was read rightly or refused. Also a link, a folder, swapped files and a closed input or output.
+- Up to a year of bad habits, with up to 150 compartments: hoses that are shared or never washed, no
+  full washes, and seals checked after the delivery. Each took under 2 s and 700 MB, unless a
+  compartment was never emptied (see 15).
+
+### For the owner to decide
+
+These go on from the list above. The program does as README.md or NOTES.md says in each. The worst
+come first. I ran 10 to 14 with example/rules.txt, after a full wash of everything. In 10, 11 and
+13, A goes into T1-front and then B into T1-rear, both via P1.
+
+10. **A second failed test on a load is lost.** Say that A fails for bacteria, and later for
+    antibiotics. After `lab A failed`, `release B by QA`, `lab A failed`, B stays released. And
+    after two failures, one `lab A overturned` lifts both: nothing is held, and T1-front may be
+    topped up. Should a result name its test?
+11. **A release covers causes that the signer may never have seen.** `lab A failed` at 08:00, and
+    QA reads that report. Then come `check T1-rear broken` at 08:29, and `release B by QA` at 08:30.
+    B is released, and its line doesn't mention the seal. Should a release name the time of the
+    report that was signed?
+12. **Organic milk that's blended with ordinary milk is still called organic once it's released.**
+    Load milk A and organic B into T1-front, and release both. The report has
+    `B (organic): released by QA`, and no longer says that products were mixed. Should it?
+13. **Passing `--at`, as a refusal suggests, can hide a failure.** Mistype the month of
+    `lab A failed` as February, on the last line. The refusal gives no line number, and says "mend
+    their times or pass --at". With `--at`, nothing is held and both compartments may be topped up.
+    The only sign is "This leaves out 1 later entry." Should it say when that's a failed result?
+14. **The weakest wash is enough to put anything back in date.** Leave T1-front with milk residue
+    for 16 days. A 5-minute rinse then makes it usable for milk. The rules can't ask for a caustic
+    wash each day, except by asking for one between all loads. Should they be able to?
+15. **Compartments that are never emptied soon cost gigabytes.** Ten of them, each with two loads a
+    day and 10 L left by each delivery, took 8 s and 3.5 GB for a year (16,000 entries), and gave a
+    report of 655 MB. README.md warns of this. It only arises if their washes are left out too.
+
+Two more slips in the files go unnoticed:
+
+- **`seal T1-front Broken` or `seal T1-front missing` puts on a seal with that number.** With A
+  aboard, and no seal or a checked one, nothing is held. Only `seal T1-front broken`, in lower case,
+  is refused. Should a seal's number have to contain a digit?
+- **A comment after a list of equipment is read as more equipment.**
+  `compartment T1-front T1-rear T2-front T2-rear # T3 sold` adds `#`, `T3` and `sold`, and the
+  report asks to wash them. Should a name that's just `#` be refused?
+
+The ticket at 0f0ff79 has already ruled on parts of 1, 2 and 4 above: a seal comes off with pumping,
+and a wash that ends late counts. The one at 0acd890 asked for the rules behind 10 and 11.
