@@ -73,6 +73,44 @@ test "repeating a standing failure adds nothing, but one after an overturn is ne
     == "exposed to failed load B in P1 at 06:20"
 }
 
+test "a second failure holds a released load again, and stands until it's overturned too" {
+  twice = """
+    06:00 load A milk 4000 into T1-front via P1
+    06:10 load B milk 4000 into T1-rear via P1
+    07:00 lab A failed
+    08:00 release B by QA
+    09:00 lab A failed
+    """
+  expect held(twice) == ["A", "B"]
+  expect hold_of("A", twice) == ["failed its lab test", "aboard T1-front"]
+  expect hold_of("B", twice)
+    == ["exposed to failed load A in P1 at 06:10", "last released by QA at 08:00", "aboard T1-rear"]
+
+  one_left: Text = "{twice}\n10:00 lab A overturned"
+  expect status_after(one_left) == status_after(twice)
+
+  none_left: Text = "{one_left}\n10:10 lab A overturned"
+  expect held(none_left).is_empty() and released(none_left).is_empty()
+  expect report.text(status_after(none_left))
+    .contains("  milk: T1-front (top up), T1-rear (top up), ")
+  expect fleet_after("{none_left}\n10:20 lab A overturned") fails lines.Mistake {
+    line: 8,
+    message: "A has no failed result to overturn",
+  }
+}
+
+test "a load that was released after its delivery is held again by its own second failure" {
+  log = """
+    06:00 load A milk 4000 into T1-front
+    06:30 deliver 4000 from T1-front to Mallow
+    07:00 lab A failed
+    08:00 release A by QA
+    """
+  expect held(log).is_empty()
+  expect hold_of("A", "{log}\n09:00 lab A failed")
+    == ["failed its lab test", "last released by QA at 08:00", "delivered to Mallow at 06:30"]
+}
+
 test "a load that joins released liquid is held, and the compartment isn't offered for it" {
   log = """
     05:00 wash H1 start caustic
