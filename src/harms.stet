@@ -139,8 +139,8 @@ pub fn no_swapped_seal_is_missed(
   )
 }
 
-// A load with a standing failure is held while any of it is aboard, and after that until it's
-// released. Repeating the failure adds nothing, and one after an overturn is new.
+// A load has a standing failure exactly when it has had more failed results than overturns. It's
+// then held while any of it is aboard, and after that until a release follows its latest failure.
 pub fn no_failure_is_signed_away(
   given: Rules,
   log: [Entry],
@@ -150,23 +150,20 @@ pub fn no_failure_is_signed_away(
   claim if succeeds { result }
 
   var fleet = Fleet.new(given)
-  spec var is_standing = false
+  spec var failures = 0
+  spec var overturns = 0
   spec var is_signed = false
   for entry in log {
-    invariant fleet.is_sound() and fleet.failed.has(bad) == is_standing
-    invariant fleet.has_unseen_failure(bad, bad) == (is_standing and not is_signed)
-    invariant if is_signed { is_standing }
+    invariant fleet.is_sound() and fleet.failed.has(bad) == (failures > overturns)
+    invariant fleet.has_unseen_failure(bad, bad) == (failures > overturns and not is_signed)
 
     spec event = entry.event
     spec before = fleet
     fleet.record(entry)
-    spec is_standing = match event {
-      :lab(name, :failed) if before.loads.position(name) == Int(bad) => true
-      :lab(name, :overturned) if before.loads.position(name) == Int(bad) => false
-      else => is_standing
-    }
-
-    spec is_signed = is_standing and (is_signed or before.releases(event, bad))
+    spec failures += if before.reports(event, bad, :failed) { 1 } else { 0 }
+    spec overturns += if before.reports(event, bad, :overturned) { 1 } else { 0 }
+    spec is_signed =
+      (is_signed or before.releases(event, bad)) and not before.reports(event, bad, :failed)
   }
 
   status = fleet.status(now)
@@ -174,11 +171,14 @@ pub fn no_failure_is_signed_away(
     fleet.loads.position(hold.load) == Int(bad) and hold.causes.has(:failed_lab_test)
   })
 
-  proof_only(is_held == (is_standing and (fleet.is_aboard(bad) or not is_signed)))
+  proof_only(
+    fleet.failed.has(bad) == (failures > overturns)
+      and is_held == (failures > overturns and (fleet.is_aboard(bad) or not is_signed))
+  )
 }
 
 // A load that has met a failed load or a broken seal is held, unless it has been released since its
-// latest contact with that, and since that became known.
+// latest contact with that, and since that load's latest failed result.
 pub fn no_contact_is_signed_away(
   given: Rules,
   log: [Entry],
@@ -205,9 +205,10 @@ pub fn no_contact_is_signed_away(
     fleet.record(entry)
     spec is_contact = before.exposes(event, victim, origin)
     spec is_met = is_met or is_contact
+    spec is_news = origin is :failed_load(bad) and before.reports(event, bad, :failed)
     spec is_signed = (is_signed or before.releases(event, victim))
       and origin.counts(fleet.failed)
-      and not is_contact
+      and not (is_contact or is_news)
   }
 
   status = fleet.status(now)

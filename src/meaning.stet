@@ -164,6 +164,11 @@ spec fn Fleet.has_listed_loads(self, before: Fleet, event: Event, at: Moment) ->
   }
 }
 
+// Whether this event, coming next, is this lab result for a load.
+spec fn Fleet.reports(self, event: Event, id: LoadId, outcome: events.LabResult) -> Bool {
+  event is :lab(name, given) and given == outcome and @loads.position(name) == Int(id)
+}
+
 // Whether this event, coming next, is a failed result for a load that has no standing failure.
 spec fn Fleet.fails_anew(self, event: Event, id: LoadId) -> Bool {
   event is :lab(name, :failed) and @loads.position(name) == Int(id) and not @failed.has(id)

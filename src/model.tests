@@ -372,21 +372,27 @@ fn Model.breaches_before(self, load: Str, end: Int) -> Set<Int> {
   found
 }
 
-// Each load that has a standing failure, with the row of its first failed result that still counts.
-pub fn Model.failures(self) -> Map<Text, Int> {
-  var failures = Map<Text, Int>()
+// Each load that has a standing failure, with the rows of its failed results that still stand.
+pub fn Model.failures(self) -> Map<Text, List<Int>> {
+  var standing = Map<Text, List<Int>>()
   for index, row in @rows {
-    :lab(load, :failed) = row.entry.event else continue
-    if not @rows[index..].any(later => later.entry.event == :lab(load, :overturned)) {
-      _ = failures.get_or_insert(load, index)
+    match row.entry.event {
+      :lab(load, :failed) => standing.get_or_insert(load, []).push(index)
+      :lab(load, :overturned) => _ = standing[load].remove(0)
+      else => {}
     }
   }
 
-  failures
+  standing.filter((_, rows) => not rows.is_empty())
 }
 
-// A failed load or the breaking of a seal, and the row that made it known.
-data Source { contaminant: Contaminant, known: Int }
+// A failed load or the breaking of a seal, and each row that made it known.
+data Source { contaminant: Contaminant, known: List<Int> }
+
+// Whether each row has one of these releases after it.
+fn are_covered(rows: [Int], releases: [Int]) -> Bool {
+  rows.all(row => releases.any(release => row < release))
+}
 
 data Soiling { row: Int, equipment: Text, source: Source }
 
@@ -395,7 +401,7 @@ data Meeting { row: Int, load: Text, source: Source, place: Text }
 
 pub data Verdict {
   contaminated: Map<Text, Contaminant>,
-  failures: Map<Text, Int>,
+  failures: Map<Text, List<Int>>,
   meetings: List<Meeting>,
 }
 
@@ -404,7 +410,7 @@ pub fn Model.verdict(self) -> Verdict {
   var soilings = List<Soiling>(), meetings = List<Meeting>()
   for index, row in @rows {
     if row.broken_seal is some(place) {
-      source = Source { contaminant: :broken_seal(place), known: index }
+      source = Source { contaminant: :broken_seal(place), known: [index] }
       soilings.push(Soiling { row: index, equipment: place, source })
       for load in row.present { meetings.push(Meeting { row: index, load, source, place }) }
     }
@@ -470,14 +476,14 @@ pub fn Model.last_release(self, load: Str) -> Release? {
 // The causes that none of these releases covers, each in every way that it could be worded.
 fn Model.causes_despite(self, load: Str, releases: [Int], verdict: Verdict) -> List<List<Cause>> {
   var causes = List<List<Cause>>()
-  if verdict.failures.get(load) is some(known) and not releases.any(release => known < release) {
+  if verdict.failures.get(load) is some(known) and not are_covered(known, releases) {
     causes.push([:failed_lab_test])
   }
 
   meetings = verdict.meetings.filter(meeting => {
     meeting.load == load
       and meeting.source.contaminant != :failed_load(load)
-      and not releases.any(release => meeting.row < release and meeting.source.known < release)
+      and not are_covered(meeting.source.known + [meeting.row], releases)
   })
 
   for index, meeting in meetings {

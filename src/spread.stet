@@ -199,7 +199,7 @@ proof fn contents_stay_traced(before: Fleet, after: Fleet, event: Event, at: Mom
 // For proofs only. The harm, from the log to the status: however late a load's result comes,
 // another load is held if it was pumped through or into equipment that the failed one had wetted,
 // unless an adequate wash ran in full in between. Only a release lets it off, and only one that was
-// signed while that failure stood, with no such contact since.
+// signed while that load had a standing failure, with no failed result or such contact since.
 pub fn no_later_load_is_missed(
   given: Rules,
   log: [Entry],
@@ -235,6 +235,7 @@ pub fn no_later_load_is_missed(
     spec is_touched = is_touched or (is_pumped and is_used)
     spec is_signed = (is_signed or before.releases(event, victim))
       and fleet.failed.has(bad)
+      and not before.reports(event, bad, :failed)
       and not (is_pumped and before.wets(event, common))
     spec is_soiled = (is_soiled and not before.washes_out(event, entry.at, common))
       or (before.wets(event, common) and before.pumps(event, bad))
