@@ -15,8 +15,8 @@ place. To accept it, one of these has to give:
 
 1. Liters loaded always equal liters delivered, discarded and still aboard.
 2. A failed load puts a hold on everything that it later touched before an adequate wash, including
-   through a shared pump or hose, however late the result comes. Only a release or an overturn
-   lifts it.
+   through a shared pump or hose, however late the result comes. Only a release lifts it, or
+   overturning all of that load's failures.
 3. An interrupted wash clears nothing.
 4. Nothing is called fit for a product unless the table's wash separates that product from every
    earlier load, and a wash is in date.
@@ -34,6 +34,7 @@ place. To accept it, one of these has to give:
 14. After a `last` delivery, nothing is aboard that compartment.
 15. After a `last` delivery, the holds, releases, usable compartments and required washes are just
     what a plain delivery of everything in the compartment would have given.
+16. A load has a standing failure exactly when it has had more failed results than overturns.
 
 ## Other rules
 
@@ -64,9 +65,6 @@ place. To accept it, one of these has to give:
   a hose with whey in it is held, but its compartment only counts as having had milk.
 - Two products in one compartment are both held, whatever the table says.
 - A failed result counts from when the load came aboard.
-- A failure stands from a failed result until it's overturned. A pass lifts nothing, and repeating a
-  standing failure adds nothing. A failure after an overturn is new, so no earlier release covers
-  it.
 - A release covers the causes that its load has at that line of the log. So the order of the lines
   decides between entries that have the same time.
 - A load has a contact with contamination when it's pumped through or into equipment that was

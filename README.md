@@ -85,8 +85,13 @@ is held. [NOTES.md](NOTES.md) has the finer rules.
 A hold lists every cause that no release covers: the load's own failure, then each other failed load
 and each breaking of a seal that reached it, and then each skipped wash or mixing of its liquid.
 
-`overturned` withdraws a load's failed results so far, as if they'd never been logged. It's refused
-unless the load has a standing failure. `passed` lifts nothing.
+Each failed result stands by itself, and is a new failure that no earlier release covers. A hold has
+one line for a failed load, however often that failed. `overturned` withdraws one failed result, the
+earliest that stands, as if it had never been logged. It's refused unless the load has a standing
+failure. `passed` lifts nothing.
+
+**A result doesn't name its test, so log each one once.** A failure that's logged twice takes two
+overturns, and an overturn that's logged twice can withdraw another test's failure.
 
 `release` covers the causes that its load has at that line of the log, and no others. It's refused
 for a load with a standing failure while any of that is aboard. A load whose causes are all covered
@@ -162,7 +167,7 @@ Contamination and seals:
   lab result comes. So does pumping from or through contaminated equipment. A broken seal
   contaminates its own equipment. Nothing else contaminates anything.
 - Only the wash for a failure, or a stronger one, ends a contamination, and only if it runs in full.
-  Overturning a failure also ends the contamination that came from it.
+  Overturning all of a load's failures also ends the contamination that came from it.
 - A seal counts as broken if a check doesn't find it, or if it's replaced without ever having been
   checked. That holds the loads that are in the compartment then, but not one that has already gone.
 - Pumping takes the seals off all that it uses, checked or not. That isn't a broken seal.
@@ -173,10 +178,11 @@ Holds and releases:
   - It went into or through unfit equipment, or was mixed with another product.
   - It was mixed with liquid that had either of those two faults.
 - What happens to discarded liquid puts no hold on the rest of its load.
-- A cause ends only if the load is released after that cause happened and became known, or if the
+- A cause ends only if the load is released after that cause happened and became known, or if every
   failure behind it is overturned. Only the things listed under "Ending a hold" hold a released
   load again.
-- A load with a standing failure is held while any of it is aboard.
+- A load has a standing failure exactly when it has had more failed results than overturns. It's
+  then held while any of it is aboard.
 - A release ends its own load's hold, and changes nothing about any other load, the equipment or the
   totals.
 - A hold gives the right kinds of cause, the latest release, every delivery that had some of the

@@ -7,8 +7,8 @@ spec fn Fleet.has_sound_sign_offs(self) -> Bool {
   opaque
 
   every id: LoadId {
-    (if @failed.get(id) is some(number) {
-      number < @failure_count
+    (if @failed.get(id) is some(standing) {
+      standing.latest < @failure_count
         and 0 <= Int(id) < @loads.size
         and (@has_unseen_failure(id, id) or not @is_aboard(id))
     })
@@ -20,8 +20,9 @@ spec fn Fleet.has_sound_sign_offs(self) -> Bool {
   }
 }
 
-// Whether a release closed all the causes of its own load, an overturn those from its failure, and
-// nothing else closed any. A cause is opened by whichever comes last of happening and being known.
+// Whether a release closed all the causes of its own load, the overturn of a load's last standing
+// failure those from that load, and nothing else closed any. A cause is opened by whichever comes
+// last of happening and being known.
 spec fn Fleet.has_tracked_causes(self, before: Fleet, event: Event) -> Bool {
   opaque
 
@@ -35,14 +36,14 @@ spec fn Fleet.has_tracked_failures(self, before: Fleet, event: Event) -> Bool {
     @has_unseen_failure(id, id)
       == (@failed.has(id)
         and not before.releases(event, id)
-        and (before.has_unseen_failure(id, id) or before.fails_anew(event, id)))
+        and (before.has_unseen_failure(id, id) or before.reports(event, id, :failed)))
   }
 }
 
 spec fn Fleet.has_tracked_exposures(self, before: Fleet, event: Event) -> Bool {
   every id: LoadId {
     every origin: Origin {
-      is_news = origin is :failed_load(bad) and before.fails_anew(event, bad)
+      is_news = origin is :failed_load(bad) and before.reports(event, bad, :failed)
       @has_open_exposure(id, origin)
         == (origin != :failed_load(id)
           and origin.counts(@failed)

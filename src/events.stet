@@ -16,7 +16,7 @@ pub type Event =
   | lab(load: Text, result: LabResult)
   | release(load: Text, by: Text)
 
-// `overturned` withdraws the load's failed results so far.
+// `overturned` withdraws the earliest of the load's failed results that still stands.
 pub type LabResult = passed | failed | overturned
 
 pub type Volume = Int where it > 0  // in liters

@@ -6,7 +6,9 @@ import ./events { Delivery, Discard, Entry, Event, Load, Refusal, Transfer }
 import ./ledger { Ledger, Totals }
 import ./rules { Product, Rules }
 import ./surface { Need, Surface }
-import ./trace { BrokenSeal, Contact, EquipmentId, Failures, LoadId, Origin, Pumping, Route, Trace }
+import ./trace {
+  BrokenSeal, Contact, EquipmentId, Failures, LoadId, Origin, Pumping, Route, Standing, Trace,
+}
 
 // Liquid in a compartment or on its way. Loads that have met can't be told apart again, so whatever
 // is drawn off has some of each.
@@ -572,18 +574,19 @@ fn Fleet.note_broken_seal(edit self, id: EquipmentId, at: Moment) {
   @contacts.push(:seal_broken(BrokenSeal { at, equipment: id, loads }))
 }
 
-// A pass doesn't undo a standing failure, and another failed result adds nothing to it.
+// Each failed result stands until an overturn of its own. A pass undoes none of them.
 fn Fleet.note_lab_result(edit self, load: Str, result: events.LabResult) {
   id = @find_load(load)
   match result {
     :passed => {}
-    :failed => if not @failed.has(id) {
-      @failed[id] = @failure_count
+    :failed => {
+      earlier = @failed.get(id)?.count else 0
+      @failed[id] = Standing { count: earlier + 1, latest: @failure_count }
       @failure_count += 1
     }
     :overturned => {
-      if not @failed.has(id) { fail Refusal.no_standing_failure(load) }
-      @failed.swap_remove(id)
+      edit standing = @failed.get(id) else fail Refusal.no_standing_failure(load)
+      if standing.count > 1 { standing.count -= 1 } else { @failed.swap_remove(id) }
     }
   }
 }

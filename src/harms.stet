@@ -154,7 +154,7 @@ pub fn no_failure_is_signed_away(
   spec var overturns = 0
   spec var is_signed = false
   for entry in log {
-    invariant fleet.is_sound() and fleet.failed.has(bad) == (failures > overturns)
+    invariant fleet.is_sound() and fleet.standing_count(bad) == failures - overturns
     invariant fleet.has_unseen_failure(bad, bad) == (failures > overturns and not is_signed)
 
     spec event = entry.event

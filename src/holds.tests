@@ -77,17 +77,20 @@ test "a later pass lifts no hold" {
   expect held("06:00 load A milk 1 into T1-front\n07:00 lab A failed\n08:00 lab A passed") == ["A"]
 }
 
-test "an overturn withdraws all of its load's failed results so far, and no other cause" {
+test "an overturn withdraws one of its load's failed results, and no other cause" {
   log = """
     06:00 load A milk 1 into T1-front via P1
     06:10 load B milk 1 into T1-rear via P1
     06:20 load C milk 1 into T2-front via P1
     07:00 lab B failed
     """
-  overturned: Text = "{log}\n07:10 lab A failed\n07:20 lab A failed\n08:00 lab A overturned"
+  one_left: Text = "{log}\n07:10 lab A failed\n07:20 lab A failed\n08:00 lab A overturned"
+  expect status_after(one_left) == status_after("{log}\n07:20 lab A failed")
+
+  overturned: Text = "{one_left}\n08:10 lab A overturned"
   expect status_after(overturned) == status_after(log)
   expect held("{overturned}\n09:00 lab A failed") == ["A", "B", "C"]
-  expect held("{overturned}\n09:00 lab A overturned") fails lines.Mistake { line: 8, .. }
+  expect held("{overturned}\n09:00 lab A overturned") fails lines.Mistake { line: 9, .. }
 }
 
 test "contamination doesn't flow back to what stayed behind" {

@@ -169,19 +169,21 @@ spec fn Fleet.reports(self, event: Event, id: LoadId, outcome: events.LabResult)
   event is :lab(name, given) and given == outcome and @loads.position(name) == Int(id)
 }
 
-// Whether this event, coming next, is a failed result for a load that has no standing failure.
-spec fn Fleet.fails_anew(self, event: Event, id: LoadId) -> Bool {
-  event is :lab(name, :failed) and @loads.position(name) == Int(id) and not @failed.has(id)
-}
+spec fn Fleet.standing_count(self, id: LoadId) -> Int { @failed.get(id)?.count else 0 }
 
-// Whether a new failure was given the next number, one that was overturned was withdrawn, and no
-// other result changed.
+// Whether a failed result added one standing failure, with the next number, an overturn withdrew
+// one and left the latest for last, and no other result changed.
 spec fn Fleet.has_noted_failure(self, before: Fleet, event: Event) -> Bool {
   before.failure_count <= @failure_count and every id: LoadId {
-    if before.fails_anew(event, id) {
-      @failed.get(id) == before.failure_count and before.failure_count < @failure_count
-    } else if event is :lab(name, :overturned) and before.loads.position(name) == Int(id) {
-      not @failed.has(id)
+    if before.reports(event, id, :failed) {
+      @standing_count(id) == before.standing_count(id) + 1
+        and @failed.get(id)?.latest == before.failure_count
+        and before.failure_count < @failure_count
+    } else if before.reports(event, id, :overturned) {
+      @standing_count(id) == before.standing_count(id) - 1
+        and if @failed.get(id) is some(standing) {
+          before.failed.get(id)?.latest == standing.latest
+        }
     } else {
       @failed.get(id) == before.failed.get(id)
     }

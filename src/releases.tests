@@ -55,16 +55,19 @@ test "a failed load can't be released until the last of it has gone" {
   }
 
   closed: Text = "{shared_pump}\n07:30 discard 1000 from T1-rear\n08:00 release B by QA"
-  expect held("{closed}\n08:30 lab B failed") == ["C"] and released(closed).is_empty()
+  expect held(closed) == ["C"] and released(closed).is_empty()
+  expect held("{closed}\n08:30 lab B failed") == ["B", "C"]
   expect held("{closed}\n08:30 lab B overturned\n08:40 lab B failed") == ["B", "C"]
   expect hold_of("B", "{closed}\n09:00 lab A failed")
     == ["exposed to failed load A in P1 at 06:10", "last released by QA at 08:00", "all discarded"]
 }
 
-test "repeating a standing failure adds nothing, but one after an overturn is new" {
+test "a failure is new whether or not an earlier one still stands" {
   log: Text = "{shared_pump}\n08:00 release C by QA"
-  expect held("{log}\n09:00 lab B failed") == ["B"]
-  expect released("{log}\n09:00 lab B failed") == ["C"]
+  expect held("{log}\n09:00 lab B failed") == ["B", "C"]
+  expect released("{log}\n09:00 lab B failed").is_empty()
+  expect released("{log}\n09:00 lab B failed\n09:10 release C by QA\n09:20 lab B overturned")
+    == ["C"]
 
   overturned: Text = "{log}\n08:30 lab B overturned"
   status = fleet_after(overturned).status(at("08:45"))

@@ -63,8 +63,8 @@ spec fn Fleet.has_cause(self, id: LoadId) -> Bool {
 
 // Whether `bad` has a standing failure, which wasn't known at the latest release of `id`.
 spec fn Fleet.has_unseen_failure(self, id: LoadId, bad: LoadId) -> Bool {
-  @failed.get(bad) is some(number)
-    and if @sign_offs.get(id) is some(signed) { signed.failure_count <= number }
+  @failed.get(bad) is some(standing)
+    and if @sign_offs.get(id) is some(signed) { signed.failure_count <= standing.latest }
 }
 
 // Whether a load has met another's failure or a broken seal, and hasn't been released since that
@@ -487,9 +487,9 @@ fn Fleet.open_breaches(self, id: LoadId, signed: read SignOff?) -> List<Cause> {
   open.sorted().map(breach => Cause.breach(@breaches[breach]))
 }
 
-// Whether this load's standing failure was known at the release.
+// Whether all of this load's standing failures were known at the release.
 fn SignOff.knew_of(self, load: LoadId, failed: Failures) -> Bool {
-  failed.get(load) is some(number) and number < @failure_count
+  failed.get(load) is some(standing) and standing.latest < @failure_count
 }
 
 // Whether a contact had both happened and become known by the release. A broken seal is known

@@ -5,8 +5,13 @@
 pub type LoadId = distinct Int
 pub type EquipmentId = Size
 
-// Each load that has a standing failure, with how many failures were known before that one.
-pub type Failures = Map<LoadId, Size>
+// A load's failed results that stand. An overturn withdraws the earliest, so the latest stands for
+// as long as any does, and a release that knew of it knew of them all. `latest` is its number,
+// which is how many failed results of any load came before it.
+pub data Standing { count: Size, latest: Size } where count > 0
+
+// Each load that has a standing failure.
+pub type Failures = Map<LoadId, Standing>
 
 // `source` and `into` are none for somewhere outside the fleet.
 pub data Route { source: EquipmentId? = none, via: List<EquipmentId>, into: EquipmentId? = none }

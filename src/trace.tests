@@ -1,5 +1,6 @@
 const hose: EquipmentId = 0
 const pump: EquipmentId = 1
+const failed: Failures = Map.of_pairs([(LoadId(1), Standing { count: 1, latest: 0 })])
 
 // A load is pumped through some equipment.
 fn through(load: Size, equipment: [EquipmentId]) -> Contact {
@@ -8,7 +9,7 @@ fn through(load: Size, equipment: [EquipmentId]) -> Contact {
 
 // The loads that are exposed if load 1 has failed.
 fn exposed(history: [Contact]) -> List<Int> {
-  follow(history, Map.of_pairs([(LoadId(1), 0)])).exposures.keys().map(id => Int(id))
+  follow(history, failed).exposures.keys().map(id => Int(id))
 }
 
 test "a failure reaches later loads, and not earlier ones" {
@@ -18,7 +19,7 @@ test "a failure reaches later loads, and not earlier ones" {
 test "a failure passes from one piece of equipment to the next" {
   history = [through(1, [hose]), through(2, [hose, pump]), through(3, [pump])]
   origins = Set.of([Origin.failed_load(LoadId(1))])
-  expect follow(history, Map.of_pairs([(LoadId(1), 0)])).exposures[LoadId(3)]
+  expect follow(history, failed).exposures[LoadId(3)]
     == [Frozen.of(Exposure { origins, place: pump, at: Moment.epoch(), position: 2 })]
 }
 
