@@ -36,3 +36,9 @@ pub fn fleet_after(log: Str) -> Fleet {
 }
 
 pub fn status_after(log: Str) -> Status { fleet_after(log).status(at("12:00")) }
+
+// What the dispatcher is told of a log's mistake.
+pub fn refusal_of(log: Str) -> Text? {
+  _ = fleet_after(log) catch e { return "{e}" }
+  none
+}

@@ -1,17 +1,11 @@
 // When a load's name may be used again.
 import ./fleet { Cause }
-import ./helpers { fleet_after, status_after }
+import ./helpers { refusal_of, status_after }
 
 const cream: Str = "06:00 load C cream 3000 into T1-front via H1"
 
 const name_is_spent: Str =
   "some of C has been delivered or none is left aboard, so a new load needs a new name"
-
-// What the dispatcher is told of a log's mistake.
-fn refusal_of(log: Str) -> Text? {
-  _ = fleet_after(log) catch e { return "{e}" }
-  none
-}
 
 // Each way in which the cream can leave for good.
 fn cream_that_has_left() -> Text {

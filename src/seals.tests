@@ -1,5 +1,5 @@
-import ./fleet { Cause, RequiredWash }
-import ./helpers { at, status_after }
+import ./fleet { Cause, Delivered, RequiredWash }
+import ./helpers { at, refusal_of, status_after }
 
 const sealed_load: Str = "06:00 load A milk 100 into T1-front\n06:05 seal T1-front 41"
 
@@ -46,4 +46,55 @@ test "a broken seal needs a wash that starts after it's found, and a new seal do
 
   washed = status_after("{log}\n08:00 wash T1-front start full\n09:00 wash T1-front end")
   expect washed.equipment[0].advice.all(advice => advice.may_carry())
+}
+
+fn checked_too_late(line: Int, equipment: Str) -> Text {
+  "line {line}: a pumping has taken the seal off {equipment}, so log this check before that pumping or, if the seal stayed on, log the seal again after it"
+}
+
+const sealed_tank: Str = "06:00 load A milk 9000 into T1-front\n06:10 seal T1-front 111"
+
+test "a broken seal has to be logged before the delivery that took it off" {
+  (delivery, broken) = ("08:00 deliver 9000 from T1-front to Mallow", "08:00 check T1-front broken")
+  expect refusal_of("{sealed_tank}\n{delivery}\n{broken}") == checked_too_late(4, "T1-front")
+  expect refusal_of("{sealed_tank}\n07:00 check T1-front 111\n{delivery}\n{broken}")
+    == checked_too_late(5, "T1-front")
+
+  holds = status_after("{sealed_tank}\n{broken}\n{delivery}").holds
+  expect holds.map(hold => hold.load) == ["A"]
+  expect holds[0].causes == [:exposed(:broken_seal("T1-front"), "T1-front", at("08:00"))]
+  expect holds[0].deliveries == [Delivered { customer: "Mallow", at: at("08:00") }]
+}
+
+test "a hose's seal can't be checked after the pumping that took it off" {
+  expect refusal_of("""
+    05:00 seal H1 5
+    06:00 load A milk 9000 into T1-front via H1
+    06:00 check H1 broken
+    """)
+    == checked_too_late(3, "H1")
+}
+
+test "a check is accepted again once a wash has started, and doesn't reach back" {
+  status = status_after("""
+    {sealed_tank}
+    08:00 deliver 9000 from T1-front to Mallow
+    08:10 wash T1-front start rinse
+    08:12 check T1-front broken
+    """)
+  expect status.holds.is_empty()
+  for advice in status.equipment[0].advice {
+    expect advice.wash == RequiredWash { name: "full", reason: :contaminated }
+  }
+}
+
+test "a seal that stayed on through a pumping has to be logged again before it's checked" {
+  (delivery, check) = ("08:00 deliver 4000 from T1-front to Mallow", "09:00 check T1-front 111")
+  expect refusal_of("{sealed_tank}\n{delivery}\n{check}") == checked_too_late(4, "T1-front")
+  expect status_after("{sealed_tank}\n{delivery}\n08:00 seal T1-front 111\n{check}").holds
+    .is_empty()
+
+  never_sealed = status_after("06:00 load A milk 9000 into T1-front\n{delivery}\n{check}")
+  expect never_sealed.holds.map(hold => hold.causes)
+    == [[Cause.exposed(:broken_seal("T1-front"), "T1-front", at("09:00"))]]
 }
