@@ -139,6 +139,46 @@ pub fn no_swapped_seal_is_missed(
   )
 }
 
+// Once a pumping has taken a seal off, a check may be about liquid that has gone, so it's refused
+// until its equipment is sealed again or a wash of it starts. Every other check is accepted.
+pub fn no_check_outlives_its_seal(
+  given: Rules,
+  log: [Entry],
+  sealed: EquipmentId,
+  found: Text?,
+  now: Moment,
+) -> ProofOnly<Bool> {
+  require sealed < given.equipment.size
+
+  claim if succeeds { result }
+
+  var fleet = Fleet.new(given)
+  name = given.equipment[sealed].name
+  spec var on_record: Text? = none
+  spec var is_taken_off = false
+  for entry in log {
+    invariant fleet.rules == given and fleet.vessels[sealed].seal?.number == on_record
+
+    spec event = entry.event
+    fleet.record(entry)
+    spec is_pumped = event.wets(name) or event.source() == name
+    spec is_renewed = event is :seal(place, _) | :start_wash(place, _) and place == name
+    spec is_taken_off = (is_taken_off and not is_renewed) or (is_pumped and on_record is not none)
+    spec on_record = match event {
+      :seal(place, number) if place == name => number
+      :check_seal(place, seen) if place == name and seen != on_record => none
+      else => if is_pumped or is_renewed { none } else { on_record }
+    }
+  }
+
+  fleet.check_order(now)
+  fleet.record(Entry { at: now, event: :check_seal(name, found) }) catch _ {
+    return proof_only(is_taken_off)
+  }
+
+  proof_only(not is_taken_off)
+}
+
 // A load has a standing failure exactly when it has had more failed results than overturns. It's
 // then held while any of it is aboard, and after that until a release follows its latest failure.
 pub fn no_failure_is_signed_away(

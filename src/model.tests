@@ -20,6 +20,7 @@ type Row {
   pumping: Pumping? = none,
   unfit: Set<Text> = Set(),  // the equipment that wasn't fit for the pumping
   broken_seal: Text? = none,
+  unsealed: List<Text> = [],  // the equipment whose seal the pumping took off
   new_seal: Text? = none,  // the equipment, if it got a number that wasn't on record
   finished_wash: (Text, Int)? = none,  // the equipment, and the wash's strength
   present: Set<Text> = Set(),  // the loads that were in the compartment to be filled, or found open
@@ -127,6 +128,14 @@ pub fn Model.seal_on(self, name: Str) -> Text? {
   }
 
   none
+}
+
+// Whether a pumping has taken a seal off this equipment, with no seal or start of a wash since.
+fn Model.is_unsealed_by_pumping(self, name: Str) -> Bool {
+  opened = @rows.find_last_where(row => row.unsealed.has(name)) else return false
+  not @rows[opened..].any(row => {
+    row.entry.event is :seal(place, _) | :start_wash(place, _) and place == name
+  })
 }
 
 // Whether a check has found the seal that's on record since that was put on.
@@ -310,8 +319,11 @@ pub fn Model.add(edit self, entry: Entry) -> Bool {
         (row.broken_seal, row.present) = (name, @loads_in(name))
       }
     }
-    :check_seal(name, found) => if found is none or found != @seal_on(name) {
-      (row.broken_seal, row.present) = (name, @loads_in(name))
+    :check_seal(name, found) => {
+      if @is_unsealed_by_pumping(name) { return false }
+      if found is none or found != @seal_on(name) {
+        (row.broken_seal, row.present) = (name, @loads_in(name))
+      }
     }
   }
 
@@ -326,6 +338,9 @@ fn Model.drawing(self, source: Str, via: [Text]) -> Pumping {
 fn Model.pump(edit self, edit row: Row, liters: Int) {
   pumping = row.pumping else panic("the row is a pumping")
   at = row.entry.at
+  row.unsealed = @rules.equipment
+    .map(equipment => equipment.name)
+    .filter(name => (row.wets(name) or pumping.source == name) and @seal_on(name) is not none)
   if pumping.source is some(source) { row.breaches = @spoiled[source] }
   for equipment in Set.of(pumping.wetted()) {
     faults =

@@ -203,6 +203,28 @@ test "the fleet agrees with the model on every short run of seals and checks" {
   trial.expect_agreement()
 }
 
+test "the fleet and the model refuse the same checks, after every kind of pumping" {
+  var trial = Trial.new(0)
+  trial.add(:load(Load { name: "L", product: :milk, liters: 9, into: "A" }))
+  sealed = each("A", "B", "H")
+  trial.add(:seal(sealed, "1"))
+  events: List<Event> = [
+    :load(Load { name: "M", product: :milk, liters: 1, into: "B", via: ["H"] }),
+    :transfer(Transfer { liters: 1, source: "A", into: "B", via: ["H"] }),
+    :deliver(Delivery { liters: 9, source: "A", customer: "Mallow", via: ["H"], is_last: true }),
+    :discard(Discard { liters: 1, source: "A", via: ["H"] }),
+    :seal(sealed, "1"),
+    :check_seal(sealed, "1"),
+    :start_wash(sealed, "full"),
+    :end_wash(sealed),
+  ]
+
+  for _ in 0..3 { trial.add(each(events)) }
+
+  trial.add(:check_seal(sealed, none))
+  trial.expect_agreement()
+}
+
 // A step that's nearly always accepted, among a few loads of milk, so that releases, results and
 // contacts meet far more often than they do in `step`.
 fn Trial.step_among_releases(edit self) {
