@@ -35,6 +35,8 @@ place. To accept it, one of these has to give:
 15. After a `last` delivery, the holds, releases, usable compartments and required washes are just
     what a plain delivery of everything in the compartment would have given.
 16. A load has a standing failure exactly when it has had more failed results than overturns.
+17. Once a pumping has taken a seal off some equipment, no check of it is accepted until it's sealed
+    again or a wash of it starts.
 
 ## Other rules
 
@@ -93,11 +95,10 @@ place. To accept it, one of these has to give:
 - A hold lists every delivery that had some of the load, and every compartment that has some now.
 - Equipment has at most one seal on record. Nothing has to be sealed, and sealing what has no seal
   on record holds nothing.
-- Pumping or washing takes a seal off, so log a check before the pumping. A seal that's found
-  afterward counts as broken, even if it really stayed on.
-- A check that finds anything but the seal on record counts as a broken seal, which spreads like a
-  failed load from then on. So one that's logged after a delivery has emptied the compartment puts
-  no hold on what was delivered.
+- Starting a wash takes a seal off. A seal that's found afterward counts as broken, even if it
+  really stayed on.
+- A check that's accepted and finds anything but the seal on record counts as a broken seal, which
+  spreads like a failed load from then on.
 - `--at` leaves out later entries, even lab results, and says how many. They still have to be valid.
   Without it, an entry that's dated in the future is refused.
 - Reports give times in UTC.

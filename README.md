@@ -77,6 +77,12 @@ has found the old seal intact since it was put on. Either way the new seal goes 
 checked. Logging the number that's already on record changes nothing. The log can't tell what
 happened between the check and the new seal, so check a seal just before it's replaced.
 
+A pumping, even a discard, takes the seals off all that it uses. The log can't tell when a seal was
+seen, so any check of equipment that lost its seal that way is refused, until it's sealed again or a
+wash of it starts. Log the check before the pumping or, if the seal stayed on, log the seal again
+after it. **A check that's accepted never reaches back to a load that has gone.** So a broken seal
+holds no earlier delivery if it's logged after a new seal or a wash, or if no seal was ever logged.
+
 Begin a log by washing everything. Until then its earlier loads are unknown, and what goes into it
 is held. [NOTES.md](NOTES.md) has the finer rules.
 
@@ -159,6 +165,7 @@ Liters and entries:
   - A `last` reading that's under 99% or over 100% of the liters on record.
   - Reusing a load's name once any of it has been delivered or none is left aboard, or for another
     product.
+  - Checking a seal after a pumping took it off, with no new seal or start of a wash since.
   - Overturning a result when the load has no standing failure.
   - Releasing a load that has a standing failure while any of it is aboard.
 

@@ -91,6 +91,7 @@ pub type Refusal =
   | too_many_liters
   | not_empty(compartment: Text, aboard: Int)
   | not_being_washed(Text)
+  | seal_pumped_off(Text)
   | no_standing_failure(Text)
   | failed_and_aboard(Text)
 
@@ -114,6 +115,7 @@ pub Refusal is Shown {
       :too_many_liters => "that's more liters than can be counted"
       :not_empty(name, aboard) => "{name} can't be washed with {aboard} L aboard"
       :not_being_washed(name) => "no wash of {name} has been started"
+      :seal_pumped_off(name) => "a pumping has taken the seal off {name}, so log this check before that pumping or, if the seal stayed on, log the seal again after it"
       :no_standing_failure(name) => "{name} has no failed result to overturn"
       :failed_and_aboard(name) =>
         "{name} failed its lab test, so it can't be released while any is aboard"

@@ -25,14 +25,24 @@ pub data Breach { equipment: Text, wash: RequiredWash?, at: Moment }
 // A position in the fleet's list of breaches, which is in order of time.
 type BreachId = Size
 
-// `is_checked` says that a check has found the seal intact since it was put on.
-data Seal { number: Text, is_checked: Bool = false }
+type Seal =
+  | absent
+  | on(number: Text, is_checked: Bool)  // Whether a check has found it intact since it was put on.
+  | pumped_off  // A pumping took it off, and there has been no new seal or start of a wash since.
+
+fn Seal.number(self) -> Text? {
+  if self is :on(number, _) { number } else { none }
+}
+
+fn Seal.note_pumping(edit self) {
+  if self is :on(_, _) { self = :pumped_off }
+}
 
 // The state of a compartment, a pump or a hose. Only a compartment has contents.
 type Vessel {
   surface: Surface = Surface.new(),
   contents: Blend = Blend {},
-  seal: Seal? = none,               // pumping or washing takes it off
+  seal: Seal = :absent,
   last_loads: Set<LoadId> = Set(),  // what last went in, provided that the surface was fit for it
 }
 
@@ -76,7 +86,7 @@ pub fn Fleet.new(take rules: Rules) -> Fleet {
   claim result.sign_offs.is_empty()
   claim result.latest is none and every vessel in result.vessels {
     vessel.surface.is_unknown()
-      and vessel.seal is none
+      and vessel.seal is :absent
       and vessel.contents.breaches.is_empty()
       and vessel.contents.products.is_empty()
   }
@@ -308,7 +318,7 @@ fn Fleet.draw(edit self, source: EquipmentId) -> Blend {
   spec was = old @vessels[source]
 
   claim identical(result, was.contents) and identical(@vessels[source].last_loads, was.last_loads)
-  claim @vessels[source].seal is none and @vessels[source].surface == was.surface
+  claim @vessels[source].seal.is_pumped_from(was.seal) and @vessels[source].surface == was.surface
   claim if @ledger.aboard[source] == 0 {
     contents = @vessels[source].contents
     contents.loads.is_empty() and contents.products.is_empty() and contents.breaches.is_empty()
@@ -318,7 +328,7 @@ fn Fleet.draw(edit self, source: EquipmentId) -> Blend {
 
   claim every id, other in old @vessels { id == source or identical(@vessels[id], other) }
 
-  @vessels[source].seal = none
+  @vessels[source].seal.note_pumping()
   edit contents = @vessels[source].contents
   if @ledger.aboard[source] == 0 { replace(edit contents, Blend {}) } else { contents }
 }
@@ -435,7 +445,7 @@ fn Fleet.wet(edit self, id: EquipmentId, flow: Blend, at: Moment) -> Breach? {
   claim if result is some(breach) { (old self).is_described_by(breach, id, flow, at) }
 
   edit vessel = @vessels[id]
-  vessel.seal = none
+  vessel.seal.note_pumping()
   is_same_load = vessel.last_loads == flow.loads
   needs =
     flow.products.filter_map(product => vessel.surface.need(@rules, product, at, is_same_load))
@@ -511,7 +521,7 @@ fn Fleet.start_wash(edit self, equipment: Str, wash: Str, at: Moment) {
   id = @find(equipment)
   strength = rules.strength_of(@rules.washes, wash) else fail Refusal.unknown_wash(wash)
   if @ledger.aboard[id] > 0 { fail Refusal.not_empty(equipment, @ledger.aboard[id]) }
-  @vessels[id].seal = none
+  @vessels[id].seal = :absent
   @vessels[id].surface.start_wash(strength, @rules.wash(strength), at)
 }
 
@@ -542,12 +552,12 @@ fn Fleet.seal(edit self, equipment: Str, number: Text, at: Moment) {
   claim if succeeds { @has_judged_pumping(old self, :seal(equipment, number), at) }
 
   id = @find(equipment)
-  if @vessels[id].seal is some(earlier) {
-    if earlier.number == number { return }
-    if not earlier.is_checked { @note_broken_seal(id, at) }
+  if @vessels[id].seal is :on(earlier, is_checked) {
+    if earlier == number { return }
+    if not is_checked { @note_broken_seal(id, at) }
   }
 
-  @vessels[id].seal = Seal { number }
+  @vessels[id].seal = :on(number, is_checked: false)
 }
 
 // A seal that the log doesn't know of is as bad as a broken one, since anyone may have put it on.
@@ -560,15 +570,17 @@ fn Fleet.check_seal(edit self, equipment: Str, found: Text?, at: Moment) {
   }
 
   id = @find(equipment)
-  if edit @vessels[id].seal is some(seal) and found == seal.number {
-    seal.is_checked = true
-  } else {
-    @note_broken_seal(id, at)
+  match @vessels[id].seal {
+    :on(number, _) if found == number => @vessels[id].seal = :on(number, is_checked: true)
+    :on(_, _) | :absent => @note_broken_seal(id, at)
+
+    // The log can't tell whether this was seen before the pumping, over liquid that has since gone.
+    :pumped_off => fail Refusal.seal_pumped_off(equipment)
   }
 }
 
 fn Fleet.note_broken_seal(edit self, id: EquipmentId, at: Moment) {
-  @vessels[id].seal = none
+  @vessels[id].seal = :absent
   @vessels[id].surface.interrupt_wash()
   loads = @vessels[id].contents.loads.keys()
   @contacts.push(:seal_broken(BrokenSeal { at, equipment: id, loads }))

@@ -110,7 +110,7 @@ pub fn no_swapped_seal_is_missed(
   spec var is_touched = false
   for entry in log {
     invariant fleet.is_sound() and fleet.rules == given
-    invariant if fleet.vessels[sealed].seal is some(seal) { seal.is_checked == is_checked }
+    invariant if fleet.vessels[sealed].seal is :on(_, was_found) { was_found == is_checked }
     invariant if is_touched { 0 <= Int(victim) < fleet.loads.size }
     invariant on_equipment is :broken_seal(_, _) and on_load is :broken_seal(_, _)
     invariant if is_soiled { fleet.has_on(sealed, on_equipment) }
@@ -118,7 +118,7 @@ pub fn no_swapped_seal_is_missed(
 
     spec event = entry.event
     spec before = fleet
-    spec on_record = before.vessels[sealed].seal?.number
+    spec on_record = before.vessels[sealed].seal.number()
     fleet.record(entry)
     spec is_new = event is :seal(place, number) and place == name and on_record != number
     spec is_swapped = is_new and on_record is not none and not is_checked
@@ -157,7 +157,8 @@ pub fn no_check_outlives_its_seal(
   spec var on_record: Text? = none
   spec var is_taken_off = false
   for entry in log {
-    invariant fleet.rules == given and fleet.vessels[sealed].seal?.number == on_record
+    invariant fleet.rules == given and fleet.vessels[sealed].seal.number() == on_record
+    invariant (fleet.vessels[sealed].seal is :pumped_off) == is_taken_off
 
     spec event = entry.event
     fleet.record(entry)

@@ -77,7 +77,8 @@ spec fn Fleet.is_possible(self, event: Event) -> Bool {
       and @rules.washes.any(listed => listed.name == wash)
     :end_wash(name) | :abort_wash(name) => @ids.get(name) is some(id)
       and @vessels[id].surface.washing is :running(_, _, _) | :interrupted
-    :seal(name, _) | :check_seal(name, _) => @ids.has(name)
+    :seal(name, _) => @ids.has(name)
+    :check_seal(name, _) => @ids.get(name) is some(id) and @vessels[id].seal is not :pumped_off
     :lab(load, result) => @loads.position(load) is some(position)
       and if result is :overturned { @failed.has(LoadId(position)) }
     :release(load, _) => @loads.position(load) is some(position)
@@ -216,30 +217,35 @@ spec fn Fleet.has_noted_release(self, before: Fleet, event: Event, at: Moment) -
 spec fn Fleet.finds_seal_broken(self, event: Event, id: Int) -> Bool {
   match event {
     :check_seal(name, found) =>
-      @ids.get(name) == id and (found is none or found != @vessels[id].seal?.number)
+      @ids.get(name) == id and (found is none or found != @vessels[id].seal.number())
     :seal(name, number) => @ids.get(name) == id
-      and @vessels[id].seal is some(earlier)
-      and earlier.number != number
-      and not earlier.is_checked
+      and @vessels[id].seal is :on(earlier, is_checked)
+      and earlier != number
+      and not is_checked
     else => false
   }
+}
+
+// Whether this is what a pumping leaves of the seal that was there.
+spec fn Seal.is_pumped_from(self, was: Seal) -> Bool {
+  if was is :absent { self is :absent } else { self is :pumped_off }
 }
 
 // Whether each seal is still on, unless it was replaced or its equipment was pumped, washed or
 // found open, and only counts as checked once a check has found it.
 spec fn Fleet.has_tracked_seals(self, before: Fleet, event: Event) -> Bool {
   every id, equipment in @rules.equipment {
-    is_opened = event.wets(equipment.name)
-      or event.source() == equipment.name
-      or (event is :start_wash(name, _) and name == equipment.name)
+    is_opened = (event is :start_wash(name, _) and name == equipment.name)
       or before.finds_seal_broken(event, id)
     (was, seal) = (before.vessels[id].seal, @vessels[id].seal)
-    if event is :seal(name, number) and name == equipment.name and was?.number != number {
-      seal == Seal { number, is_checked: false }
+    if event is :seal(name, number) and name == equipment.name and was.number() != number {
+      seal == :on(number, is_checked: false)
+    } else if event.wets(equipment.name) or event.source() == equipment.name {
+      seal.is_pumped_from(was)
     } else if is_opened {
-      seal is none
+      seal is :absent
     } else if event is :check_seal(name, some(number)) and name == equipment.name {
-      seal == Seal { number, is_checked: true }
+      seal == :on(number, is_checked: true)
     } else {
       seal == was
     }
@@ -374,7 +380,7 @@ spec fn Vessel.is_fit_for(self, flow: Blend, given: Rules, at: Moment) -> Bool {
 
 // Whether a flow has gone through this vessel since `before`.
 spec fn Vessel.has_carried(self, before: Vessel, flow: Blend, at: Moment) -> Bool {
-  @seal is none
+  @seal.is_pumped_from(before.seal)
     and (every load in @last_loads { flow.loads.has(load) })
     and if not flow.products.is_empty() {
       @surface.has_carried(before.surface, at)

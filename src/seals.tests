@@ -22,12 +22,15 @@ test "a seal that's broken or swapped holds the load, and follows it" {
   ]
 }
 
-test "pumping or washing takes a seal off, so it can't be found there afterward" {
-  opened = each(
-    "{sealed_load}\n06:10 load B milk 1 into T1-front",
-    "{sealed_load}\n06:10 discard 1 from T1-front",
-    "06:05 seal T1-front 41\n06:10 wash T1-front start rinse",
-  )
+test "pumping takes a seal off, so it can't be checked afterward" {
+  pumping = each("load B milk 1 into T1-front", "discard 1 from T1-front")
+  opened: Text = "{sealed_load}\n06:10 {pumping}"
+  expect status_after(opened).equipment[0].seal is none
+  expect refusal_of("{opened}\n07:00 check T1-front 41") == checked_too_late(4, "T1-front")
+}
+
+test "washing takes a seal off, so it can't be found there afterward" {
+  opened = "06:05 seal T1-front 41\n06:10 wash T1-front start rinse"
   expect status_after(opened).equipment[0].seal is none
   expect status_after("{opened}\n07:00 check T1-front 41").equipment[0].contaminant
     == :broken_seal("T1-front")

@@ -171,7 +171,7 @@ pub fn Fleet.status(self, now: Moment) -> Status {
       listed.name == @rules.equipment[id].name
         and listed.kind == @rules.equipment[id].kind
         and listed.liters == @ledger.aboard[id]
-        and listed.seal == @vessels[id].seal?.number
+        and listed.seal == @vessels[id].seal.number()
         and (listed.contaminant is not none) == @is_contaminated(id)
     }
   }
@@ -215,7 +215,7 @@ fn Fleet.equipment_status(self, id: EquipmentId, traced: Trace, now: Moment) -> 
     kind: @rules.equipment[id].kind,
     liters: @ledger.aboard[id],
     loads: @vessels[id].contents.loads.map(load => @load_name(load)),
-    seal: @vessels[id].seal?.number,
+    seal: @vessels[id].seal.number(),
     contaminant: traced.suspects.get(id).map(origins => @contaminant(origins.key_at(0))),
     advice: Product.all.map(product => @advice(id, product, traced, now)),
   }
