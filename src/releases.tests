@@ -1,7 +1,7 @@
 // What a release covers, and what holds its load again.
 import ./events { Entry }
 import ./fleet { Cause, Release, Released }
-import ./helpers { at, fleet_after, status_after }
+import ./helpers { at, fleet_after, refusal_of, status_after }
 import ./lines
 import ./report
 
@@ -60,6 +60,38 @@ test "a failed load can't be released until the last of it has gone" {
   expect held("{closed}\n08:30 lab B overturned\n08:40 lab B failed") == ["B", "C"]
   expect hold_of("B", "{closed}\n09:00 lab A failed")
     == ["exposed to failed load A in P1 at 06:10", "last released by QA at 08:00", "all discarded"]
+}
+
+const failed_blend: Str = """
+  06:00 load A milk 4000 into T1-front
+  06:10 load B milk 4000 into T1-front
+  06:20 load B milk 1000 into T1-rear
+  07:00 lab A failed
+  """
+
+test "a load can't be released while any of it is blended with a failed load" {
+  left = each(
+    "",
+    "07:30 discard 7999 from T1-front\n",
+    "07:30 transfer 1 from T1-front into T2-rear\n07:40 discard 7999 from T1-front\n",
+    "07:30 lab A failed\n07:40 lab A overturned\n",
+  )
+  log: Text = "{failed_blend}\n{left}08:00 release B by QA"
+  expect refusal_of(log)
+    == "line {log.lines().size}: B can't be released while any of it is blended with failed load A"
+}
+
+test "a release is accepted once the blend is gone, or its failure is withdrawn" {
+  gone: Text = "{failed_blend}\n07:30 discard 8000 from T1-front\n08:00 release B by QA"
+  expect held(gone) == ["A"] and released(gone) == ["B"]
+
+  withdrawn: Text = "{failed_blend}\n07:30 lab A overturned\n08:00 release B by QA"
+  expect held(withdrawn).is_empty() and released(withdrawn).is_empty()
+}
+
+test "a failed load that's blended with another is refused a release for its own failure" {
+  expect refusal_of("{failed_blend}\n07:30 lab B failed\n08:00 release B by QA")
+    == "line 6: B failed its lab test, so it can't be released while any is aboard"
 }
 
 test "a failure is new whether or not an earlier one still stands" {
