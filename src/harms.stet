@@ -257,6 +257,37 @@ pub fn no_contact_is_signed_away(
   proof_only(if is_met and origin.counts(fleet.failed) and not is_signed { is_held })
 }
 
+// A load is held, and isn't listed as released, while any of it is blended with a load that has a
+// standing failure. That's so in whatever order the blending, the result and a release came.
+pub fn no_failed_blend_is_released(
+  given: Rules,
+  log: [Entry],
+  bad: LoadId,
+  victim: LoadId,
+  now: Moment,
+) -> ProofOnly<Bool> {
+  require victim != bad
+
+  claim if succeeds { result }
+
+  var fleet = Fleet.new(given)
+  for entry in log {
+    invariant fleet.is_sound()
+    invariant if fleet.are_blended(victim, bad) and fleet.failed.has(bad) {
+      fleet.has_open_exposure(victim, :failed_load(bad))
+    }
+
+    fleet.record(entry)
+  }
+
+  status = fleet.status(now)
+  spec is_held = status.holds.any(hold => fleet.loads.position(hold.load) == Int(victim))
+  spec is_listed = status.released.any(listed => fleet.loads.position(listed.load) == Int(victim))
+  proof_only(
+    if fleet.are_blended(victim, bad) and fleet.failed.has(bad) { is_held and not is_listed }
+  )
+}
+
 // A load whose liquid has gained a skipped wash or a mixing is held until a later release.
 pub fn no_breach_is_signed_away(
   given: Rules,

@@ -128,6 +128,10 @@ spec fn Fleet.is_aboard(self, load: LoadId) -> Bool {
   any id in 0..@vessels.size { @has_aboard(id, load) }
 }
 
+spec fn Fleet.are_blended(self, one: LoadId, other: LoadId) -> Bool {
+  any id in 0..@vessels.size { @has_aboard(id, one) and @has_aboard(id, other) }
+}
+
 // Whether each load that was pumped is now where it went, and has only left what was emptied.
 spec fn Fleet.has_moved_loads(self, before: Fleet, event: Event) -> Bool {
   every id, equipment in @rules.equipment {

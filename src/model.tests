@@ -310,8 +310,9 @@ pub fn Model.add(edit self, entry: Entry) -> Bool {
       }
     }
     :lab(load, result) => if result is :overturned and not @failures().has(load) { return false }
-    :release(load, _) => if @failures().has(load) and not @compartments_with(load).is_empty() {
-      return false
+    :release(load, _) => {
+      if @failures().has(load) and not @compartments_with(load).is_empty() { return false }
+      if @is_blended_with_failure(load) { return false }
     }
     :seal(name, number) => if @seal_on(name) != number {
       row.new_seal = name
@@ -399,6 +400,12 @@ pub fn Model.failures(self) -> Map<Text, List<Int>> {
   }
 
   standing.filter((_, rows) => not rows.is_empty())
+}
+
+pub fn Model.is_blended_with_failure(self, load: Str) -> Bool {
+  @compartments_with(load).any(name => {
+    @loads_in(name).any(other => other != load and @failures().has(other))
+  })
 }
 
 // A failed load or the breaking of a seal, and each row that made it known.

@@ -136,6 +136,7 @@ fn Trial.expect_agreement(self) {
     Released { load, product: @model.product_of(load), release }
   })
 
+  expect not status.released.any(listed => @model.is_blended_with_failure(listed.load))
   expect status.totals == @model.totals()
 
   for hold in status.holds {
