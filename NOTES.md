@@ -37,6 +37,8 @@ place. To accept it, one of these has to give:
 16. A load has a standing failure exactly when it has had more failed results than overturns.
 17. Once a pumping has taken a seal off some equipment, no check of it is accepted until it's sealed
     again or a wash of it starts.
+18. No load is listed as released while any of it is blended with a load that has a standing
+    failure.
 
 ## Other rules
 
@@ -69,6 +71,8 @@ place. To accept it, one of these has to give:
 - A failed result counts from when the load came aboard.
 - A release covers the causes that its load has at that line of the log. So the order of the lines
   decides between entries that have the same time.
+- If a release is refused both for its load's own failure and for a blend, the message gives just
+  the load's own failure.
 - A load has a contact with contamination when it's pumped through or into equipment that was
   already contaminated, when contaminated liquid joins it, or when a seal is broken over it. That
   holds a released load again, even if the liquid that joins it, or that soiled the equipment, is

@@ -100,10 +100,10 @@ failure. `passed` lifts nothing.
 overturns, and an overturn that's logged twice can withdraw another test's failure.
 
 `release` covers the causes that its load has at that line of the log, and no others. It's refused
-for a load with a standing failure while any of that is aboard. A load whose causes are all covered
-is listed under "Released" while some is aboard. A release is for its own load and cleans nothing,
-so contamination spreads as before, a load that joins the liquid is held, and its compartment can't
-be topped up.
+for a load with a standing failure while any of that is aboard, and for any load while some of it
+shares a compartment with such a load. A load whose causes are all covered is listed under
+"Released" while some is aboard. A release is for its own load and cleans nothing, so contamination
+spreads as before, a load that joins the liquid is held, and its compartment can't be topped up.
 
 A released load is held again by:
 - A new failure, of its own or of any load whose contamination reached it, even before the release.
@@ -168,6 +168,7 @@ Liters and entries:
   - Checking a seal after a pumping took it off, with no new seal or start of a wash since.
   - Overturning a result when the load has no standing failure.
   - Releasing a load that has a standing failure while any of it is aboard.
+  - Releasing a load while any of it shares a compartment with one that has a standing failure.
 
 Contamination and seals:
 - Pumping a failed load contaminates the pumps, hoses and receiving compartment, however late the
@@ -190,6 +191,8 @@ Holds and releases:
   load again.
 - A load has a standing failure exactly when it has had more failed results than overturns. It's
   then held while any of it is aboard.
+- A load is held, and isn't listed as released, while any of it is blended with a load that has a
+  standing failure.
 - A release ends its own load's hold, and changes nothing about any other load, the equipment or the
   totals.
 - A hold gives the right kinds of cause, the latest release, every delivery that had some of the

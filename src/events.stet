@@ -94,6 +94,7 @@ pub type Refusal =
   | seal_pumped_off(Text)
   | no_standing_failure(Text)
   | failed_and_aboard(Text)
+  | blended_with_failure(load: Text, failed: Text)
 
 pub Refusal is Shown {
   fn text(self) -> Text {
@@ -119,6 +120,8 @@ pub Refusal is Shown {
       :no_standing_failure(name) => "{name} has no failed result to overturn"
       :failed_and_aboard(name) =>
         "{name} failed its lab test, so it can't be released while any is aboard"
+      :blended_with_failure(load, failed) =>
+        "{load} can't be released while any of it is blended with failed load {failed}"
     }
   }
 }

@@ -603,9 +603,30 @@ fn Fleet.note_lab_result(edit self, load: Str, result: events.LabResult) {
   }
 }
 
+// A load with a standing failure that shares a compartment with this one, which may be itself.
+fn Fleet.failure_blended_with(self, load: LoadId) -> LoadId? {
+  claim if result is some(bad) { @failed.has(bad) and @are_blended(load, bad) }
+  claim if result is none {
+    every bad: LoadId { not (@failed.has(bad) and @are_blended(load, bad)) }
+  }
+
+  for vessel in @vessels {
+    if not vessel.contents.loads.has(load) { continue }
+    for other in vessel.contents.loads {
+      if @failed.has(other) { return other }
+    }
+  }
+
+  none
+}
+
 fn Fleet.release(edit self, load: Str, release: Release) {
   id = @find_load(load)
   if @failed.has(id) and @has_some_of(id) { fail Refusal.failed_and_aboard(load) }
+  if @failure_blended_with(id) is some(bad) {
+    fail Refusal.blended_with_failure(load, @load_name(bad))
+  }
+
   @sign_offs[id] = SignOff {
     release,
     failure_count: @failure_count,

@@ -277,7 +277,9 @@ pub fn no_failed_blend_is_released(
       fleet.has_open_exposure(victim, :failed_load(bad))
     }
 
+    spec before = fleet
     fleet.record(entry)
+    proof blending_is_a_contact(before, fleet, entry.event, victim, bad)
   }
 
   status = fleet.status(now)

@@ -83,6 +83,9 @@ spec fn Fleet.is_possible(self, event: Event) -> Bool {
       and if result is :overturned { @failed.has(LoadId(position)) }
     :release(load, _) => @loads.position(load) is some(position)
       and not (@failed.has(LoadId(position)) and @is_aboard(LoadId(position)))
+      and every bad: LoadId {
+        not (@failed.has(bad) and @are_blended(LoadId(position), bad))
+      }
   }
 }
 

@@ -196,6 +196,29 @@ proof fn contents_stay_traced(before: Fleet, after: Fleet, event: Event, at: Mom
   }
 }
 
+// Two loads that are blended have met, and the entry that blends them is a contact.
+proof fn blending_is_a_contact(
+  before: Fleet,
+  after: Fleet,
+  event: Event,
+  load: LoadId,
+  other: LoadId,
+) {
+  spec origin = Origin.failed_load(other)
+
+  require load != other, before.has_traced_contents()
+  require after.rules == before.rules, after.has_moved_loads(before, event)
+
+  claim if before.are_blended(load, other) { before.has_met(load, origin) }
+  claim if after.are_blended(load, other) and not before.are_blended(load, other) {
+    before.exposes(event, load, origin)
+  }
+
+  prove every id in 0..before.vessels.size {
+    before.has_traced(id, load, origin) and before.has_traced(id, other, origin)
+  }
+}
+
 // For proofs only. The harm, from the log to the status: however late a load's result comes,
 // another load is held if it was pumped through or into equipment that the failed one had wetted,
 // unless an adequate wash ran in full in between. Only a release lets it off, and only one that was
