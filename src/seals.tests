@@ -101,3 +101,18 @@ test "a seal that stayed on through a pumping has to be logged again before it's
   expect never_sealed.holds.map(hold => hold.causes)
     == [[Cause.exposed(:broken_seal("T1-front"), "T1-front", at("09:00"))]]
 }
+
+const checked_tank: Str = "{sealed_tank}\n07:00 check T1-front 111"
+
+test "a word with no digit can't be put on as a seal" {
+  word = each("missing", "Broken", "broken")
+  expect refusal_of("{checked_tank}\n08:00 seal T1-front {word}")
+    == "line 4: a seal's number has to contain a digit, and {word} has none, so if the seal is broken or missing, log check T1-front broken"
+}
+
+test "a seal's number may have letters too, and a check takes any word" {
+  resealed = status_after("{checked_tank}\n08:00 seal T1-front IE-40211")
+  expect resealed.equipment[0].seal == "IE-40211" and resealed.holds.is_empty()
+  expect status_after("{checked_tank}\n08:00 check T1-front missing").holds.map(hold => hold.causes)
+    == [[Cause.exposed(:broken_seal("T1-front"), "T1-front", at("08:00"))]]
+}
