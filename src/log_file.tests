@@ -48,6 +48,22 @@ test "every pump and hose of every kind of pumping is read" {
   expect event("discard 9 from C {ending}") == :discard(Discard { liters: 9, source: "C", via })
 }
 
+test "a seal is put on just if its number has a digit, and a check takes any word" (text: Text) {
+  // These have the characters on either side of the ten digits, and numerals of other kinds.
+  middle = each("", "0", "5", "9", "/", ":", "O", "²", "٣", "５")
+  letters = text.bytes.filter(byte => byte.is_letter()).utf8_lossy()
+  word: Text = "{each("", "#", letters)}{middle}{each("", "é", letters)}"
+  if word.is_empty() { return }
+
+  if middle is "0" | "5" | "9" {
+    expect event("seal C {word}") == :seal("C", word)
+  } else {
+    expect mistake("seal C {word}").starts_with("a seal's number has to contain a digit")
+  }
+
+  expect event("check C {word}") == :check_seal("C", if word == "broken" { none } else { word })
+}
+
 test "times are compared by their offsets, even in the hour that October repeats" {
   both = entries("2027-10-31T01:50:00+01:00 wash C end\n2027-10-31T01:10:00Z wash C end")
   expect both[1].at - both[0].at == 20m
