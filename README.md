@@ -72,6 +72,10 @@ From the start of a wash, its equipment is fit for nothing until some wash has r
 the chemicals have to be rinsed out. The weakest wash will do for that. Every load that goes in or
 through meanwhile is held, but that isn't contamination, so it doesn't spread through residue.
 
+In the log, the number of a seal that's put on has to contain a digit, 0 to 9, so
+`seal T1-front missing` is refused. A check takes any word, and any but the number on record counts
+as a broken seal.
+
 A new number over a seal that's still on record counts as a broken seal at that time, unless a check
 has found the old seal intact since it was put on. Either way the new seal goes on record, not yet
 checked. Logging the number that's already on record changes nothing. The log can't tell what

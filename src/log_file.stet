@@ -47,7 +47,7 @@ fn parse_event(words: [Str]) -> Event {
     ["wash", equipment, "start", wash] => :start_wash(equipment, wash)
     ["wash", equipment, "end"] => :end_wash(equipment)
     ["wash", equipment, "abort"] => :abort_wash(equipment)
-    ["seal", equipment, number] if number != "broken" => :seal(equipment, number)
+    ["seal", equipment, number] => :seal(equipment, parse_seal_number(number, equipment))
     ["check", equipment, "broken"] => :check_seal(equipment, none)
     ["check", equipment, number] => :check_seal(equipment, number)
     ["lab", load, word] if LabResult.from_name(word) is some(result) => :lab(load, result)
@@ -73,6 +73,14 @@ table usage(verb: Str) -> Str {
 fn parse_liters(word: Str) -> Volume {
   if word.to_int() is some(number) and Volume.of(number) is some(liters) { return liters }
   fail BadLine { message: "{word} isn't a whole number of liters above 0" }
+}
+
+// A word such as "missing" mustn't go on record as a new seal, which would hide the broken one.
+fn parse_seal_number(word: Str, equipment: Str) -> Text {
+  if word.bytes.any(byte => byte.is_digit()) { return word }
+  fail BadLine {
+    message: "a seal's number has to contain a digit, and {word} has none, so if the seal is broken or missing, log check {equipment} broken",
+  }
 }
 
 fn parse_via(words: [Str]) -> List<Text> {

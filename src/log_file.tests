@@ -73,7 +73,8 @@ test "times are compared by their offsets, even in the hour that October repeats
 test "a line that can't be read says what was expected" {
   expect mistake("") == "expected an event after the time"
   expect mistake("drive T1").starts_with("expected load, transfer, ")
-  expect mistake("seal C broken").starts_with("expected seal EQUIPMENT NUMBER")
+  expect mistake("seal C").starts_with("expected seal EQUIPMENT NUMBER")
+  expect mistake("seal C broken").ends_with("log check C broken")
   expect mistake("lab A maybe") == "expected lab LOAD, and then passed, failed or overturned"
   expect mistake("release A{each("", " by", " QA", " by Mary Walsh")}")
     == "expected release LOAD by WHO, where WHO is one word"
