@@ -42,11 +42,10 @@ test "the reading has to be within 1% of what's aboard" {
     == "line 2: a reading of {reading} L isn't within 1% of the 9000 L that T1-front holds"
 }
 
-// See the open question in NOTES.md.
-test "a reading that's a little high is refused, since the totals couldn't balance" {
-  reading = each(9001, 9090)
-  expect mistake(delivered_and_washed("last {reading}"))
-    == "line 2: a reading of {reading} L would deliver more than was loaded, so log the 9000 L that T1-front holds"
+test "a reading that's up to 1% high gives the report of an exact one" {
+  log = delivered_and_washed("last {each(9001, 9050, 9090)}")
+  expect status_after(log) == status_after(delivered_and_washed("last 9000"))
+  expect last_line(log) == "9000 L loaded = 9000 delivered + 0 discarded + 0 aboard"
 }
 
 test "the 1% is of what's left, and not of what was loaded" {
