@@ -380,6 +380,7 @@ pub fn a_last_delivery_leaves_nothing(
 }
 
 // But for the totals, a last delivery gives the status of a plain one of all that was aboard.
+// Unless its reading was low, the totals are the same too.
 pub fn a_last_delivery_is_a_plain_one(
   fleet: Fleet,
   last: Delivery,
@@ -396,7 +397,10 @@ pub fn a_last_delivery_is_a_plain_one(
   metered.record(Entry { at, event: :deliver(last) })
   plain.record(Entry { at, event: :deliver(whole) })
   (status, expected) = (metered.status(now), plain.status(now))
-  proof_only(status == Status { ..expected, totals: status.totals })
+  proof_only(
+    status == Status { ..expected, totals: status.totals }
+      and if last.liters >= whole.liters { status.totals == expected.totals }
+  )
 }
 
 // Whether all but the totals and the time is just as a plain delivery would have left it. For a

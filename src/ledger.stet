@@ -76,7 +76,7 @@ pub fn Ledger.deliver(edit self, source: Size, liters: Liters) {
 pub fn Ledger.check_reading(self, source: Size, reading: Liters) {
   require source < @aboard.size
 
-  claim succeeds == (99 * @aboard[source] <= 100 * reading <= 100 * @aboard[source])
+  claim succeeds == (99 * @aboard[source] <= 100 * reading <= 101 * @aboard[source])
 
   // The difference is whole liters, so it's over 1% just if it's over the whole part of that.
   aboard = @aboard[source]

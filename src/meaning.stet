@@ -57,7 +57,7 @@ spec fn Fleet.is_spent(self, name: Str) -> Bool {
 spec fn Fleet.is_possible(self, event: Event) -> Bool {
   has_route = (if event.into() is some(into) { @is_compartment(into) })
     and (if event.source() is some(source) {
-      @is_compartment(source) and event.liters() <= @ledger.aboard[@ids[source]]
+      @is_compartment(source) and event.liters() + @unmetered(event) <= @ledger.aboard[@ids[source]]
     })
     and every name in event.via() { @is_pump_or_hose(name) }
 
@@ -69,7 +69,8 @@ spec fn Fleet.is_possible(self, event: Event) -> Bool {
     :transfer(transfer) => has_route and transfer.source != transfer.into
     :deliver(delivery) => has_route
       and if delivery.is_last {
-        100 * delivery.liters >= 99 * @ledger.aboard[@ids[delivery.source]]
+        aboard = @ledger.aboard[@ids[delivery.source]]
+        99 * aboard <= 100 * delivery.liters <= 101 * aboard
       }
     :discard(_) => has_route
     :start_wash(name, wash) => @ids.get(name) is some(id)
@@ -89,7 +90,8 @@ spec fn Fleet.is_possible(self, event: Event) -> Bool {
   }
 }
 
-// The liters that this event, coming next, takes out over and above the plant's reading.
+// The liters that this event, coming next, takes out over and above the plant's reading. That's
+// below 0 if the reading is high.
 spec fn Fleet.unmetered(self, event: Event) -> Int {
   if event is :deliver(delivery) and delivery.is_last and @ids.get(delivery.source) is some(id) {
     @ledger.aboard[id] - delivery.liters
@@ -103,9 +105,10 @@ spec fn Fleet.has_counted(self, before: Fleet, event: Event) -> Bool {
   (liters, unmetered) = (event.liters(), before.unmetered(event))
   @ledger.loaded == before.ledger.loaded + (if event is :load(_) { liters } else { 0 })
     and @ledger.delivered
-      == before.ledger.delivered + (if event is :deliver(_) { liters } else { 0 })
+      == before.ledger.delivered
+        + (if event is :deliver(_) { liters + min(unmetered, 0) } else { 0 })
     and @ledger.discarded
-      == before.ledger.discarded + (if event is :discard(_) { liters } else { unmetered })
+      == before.ledger.discarded + (if event is :discard(_) { liters } else { max(unmetered, 0) })
     and @ledger.aboard.size == before.ledger.aboard.size
     and every id, equipment in @rules.equipment {
       gained = if event.into() == equipment.name { liters } else { 0 }

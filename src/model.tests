@@ -25,6 +25,7 @@ type Row {
   finished_wash: (Text, Int)? = none,  // the equipment, and the wash's strength
   present: Set<Text> = Set(),  // the loads that were in the compartment to be filled, or found open
   breaches: Set<Int> = Set(),  // those of the liquid that was pumped, once it had arrived
+  delivered: Int = 0,  // the liters of a delivery that count as delivered
   unmetered: Int = 0,  // the liters of a last delivery that the plant's meter didn't see
 }
 
@@ -72,8 +73,8 @@ pub fn Model.totals(self) -> Totals {
   for row in @rows {
     match row.entry.event {
       :load(load) => loaded += load.liters
-      :deliver(delivery) => {
-        delivered += delivery.liters
+      :deliver(_) => {
+        delivered += row.delivered
         discarded += row.unmetered
       }
       :discard(discard) => discarded += discard.liters
@@ -286,10 +287,11 @@ pub fn Model.add(edit self, entry: Entry) -> Bool {
       @pump(edit row, move.liters)
     }
     :deliver(delivery) => {
-      if delivery.liters > @liters_in(delivery.source) { return false }
       liters = if delivery.is_last { @liters_in(delivery.source) } else { delivery.liters }
-      row.unmetered = liters - delivery.liters
-      if row.unmetered * 100 > liters { return false }
+      if liters > @liters_in(delivery.source) { return false }
+      if (liters - delivery.liters).abs() * 100 > liters { return false }
+      row.delivered = min(liters, delivery.liters)
+      row.unmetered = liters - row.delivered
       row.pumping = @drawing(delivery.source, delivery.via)
       @pump(edit row, liters)
     }
