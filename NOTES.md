@@ -2,14 +2,7 @@
 
 ## Open questions about the spec
 
-**Where should the extra liters go when a `last` delivery reads high?** The ticket accepts a reading
-up to 1% above the liters on record, and adds it all to the delivered total. But 9050 L delivered
-out of 9000 loaded breaks rule 1, which is from SPEC.md. So for now **any reading above the liters
-on record is refused**, with both figures, and the dispatcher has to log the figure on record in its
-place. To accept it, one of these has to give:
-- The report's last line gains a term, such as `9000 L loaded + 50 gained = 9050 delivered + ...`.
-- The loaded total goes up by the extra, and no longer matches the farms' figures.
-- The delivered total goes up by just the liters on record, and no longer matches what's paid for.
+None.
 
 ## Rules that must always hold
 

@@ -54,14 +54,13 @@ lists the pumps and hoses that were used.
 | A false alarm | `lab Walsh-104 overturned` |
 | A hold is signed off | `release Byrne-221 by QA`, where the signer is one word |
 
-With `last`, the liters are the plant's reading, which may be up to 1% below what the compartment
-has on record at that line. The reading counts as delivered and the rest as discarded, so the
+With `last`, the liters are the plant's reading, which may be up to 1% off what the compartment has
+on record at that line. A low reading counts as delivered and the rest as discarded, so the
 compartment can be washed with no discard logged. In every other way it's a plain delivery of all
 that was there. A reading that's more than 1% off is refused as a likely slip.
 
-**A reading above the liters on record is refused too, even within 1%,** since more would have been
-delivered than was loaded. Log the figure on record in its place, which the message gives.
-[NOTES.md](NOTES.md) has this as an open question.
+For a high reading, just the liters on record count as delivered, and none as discarded. **So the
+delivered total can be below the sum of the dockets.**
 
 A name may be loaded again only while some of that load is aboard and none of it has been
 delivered, alone or in a blend. After that the entry is refused, though lab results and releases for
@@ -160,13 +159,13 @@ may not be enough.
 
 Liters and entries:
 - Liters loaded equal liters delivered, discarded and still aboard. An entry moves just its own
-  liters, between just the compartments that it names. A `last` delivery also discards the liters
-  that its reading missed.
+  liters, between just the compartments that it names. A `last` delivery discards the liters that a
+  low reading missed, and delivers just those on record if its reading is high.
 - After a `last` delivery, its compartment is empty. But for the totals, the status is just what a
   plain delivery of everything in it would have given.
 - A refused entry changes nothing. These are refused, and all others are accepted:
   - An entry that's out of order or can't have happened, such as washing a loaded compartment.
-  - A `last` reading that's under 99% or over 100% of the liters on record.
+  - A `last` reading that's under 99% or over 101% of the liters on record.
   - Reusing a load's name once any of it has been delivered or none is left aboard, or for another
     product.
   - Checking a seal after a pumping took it off, with no new seal or start of a wash since.

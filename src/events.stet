@@ -87,7 +87,6 @@ pub type Refusal =
   | other_product(load: Text, was: Product)
   | not_enough(compartment: Text, aboard: Int)
   | reading_far_off(compartment: Text, aboard: Int, reading: Int)
-  | reading_high(compartment: Text, aboard: Int, reading: Int)
   | too_many_liters
   | not_empty(compartment: Text, aboard: Int)
   | not_being_washed(Text)
@@ -112,7 +111,6 @@ pub Refusal is Shown {
       :not_enough(name, aboard) => "{name} holds only {aboard} L"
       :reading_far_off(name, aboard, reading) =>
         "a reading of {reading} L isn't within 1% of the {aboard} L that {name} holds"
-      :reading_high(name, aboard, reading) => "a reading of {reading} L would deliver more than was loaded, so log the {aboard} L that {name} holds"
       :too_many_liters => "that's more liters than can be counted"
       :not_empty(name, aboard) => "{name} can't be washed with {aboard} L aboard"
       :not_being_washed(name) => "no wash of {name} has been started"

@@ -175,7 +175,6 @@ fn refusal_for(problem: ledger.Problem, compartment: Str) -> Refusal {
   match problem {
     :not_enough(aboard) => :not_enough(compartment, aboard)
     :reading_far_off(aboard, reading) => :reading_far_off(compartment, aboard, reading)
-    :reading_high(aboard, reading) => :reading_high(compartment, aboard, reading)
     :too_many_to_count => :too_many_liters
   }
 }
@@ -255,7 +254,8 @@ fn Fleet.deliver(edit self, delivery: Delivery, at: Moment) {
   proof flush_is_judged_alike(old self, self, :deliver(delivery), flow, at)
 }
 
-// This is a plain delivery of all that's aboard. Then what the meter didn't see is written off.
+// This is a plain delivery of all that's aboard. Then what the meter didn't see is written off. A
+// reading that's high adds nothing, since liters that were never loaded can't be delivered.
 fn Fleet.deliver_last(edit self, delivery: Delivery, at: Moment) {
   require delivery.is_last
 
@@ -270,7 +270,7 @@ fn Fleet.deliver_last(edit self, delivery: Delivery, at: Moment) {
   @ledger.check_reading(source, delivery.liters) catch e { fail refusal_for(e, delivery.source) }
   aboard = @ledger.aboard[source]
   @deliver(Delivery { ..delivery, liters: aboard, is_last: false }, at)
-  @ledger.write_off(aboard - delivery.liters)
+  if delivery.liters < aboard { @ledger.write_off(aboard - delivery.liters) }
 }
 
 fn note_delivery(edit loads: Map<Text, LoadRecord>, blend: Blend, delivery: Delivered) {

@@ -30,11 +30,16 @@ test "a last delivery empties its compartment, and what the meter missed is disc
     100,
     98,
   )
-  expect fleet.add(:deliver(Delivery { ..last, liters: 101 })) fails :reading_high(
+  expect fleet.add(:deliver(Delivery { ..last, liters: 102 })) fails :reading_far_off(
     "T1-front",
     100,
-    101,
+    102,
   )
+
+  var read_high = copy fleet
+  read_high.add(:deliver(Delivery { ..last, liters: 101 }))
+  expect read_high.totals() == Totals { loaded: 100, delivered: 100, discarded: 0, aboard: 0 }
+
   fleet.add(:deliver(last))
   fleet.add(:start_wash("T1-front", "full"))
   expect fleet.totals() == Totals { loaded: 100, delivered: 99, discarded: 1, aboard: 0 }

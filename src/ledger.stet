@@ -7,7 +7,6 @@ pub data Totals { loaded: Liters, delivered: Liters, discarded: Liters, aboard: 
 pub type Problem =
   | not_enough(Liters)
   | reading_far_off(aboard: Liters, reading: Liters)
-  | reading_high(aboard: Liters, reading: Liters)
   | too_many_to_count
 
 pub type Ledger {
@@ -81,9 +80,6 @@ pub fn Ledger.check_reading(self, source: Size, reading: Liters) {
   // The difference is whole liters, so it's over 1% just if it's over the whole part of that.
   aboard = @aboard[source]
   if (aboard - reading).abs() > aboard / 100 { fail Problem.reading_far_off(aboard, reading) }
-
-  // Liters that were never loaded can't be delivered, or the totals wouldn't balance.
-  if reading > aboard { fail Problem.reading_high(aboard, reading) }
 }
 
 // Counts some of the liters that were delivered as discarded instead.

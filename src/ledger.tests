@@ -38,11 +38,10 @@ test "a last delivery may read up to 1% low, with nothing rounded" {
     == Totals { loaded: aboard + 500, delivered: lowest, discarded: aboard - lowest, aboard: 500 }
 }
 
-test "a last delivery can't count more than is aboard" {
+test "a last delivery may read up to 1% high, and no more" {
   var ledger = Ledger.new(2)
   ledger.load(0, 9000)
-  reading = each(9001, 9090)
-  expect ledger.check_reading(0, reading) fails :reading_high(9000, reading)
+  ledger.check_reading(0, each(9001, 9090))
   expect ledger.check_reading(0, 9091) fails :reading_far_off(9000, 9091)
   expect ledger.check_reading(1, 1) fails :reading_far_off(0, 1)
   expect ledger.totals() == Totals { loaded: 9000, delivered: 0, discarded: 0, aboard: 9000 }

@@ -56,3 +56,11 @@ awk '$2 == "deliver" { $2 = "deliver last" } $2 != "discard"' log > last_log
 
 [ "$(grep -c ' deliver last ' last_log)" = 54750 ]
 diff out last_out
+
+# The same year, with each of those reading 1% high.
+sed 's/ deliver last 8990 / deliver last 9090 /' last_log > high_log
+
+"$PROGRAM" rules high_log --at 2026-12-31T13:00:00Z > high_out
+
+sed 's/492202500 delivered + 547500 discarded/492750000 delivered + 0 discarded/' out |
+  diff - high_out
