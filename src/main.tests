@@ -208,6 +208,22 @@ test "a last delivery leaves none of a released load aboard, and cleans nothing"
   })
 }
 
+test "a late check, an unsafe release or a seal with no digit gets no report" with scenarios {
+  with_tool(() => {
+    (first, second, why) = each(
+      ("deliver 7500 from T1-rear to Mallow", "check T1-rear broken", "the seal off T1-rear"),
+      ("check T1-rear 7", "seal T1-rear missing", "has to contain a digit"),
+      ("lab Byrne-221 failed", "release New by QA", "blended with failed load Byrne-221"),
+    )
+    write_example_and(
+      "11:10 load New milk 1 into T1-rear\n11:10 seal T1-rear 7\n11:20 {first}\n11:20 {second}"
+    )
+    result = run_command(at_noon)
+    expect result.exit_code == 1 and result.stdout.is_empty()
+    expect result.stderr.starts_with("tankwash: log: line 34: ") and result.stderr.contains(why)
+  })
+}
+
 test "a reader that goes away ends the tool with 141" with scenarios {
   with_tool(() => {
     process = start_command(at_noon)

@@ -49,6 +49,14 @@ awk '{ print } $2 == "lab" {
 awk '/^Loads to hold$/ { print; print "  none"; skip = 1 } /^$/ { skip = 0 } !skip' out |
   diff - released_out
 
+# The same year, with each failure logged 300 times, and all but one of those overturned.
+awk '{ print } $2 == "lab" {
+  for (i = 1; i < 300; i++) print
+  for (i = 1; i < 300; i++) print $1 " lab " $3 " overturned"
+}' log > repeated_log
+
+"$PROGRAM" rules repeated_log --at 2026-12-31T13:00:00Z | diff out -
+
 # The same year, with each delivery marked as the last in place of its discard.
 awk '$2 == "deliver" { $2 = "deliver last" } $2 != "discard"' log > last_log
 
