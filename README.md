@@ -84,7 +84,8 @@ A pumping, even a discard, takes the seals off all that it uses. The log can't t
 seen, so any check of equipment that lost its seal that way is refused, until it's sealed again or a
 wash of it starts. Log the check before the pumping or, if the seal stayed on, log the seal again
 after it. **A check that's accepted never reaches back to a load that has gone.** So a broken seal
-holds no earlier delivery if it's logged after a new seal or a wash, or if no seal was ever logged.
+that's logged after a new seal or the start of a wash, or where the pumping took no seal off, puts
+no hold on a load that had all left by then.
 
 Begin a log by washing everything. Until then its earlier loads are unknown, and what goes into it
 is held. [NOTES.md](NOTES.md) has the finer rules.

@@ -123,3 +123,8 @@ Two more slips in the files go unnoticed:
 
 The ticket at 0f0ff79 has already ruled on parts of 1, 2 and 4 above: a seal comes off with pumping,
 and a wash that ends late counts. The one at 0acd890 asked for the rules behind 10 and 11.
+
+## Since these reviews
+
+The ticket at 28c0514 has settled 1, 5, 8 and 10, and the slip with `seal T1-front missing`.
+README.md gives the rules that now hold. The owner has decided that everything else stays as built.
