@@ -186,11 +186,6 @@ proof fn contents_stay_traced(before: Fleet, after: Fleet, event: Event, at: Mom
       every origin: Origin { after.has_traced(id, load, origin) }
     }
   } by {
-    if event.source() is some(name) and before.ids.get(name) is some(source) {
-      prove before.has_traced(source, load, origin)
-      prove if origin is :failed_load(other) { before.has_traced(source, other, origin) }
-    }
-
     prove if before.has_met(load, origin) { after.has_met(load, origin) }
     prove if before.has_aboard(id, load) and before.wets(event, id) { before.joins(event, load) }
   }
@@ -212,10 +207,6 @@ proof fn blending_is_a_contact(
   claim if before.are_blended(load, other) { before.has_met(load, origin) }
   claim if after.are_blended(load, other) and not before.are_blended(load, other) {
     before.exposes(event, load, origin)
-  }
-
-  prove every id in 0..before.vessels.size {
-    before.has_traced(id, load, origin) and before.has_traced(id, other, origin)
   }
 }
 
