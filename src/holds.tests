@@ -1,10 +1,8 @@
 // Which loads are held, for logs that are written as a dispatcher would.
 import ./fleet { Breach, Cause, Delivered, Hold, RequiredWash }
-import ./helpers { at, status_after }
+import ./helpers { at, held, status_after }
 import ./lines
 import ./rules { Product }
-
-fn held(log: Str) -> List<Text> { status_after(log).holds.map(hold => hold.load) }
 
 test "a late result holds the load, and those that followed it through a hose" {
   log = """

@@ -1,16 +1,9 @@
 // Deliveries that say that they emptied their compartment.
 import ./fleet { Delivered }
-import ./helpers { at, status_after }
-import ./lines
-import ./report
+import ./helpers { at, held, refusal_of, report_after, status_after }
 
 fn last_line(log: Str) -> Text {
-  report.text(status_after(log)).lines().last() else panic("a report has lines")
-}
-
-fn mistake(log: Str) -> Text {
-  _ = status_after(log) catch lines.Mistake(e) { return "{e}" }
-  "nothing"
+  report_after(log).lines().last() else panic("a report has lines")
 }
 
 fn delivered_and_washed(amount: Str) -> Text {
@@ -26,7 +19,7 @@ test "a compartment can be washed after its last delivery, with no discard" {
   log = delivered_and_washed("last 8988")
   expect status_after(log).equipment[0].advice.all(advice => advice.may_carry())
   expect last_line(log) == "9000 L loaded = 8988 delivered + 12 discarded + 0 aboard"
-  expect mistake(delivered_and_washed("8988"))
+  expect refusal_of(delivered_and_washed("8988"))
     == "line 3: T1-front can't be washed with 12 L aboard"
 }
 
@@ -35,10 +28,10 @@ test "the reading has to be within 1% of what's aboard" {
     == "9000 L loaded = 9000 delivered + 0 discarded + 0 aboard"
   expect last_line(delivered_and_washed("last 8910"))
     == "9000 L loaded = 8910 delivered + 90 discarded + 0 aboard"
-  expect mistake(delivered_and_washed("last 0"))
+  expect refusal_of(delivered_and_washed("last 0"))
     == "line 2: 0 isn't a whole number of liters above 0"
   reading = each(8909, 9091, 9100)
-  expect mistake(delivered_and_washed("last {reading}"))
+  expect refusal_of(delivered_and_washed("last {reading}"))
     == "line 2: a reading of {reading} L isn't within 1% of the 9000 L that T1-front holds"
 }
 
@@ -52,9 +45,9 @@ test "the 1% is of what's left, and not of what was loaded" {
   start = "06:00 load A milk 9000 into T1-front\n07:00 deliver 8801 from T1-front to Mallow"
   log: Text = "{start}\n08:00 deliver last 198 from T1-front to Ballineen"
   expect last_line(log) == "9000 L loaded = 8999 delivered + 1 discarded + 0 aboard"
-  expect mistake(log.replace("198", "197"))
+  expect refusal_of(log.replace("198", "197"))
     == "line 3: a reading of 197 L isn't within 1% of the 199 L that T1-front holds"
-  expect mistake("{log}\n08:10 deliver last 1 from T1-front to Mallow")
+  expect refusal_of("{log}\n08:10 deliver last 1 from T1-front to Mallow")
     == "line 4: a reading of 1 L isn't within 1% of the 0 L that T1-front holds"
 }
 
@@ -74,5 +67,5 @@ test "a last delivery takes all of a blend, is listed once, and contaminates its
   }
 
   expect holds[2].causes == [:exposed(:failed_load("A"), "H1", at("07:30"))]
-  expect status_after("{log}\n09:30 release A by QA").holds.map(hold => hold.load) == ["B", "C"]
+  expect held("{log}\n09:30 release A by QA") == ["B", "C"]
 }

@@ -1,6 +1,6 @@
 // These tests run the real main on a simulated machine.
 import server/scenarios { CommandResult, run_command, start_command, write_file }
-import ./helpers { example_rules }
+import ./helpers { dated, example_rules }
 
 const example_log: [u8] = embed "../example/log.txt"
 const example_report: [u8] = embed "../example/report.txt"
@@ -106,8 +106,7 @@ test "a name that's reused after its delivery gets no report" with scenarios {
 
 // The example's log, and then lines that begin like "11:30 ".
 fn write_example_and(lines: Str) {
-  dated = lines.lines().map(line => "2027-01-04T{line[..5]}:00Z{line[5..]}\n")
-  write_file("log", "{example_log.utf8_lossy()}{dated.join("")}")
+  write_file("log", "{example_log.utf8_lossy()}{dated(lines)}")
 }
 
 test "an overturned result gives the report of a log without it" with scenarios {

@@ -3,7 +3,7 @@ import random
 import time
 import ./events { Delivery, Discard, Entry, Event, LabResult, Load, Transfer }
 import ./fleet { Advice, Fleet, Hold, Release, Released, Status }
-import ./helpers { example_rules }
+import ./helpers { example_rules, lines_about }
 import ./model { Model, Verdict }
 import ./report
 import ./rules { Equipment, Product, Rules, Wash }
@@ -379,20 +379,6 @@ test "advice is right just before a wash lapses, even with another running or a 
 
   for product in Product.all { trial.expect_advice_works(product) }
   trial.expect_agreement()
-}
-
-// The lines below a load's heading in a report, without their indent.
-fn lines_about(report_text: Str, hold: Hold) -> List<Text> {
-  var found = List<Text>(), is_below_heading = false
-  for line in report_text.lines() {
-    if line.strip_prefix("    ") is some(detail) {
-      if is_below_heading { found.push(detail) }
-    } else {
-      is_below_heading = line == "  {hold.load} ({hold.product.name})"
-    }
-  }
-
-  found
 }
 
 fn release_text(release: Release) -> Text {

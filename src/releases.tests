@@ -1,26 +1,11 @@
 // What a release covers, and what holds its load again.
 import ./events { Entry }
 import ./fleet { Cause, Release, Released }
-import ./helpers { at, fleet_after, refusal_of, status_after }
+import ./helpers { at, fleet_after, held, hold_of, refusal_of, report_after, status_after }
 import ./lines
 import ./report
 
-fn held(log: Str) -> List<Text> { status_after(log).holds.map(hold => hold.load) }
-
 fn released(log: Str) -> List<Text> { status_after(log).released.map(listed => listed.load) }
-
-// The lines of a load's hold in the report, with their times shortened.
-fn hold_of(load: Str, log: Str) -> List<Text> {
-  printed = report.text(status_after(log)).replace("2027-01-04T", "").replace(":00Z", "")
-  (_, below) = printed.cut_text("\n  {load} (")
-  var found = List<Text>()
-  for line in (below else panic("the load is held")).lines()[1..] {
-    detail = line.strip_prefix("    ") else break
-    found.push(detail)
-  }
-
-  found
-}
 
 const shared_pump: Str = """
   06:00 load A milk 1000 into T1-front via P1
@@ -126,8 +111,7 @@ test "a second failure holds a released load again, and stands until it's overtu
 
   none_left: Text = "{one_left}\n10:10 lab A overturned"
   expect held(none_left).is_empty() and released(none_left).is_empty()
-  expect report.text(status_after(none_left))
-    .contains("  milk: T1-front (top up), T1-rear (top up), ")
+  expect report_after(none_left).contains("  milk: T1-front (top up), T1-rear (top up), ")
   expect fleet_after("{none_left}\n10:20 lab A overturned") fails lines.Mistake {
     line: 8,
     message: "A has no failed result to overturn",

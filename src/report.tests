@@ -57,7 +57,7 @@ test "a hold names every customer and compartment that has some of the load" {
 test "a wash that's running or has lapsed is explained" {
   fleet = fleet_after("06:00 load A milk 1 into T1-front via H1\n07:00 wash H2 start rinse")
   expect text(fleet.status(at("08:00"))).contains("H2: rinse before any load (wash not finished)")
-  expect text(fleet.status(at("05:00") + 48h))
+  expect text(fleet.status(at("04:45") + 48h))
     .contains("H1: rinse before milk, whey (no wash in date)")
 }
 

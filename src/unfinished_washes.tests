@@ -1,15 +1,6 @@
 // What a wash leaves behind if it doesn't run in full.
-import ./helpers { at, fleet_after, status_after }
+import ./helpers { at, fleet_after, lines_under, report_after, status_after }
 import ./report
-
-fn report_after(log: Str) -> Text { report.text(status_after(log)) }
-
-// The lines below one of a report's titles, without their indent.
-fn section(printed: Str, title: Str) -> List<Text> {
-  (_, rest) = printed.cut_text("\n{title}\n")
-  (body, _) = (rest else panic("the report has that title")).cut_text("\n\n")
-  body.lines().map(line => Text(copy line.trim()))
-}
 
 fn usable_for_all(compartments: Str) -> List<Text> {
   ["milk", "organic", "cream", "whey"].map(product => Text("{product}: {compartments}"))
@@ -17,13 +8,13 @@ fn usable_for_all(compartments: Str) -> List<Text> {
 
 test "a clean compartment is fit for nothing after a wash is cut short, until one runs in full" {
   log = "06:00 wash T1-front start caustic\n06:10 wash T1-front {each("abort", "end")}"
-  expect section(report_after(log), "Usable compartments")
+  expect lines_under(report_after(log), "Usable compartments")
     == usable_for_all("T1-rear, T2-front, T2-rear")
-  expect section(report_after(log), "Required washes")
+  expect lines_under(report_after(log), "Required washes")
     == ["T1-front: rinse before any load (wash not finished)"]
 
   rinsed = report_after("{log}\n06:20 wash T1-front start rinse\n06:25 wash T1-front end")
-  expect section(rinsed, "Usable compartments")
+  expect lines_under(rinsed, "Usable compartments")
     == usable_for_all("T1-front, T1-rear, T2-front, T2-rear")
 }
 
@@ -39,13 +30,13 @@ test "every load through a hose is held until a wash has run in full, and none b
     07:00 deliver 1000 from T1-front to Mallow
     07:10 load E milk 1000 into T1-front
     """)
-  expect section(printed, "Loads to hold") == [
+  expect lines_under(printed, "Loads to hold") == [
     "A (milk)",
-    "has liquid that entered H1 at 2027-01-04T06:20:00Z, when that needed rinse (wash not finished)",
-    "delivered to Mallow at 2027-01-04T07:00:00Z",
+    "  has liquid that entered H1 at 2027-01-04T06:20:00Z, when that needed rinse (wash not finished)",
+    "  delivered to Mallow at 2027-01-04T07:00:00Z",
     "B (milk)",
-    "has liquid that entered H1 at 2027-01-04T06:30:00Z, when that needed rinse (wash not finished)",
-    "aboard T1-rear",
+    "  has liquid that entered H1 at 2027-01-04T06:30:00Z, when that needed rinse (wash not finished)",
+    "  aboard T1-rear",
   ]
 }
 
@@ -66,12 +57,12 @@ test "a residue that asks for a wash is still given as the reason" {
     07:00 wash T1-front start full
     07:10 wash T1-front abort
     """)
-  expect section(printed, "Required washes") == [
+  expect lines_under(printed, "Required washes") == [
     "T1-front: caustic before milk, cream (whey residue)",
     "T1-front: full before organic (whey residue)",
     "T1-front: rinse before whey (wash not finished)",
   ]
-  expect section(printed, "Loads to hold") == ["none"]
+  expect lines_under(printed, "Loads to hold") == ["none"]
 }
 
 test "an unfinished wash is given ahead of there being no wash in date" {
@@ -80,7 +71,7 @@ test "an unfinished wash is given ahead of there being no wash in date" {
     07:00 wash H1 start rinse
     07:01 wash H1 abort
     """)
-  expect section(report.text(fleet.status(at("05:00") + 48h)), "Required washes")
+  expect lines_under(report.text(fleet.status(at("04:45") + 48h)), "Required washes")
       .filter(line => line.starts_with("H1"))
     == [
       "H1: rinse before milk, whey (wash not finished)",
