@@ -1,7 +1,11 @@
 // What equipment may carry next, and which wash would make it fit.
 import ./events { Entry }
 import ./fleet { Advice, EquipmentStatus, Fleet, RequiredWash, Status }
-import ./helpers { at, example_rules, fleet_after, status_after }
+import ./helpers {
+  at, example_rules, fleet_after, held, lines_under, report_after, status_after, usable_for_all,
+  washes_for,
+}
+import ./report
 
 fn find(status: Status, name: Str) -> EquipmentStatus {
   status.equipment.first_where(equipment => equipment.name == name) else panic("it's in the rules")
@@ -49,6 +53,45 @@ test "contaminated equipment needs the wash for a failure, and held loads aren't
   expect find(status, "H1").advice[0].wash == RequiredWash { name: "full", reason: :contaminated }
   expect steps(status, "T1-front")[0] == "empty full"
   expect steps(status, "T1-rear")[0] == "empty -"
+}
+
+test "equipment names the failed load that reached it first, and not the first result" {
+  log = """
+    06:00 load A milk 1000 into T1-front via P1
+    06:10 load B milk 1000 into T1-rear via P1
+    07:00 lab B failed
+    08:00 lab A failed
+    """
+  expect washes_for("P1", report_after(log))
+    == ["full before any load (contaminated by failed load A)"]
+
+  overturned: Text = "{log}\n09:00 lab A overturned"
+  expect washes_for("P1", report_after(overturned))
+    == ["full before any load (contaminated by failed load B)"]
+  expect held(overturned) == ["B"]
+  expect lines_under(report_after(overturned), "Usable compartments")[0]
+    == "milk: T1-front (top up), T2-front, T2-rear"
+}
+
+test "a wash that ends days late counts, and is in date from its end" {
+  var fleet = fleet_after("""
+    06:00 load A milk 1000 into T1-front
+    06:30 discard 1000 from T1-front
+    07:00 lab A failed
+    08:00 wash T1-front start full
+    """)
+  end = at("08:00") + 5 * 24h
+  fleet.record(Entry { at: end, event: :end_wash("T1-front") })
+  expect lines_under(report.text(fleet.status(end + 48h - 1m)), "Usable compartments")
+    == usable_for_all("T1-front")
+
+  lapsed = report.text(fleet.status(end + 48h))
+  expect lines_under(lapsed, "Usable compartments") == usable_for_all("none")
+  expect washes_for("T1-front", lapsed) == [
+    "rinse before milk, whey (no wash in date)",
+    "caustic before organic (milk residue)",
+    "rinse before cream (milk residue)",
+  ]
 }
 
 test "a wash that has lapsed doesn't bring a failure back" {

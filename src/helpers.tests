@@ -78,3 +78,14 @@ pub fn hold_of(load: Str, log: Str) -> List<Text> {
   hold = status.holds.first_where(hold => hold.load == load) else panic("the load is held")
   lines_about(report.text(status).replace("2027-01-04T", "").replace(":00Z", ""), hold)
 }
+
+// The lines of a report that say which washes some equipment needs, without its name.
+pub fn washes_for(equipment: Str, printed: Str) -> List<Text> {
+  lines_under(printed, "Required washes")
+    .filter_map(line => { Text(copy try line.strip_prefix("{equipment}: ")) })
+}
+
+// The lines under "Usable compartments", if every product may go in the same ones.
+pub fn usable_for_all(compartments: Str) -> List<Text> {
+  ["milk", "organic", "cream", "whey"].map(product => Text("{product}: {compartments}"))
+}

@@ -1,6 +1,6 @@
 // Which loads are held, for logs that are written as a dispatcher would.
 import ./fleet { Breach, Cause, Delivered, Hold, RequiredWash }
-import ./helpers { at, held, status_after }
+import ./helpers { at, held, hold_of, lines_under, report_after, status_after, washes_for }
 import ./lines
 import ./rules { Product }
 
@@ -102,6 +102,33 @@ test "contamination doesn't flow back to what stayed behind" {
     == ["Bad", "Split"]
 }
 
+test "a hose that fills a contaminated compartment stays clean" {
+  log = """
+    06:00 load A milk 1000 into T1-front
+    06:10 load B milk 1000 into T1-front via H1
+    06:20 load C milk 1000 into T2-front via H1
+    07:00 lab A failed
+    """
+  expect held(log) == ["A", "B"]
+  expect hold_of("B", log) == ["exposed to failed load A in T1-front at 06:10", "aboard T1-front"]
+  expect washes_for("H1", report_after(log))
+    == ["caustic before organic (milk residue)", "rinse before cream (milk residue)"]
+}
+
+test "a hold is on the whole load, but only the part that was exposed spreads anything" {
+  log = """
+    06:00 load A milk 1000 into T1-front via H1
+    06:10 load B milk 1000 into T1-rear
+    06:20 load B milk 1000 into T2-front via H1
+    06:30 load C milk 1000 into T1-rear
+    07:00 lab A failed
+    """
+  expect held(log) == ["A", "B"]
+  expect hold_of("B", log)
+    == ["exposed to failed load A in H1 at 06:20", "aboard T1-rear, T2-front"]
+  expect lines_under(report_after(log), "Usable compartments")[0] == "milk: T2-rear"
+}
+
 test "a discard soils its hose, but a soiled drain hose doesn't hold the rest of a load" {
   expect held("""
     06:00 load Bad milk 100 into T1-front
@@ -131,6 +158,23 @@ test "a load that skips a wash is held, with whatever it's mixed into, but no la
   expect holds.map(hold => hold.load) == ["Org", "Joined"]
   expect holds[each(0, 1)].causes
     == [Cause.breach(Breach { equipment: "H1", wash, at: at("06:10") })]
+}
+
+test "what a load picks up from a dirty hose isn't counted as its compartment's residue" {
+  log = """
+    06:00 load W whey 1000 into T2-front via H1
+    06:10 load A milk 1000 into T1-front via H1
+    06:20 discard 1000 from T1-front
+    06:30 wash T1-front start caustic
+    06:50 wash T1-front end
+    """
+  expect held(log) == ["A"]
+  expect hold_of("A", log) == [
+    "has liquid that entered H1 at 06:10, when that needed caustic (whey residue)",
+    "all discarded",
+  ]
+  expect status_after(log).equipment[0].advice.all(advice => advice.may_carry())
+  expect washes_for("H1", report_after(log)).has("full before organic (whey residue)")
 }
 
 test "two products in one compartment are both held, even if the table asks for no wash" {

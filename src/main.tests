@@ -1,6 +1,6 @@
 // These tests run the real main on a simulated machine.
 import server/scenarios { CommandResult, run_command, start_command, write_file }
-import ./helpers { dated, example_rules }
+import ./helpers { dated, example_rules, lines_under, morning_washes, usable_for_all }
 
 const example_log: [u8] = embed "../example/log.txt"
 const example_report: [u8] = embed "../example/report.txt"
@@ -23,6 +23,36 @@ fn refusal(exit_code: u8, message: Str) -> CommandResult {
 test "the example gives its report" with scenarios {
   with_tool(() => {
     expect run_command(at_noon) == CommandResult { stdout: example_report.utf8_lossy() }
+  })
+}
+
+test "an empty log gets a report, in which nothing is usable" with scenarios {
+  with_tool(() => {
+    write_file("log", "")
+    result = run_command(at_noon)
+    expect result.exit_code == 0
+    expect lines_under(result.stdout, "Usable compartments") == usable_for_all("none")
+    expect lines_under(result.stdout, "Required washes")
+      == ["T1-front", "T1-rear", "T2-front", "T2-rear", "P1", "H1", "H2"].map(
+        name => Text("{name}: full before any load (earlier loads unknown)")
+      )
+    expect lines_under(result.stdout, each("Loads to hold", "Aboard")) == ["none"]
+    expect result.stdout.ends_with("\n0 L loaded = 0 delivered + 0 discarded + 0 aboard\n")
+  })
+}
+
+test "times may have any offset, and are reported in UTC" with scenarios {
+  with_tool(() => {
+    log = """
+      2027-01-04T07:00:00+01:00 load A milk 4000 into T1-front
+      2027-01-04T06:30:00Z deliver 4000 from T1-front to Mallow
+      2027-01-04T09:00:00+01:00 lab A failed
+      """
+    write_file("log", "{morning_washes()}{log}")
+    result = run_command("rules log --at 2027-01-04T13:00:00+01:00")
+    expect result.exit_code == 0 and result.stdout.starts_with("Status at 2027-01-04T12:00:00Z\n")
+    expect lines_under(result.stdout, "  A (milk)")
+      == ["failed its lab test", "delivered to Mallow at 2027-01-04T06:30:00Z"]
   })
 }
 

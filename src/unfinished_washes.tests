@@ -1,10 +1,8 @@
 // What a wash leaves behind if it doesn't run in full.
-import ./helpers { at, fleet_after, lines_under, report_after, status_after }
-import ./report
-
-fn usable_for_all(compartments: Str) -> List<Text> {
-  ["milk", "organic", "cream", "whey"].map(product => Text("{product}: {compartments}"))
+import ./helpers {
+  at, fleet_after, lines_under, report_after, status_after, usable_for_all, washes_for,
 }
+import ./report
 
 test "a clean compartment is fit for nothing after a wash is cut short, until one runs in full" {
   log = "06:00 wash T1-front start caustic\n06:10 wash T1-front {each("abort", "end")}"
@@ -71,11 +69,9 @@ test "an unfinished wash is given ahead of there being no wash in date" {
     07:00 wash H1 start rinse
     07:01 wash H1 abort
     """)
-  expect lines_under(report.text(fleet.status(at("04:45") + 48h)), "Required washes")
-      .filter(line => line.starts_with("H1"))
-    == [
-      "H1: rinse before milk, whey (wash not finished)",
-      "H1: caustic before organic (milk residue)",
-      "H1: rinse before cream (milk residue)",
-    ]
+  expect washes_for("H1", report.text(fleet.status(at("04:45") + 48h))) == [
+    "rinse before milk, whey (wash not finished)",
+    "caustic before organic (milk residue)",
+    "rinse before cream (milk residue)",
+  ]
 }
