@@ -1,11 +1,14 @@
 // What equipment may carry next, and which wash would make it fit.
-import ./events { Entry }
+import ./agreement { expect_agreement }
+import ./events { Discard, Entry, Event, Load }
 import ./fleet { Advice, EquipmentStatus, Fleet, RequiredWash, Status }
 import ./helpers {
   at, example_rules, fleet_after, held, lines_under, report_after, status_after, usable_for_all,
   washes_for,
 }
+import ./random_logs { Trial, compartments }
 import ./report
+import ./rules { Product }
 
 fn find(status: Status, name: Str) -> EquipmentStatus {
   status.equipment.first_where(equipment => equipment.name == name) else panic("it's in the rules")
@@ -119,4 +122,65 @@ test "the wash that's named allows for an earlier one that will lapse while it r
 
   expect steps(fleet.status(lapse - 6m), "H1") == ["rinse", "full", "rinse", "rinse"]
   expect steps(fleet.status(lapse - 5m), "H1") == ["caustic", "full", "caustic", "rinse"]
+}
+
+// Whether a new load would be held if it were pumped into this compartment now.
+fn Trial.would_hold(self, compartment: Str, product: Product) -> Bool {
+  var fleet = copy @fleet
+  load = Load { name: "Next", product, liters: 1, into: compartment }
+  fleet.record(Entry { at: @now, event: :load(load) })
+  fleet.status(@now).holds.any(hold => hold.load == "Next")
+}
+
+// Does as the status says, straight away, and then tries each other wash in place of its one.
+fn Trial.expect_advice_works(self, product: Product) {
+  for equipment in @fleet.status(@now).equipment[..compartments.size] {
+    var emptied = copy self
+    (name, advice) = (equipment.name, equipment.advice[Int(product)])
+    if advice.must_empty {
+      emptied.add(:discard(Discard { liters: equipment.liters, source: name }))
+    }
+
+    expect emptied.would_hold(name, product) == (advice.wash is not none)
+
+    advised = @rules.washes.find_where(wash => wash.name == advice.wash?.name) else continue
+    for index, wash in @rules.washes {
+      var washed = copy emptied
+      washed.add(:start_wash(name, wash.name))
+      washed.now += wash.takes
+      washed.add(:end_wash(name))
+
+      // A stronger wash will do too, unless it takes so long that an even stronger one lapses.
+      is_too_slow =
+        index > advised and not @model.faults_left(name, product, index + 1, @now).is_empty()
+      expect washed.would_hold(name, product) == (index < advised or is_too_slow)
+    }
+  }
+}
+
+type StepCount = Int where 0 <= it <= 60
+
+test "doing as advised never gets a load held, and a weaker wash does" (
+  seed: Int,
+  steps: StepCount,
+  product: Product,
+) {
+  var trial = Trial.new(seed)
+  for _ in 0..steps { trial.step() }
+  trial.expect_advice_works(product)
+}
+
+test "advice is right just before a wash lapses, even with another running or a seal broken" {
+  var trial = Trial.new(each(0..600))
+  for _ in 0..trial.rng.below(30) { trial.step() }
+
+  (name, wash) = (trial.pick(compartments), trial.pick(copy trial.rules.washes))
+  liters = trial.model.liters_in(name)
+  if liters > 0 { trial.add(:discard(Discard { liters, source: name })) }
+  trial.wash(name, wash.name)
+  trial.now += wash.lasts - 5m * trial.rng.below(10)
+  trial.add(trial.pick<Event>([:start_wash(name, "rinse"), :check_seal(name, none)]))
+
+  for product in Product.all { trial.expect_advice_works(product) }
+  expect_agreement(trial)
 }

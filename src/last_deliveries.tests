@@ -1,6 +1,8 @@
 // Deliveries that say that they emptied their compartment.
+import ./events { Delivery }
 import ./fleet { Delivered }
 import ./helpers { at, held, refusal_of, report_after, status_after }
+import ./random_logs { Trial }
 
 fn last_line(log: Str) -> Text {
   report_after(log).lines().last() else panic("a report has lines")
@@ -68,4 +70,22 @@ test "a last delivery takes all of a blend, is listed once, and contaminates its
 
   expect holds[2].causes == [:exposed(:failed_load("A"), "H1", at("07:30"))]
   expect held("{log}\n09:30 release A by QA") == ["B", "C"]
+}
+
+test "a last delivery differs from a plain one of everything only in the totals, then or later" {
+  var plain = Trial.new(each(0..150))
+  var metered = copy plain, unseen = 0
+  for _ in 0..8 {
+    _ = metered.fill_for_delivery()
+    whole = plain.fill_for_delivery() else continue
+    reading = whole.liters - whole.liters / 100
+    plain.add(:deliver(whole))
+    metered.add(:deliver(Delivery { ..whole, liters: reading, is_last: true }))
+    unseen += whole.liters - reading
+
+    var expected = plain.fleet.status(plain.now)
+    expected.totals.delivered -= unseen
+    expected.totals.discarded += unseen
+    expect metered.fleet.status(metered.now) == expected
+  }
 }

@@ -269,7 +269,7 @@ fn Model.has_right_names(self, event: Event) -> Bool {
   }
 }
 
-// Returns false if the entry can't have happened.
+// Returns false if the entry is refused.
 pub fn Model.add(edit self, entry: Entry) -> Bool {
   if @rows.any(row => row.entry.at > entry.at) or not @has_right_names(entry.event) { return false }
 

@@ -1,8 +1,9 @@
 // What a release covers, and what holds its load again.
 import ./events { Entry }
-import ./fleet { Cause, Release, Released }
+import ./fleet { Cause, Release, Released, Status }
 import ./helpers { at, fleet_after, held, hold_of, refusal_of, report_after, status_after }
 import ./lines
+import ./random_logs { Trial }
 import ./report
 
 fn released(log: Str) -> List<Text> { status_after(log).released.map(listed => listed.load) }
@@ -262,4 +263,27 @@ test "released loads are listed in order of loading, each with its latest releas
 
     Aboard
     """)
+}
+
+fn without_load(take status: Status, load: Str) -> Status {
+  status.holds.retain(hold => hold.load != load)
+  status.released.retain(listed => listed.load != load)
+  status
+}
+
+test "a release ends its own load's hold, and changes nothing else, then or later" {
+  var trial = Trial.new(each(0..200))
+  for _ in 0..trial.rng.below(30) { trial.step_among_releases() }
+
+  load: Text = "L{trial.rng.below(5)}"
+  var signed = copy trial
+  signed.fleet.record(Entry { at: signed.now, event: :release(load, "Aoife") }) catch _ { return }
+  expect not signed.fleet.status(signed.now).holds.any(hold => hold.load == load)
+
+  for _ in 0..10 {
+    expect without_load(signed.fleet.status(signed.now), load)
+      == without_load(trial.fleet.status(trial.now), load)
+    signed.step_among_releases()
+    trial.step_among_releases()
+  }
 }

@@ -1,4 +1,5 @@
-import ./helpers { at, fleet_after, status_after }
+import ./helpers { at, fleet_after, lines_about, status_after }
+import ./random_logs { Trial, compartments }
 
 test "a quiet day has nothing to list" {
   report = text(status_after("06:00 load A milk 5 into T1-rear\n06:10 load B milk 5 into T1-rear"))
@@ -86,4 +87,74 @@ test "each breaking of a seal has a line, which only names a place other than th
         exposed to a broken seal on T1-front at 2027-01-04T09:10:00Z
         aboard T1-front
     """)
+}
+
+fn release_text(release: Release) -> Text {
+  "released by {release.by} at {time.Timestamp.of(release.at).text()}"
+}
+
+test "the report gives each held load's causes, and everywhere that it went" {
+  var trial = Trial.new(each(0..200))
+  for _ in 0..60 { trial.step() }
+
+  status = trial.fleet.status(trial.now)
+  printed = text(status)
+  for hold in status.holds {
+    var places = trial.model.deliveries_of(hold.load).map(delivery => {
+      Text("delivered to {delivery.customer} at {time.Timestamp.of(delivery.at).text()}")
+    })
+
+    aboard = trial.model.compartments_with(hold.load)
+    if not aboard.is_empty() { places.push("aboard {aboard.join(", ")}") }
+    if places.is_empty() { places.push("all discarded") }
+    if trial.model.last_release(hold.load) is some(release) {
+      places.insert(0, "last {release_text(release)}")
+    }
+
+    expect lines_about(printed, hold)[hold.causes.size..] == places
+  }
+
+  listings = status.released.map(listed => {
+    Text("  {listed.load} ({listed.product.name}): {release_text(listed.release)}\n")
+  })
+
+  expect printed.contains("\n\nReleased\n{listings.join("")}\nAboard\n") == not listings.is_empty()
+
+  for name in compartments {
+    liters = trial.model.liters_in(name)
+    expect printed.contains("\n  {name}: {liters} L of ") == (liters > 0)
+  }
+}
+
+test "the report calls just the usable compartments usable, and lists every wash that's needed" {
+  var trial = Trial.new(each(0..200))
+  for _ in 0..trial.rng.below(60) { trial.step() }
+
+  status = trial.fleet.status(trial.now)
+  lines = text(status).lines().map(line => Text(copy line))
+  for product in Product.all {
+    var usable = List<Text>()
+    for equipment in status.equipment {
+      (name, advice) = (equipment.name, equipment.advice[Int(product)])
+      if compartments.has(name) and advice.wash is none and not advice.must_empty {
+        usable.push(if trial.model.liters_in(name) > 0 { "{name} (top up)" } else { name })
+      }
+
+      steps = lines.filter_map(line => {
+        (step, rest) = (try line.strip_prefix("  {name}: ")).cut_text(" before ")
+        (loads, _) = (try rest).cut_text(" (")
+        if loads == "any load" or loads.contains(product.name) { Text(copy step) } else { none }
+      })
+
+      first_step: Text = if advice.must_empty { "empty it, then " } else { "" }
+      if advice.wash is some(wash) {
+        expect steps == ["{first_step}{wash.name}"]
+      } else {
+        expect steps.is_empty()
+      }
+    }
+
+    if usable.is_empty() { usable.push("none") }
+    expect lines.has("  {product.name}: {usable.join(", ")}")
+  }
 }
