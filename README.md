@@ -221,8 +221,8 @@ Washes:
   empty, and the wash starts at the time of the status and runs for just the time that it takes. How
   long the equipment then stays fit isn't promised.
 
-src/meaning.stet, src/breaches.stet, src/spread.stet and src/covers.stet say exactly what an entry
-does. src/harms.stet has the proofs about whole logs.
+src/claims/harms.stet has the proofs about whole logs. The other files in src/claims/ say exactly
+what an entry does, and what a status lists.
 
 ### Only tested
 

@@ -1,6 +1,7 @@
 // The library's entry point. Make a Fleet from the rules, record the log's entries in order, and
-// ask for its `status`. The parts other than status.stet only hold the terms and proofs of claims.
-part breaches, covers, harms, meaning, spread, status
+// ask for its `status`. The parts in claims/ hold the terms and proofs of claims, and never run.
+part status
+part claims/breaches, claims/covers, claims/harms, claims/listings, claims/meaning, claims/spread
 
 import ./events { Delivery, Discard, Entry, Event, Load, Refusal, Transfer }
 import ./ledger { Ledger, Totals }
@@ -111,7 +112,7 @@ pub fn Fleet.record(edit self, entry: Entry) {
     @has_delivered_plainly(old self, delivery, entry.at)
   }
 
-  // These are spelled out in meaning.stet, breaches.stet, spread.stet and covers.stet.
+  // These are spelled out in claims/: meaning.stet, breaches.stet, spread.stet and covers.stet.
   claim if succeeds { @has_recorded(old self, entry.event, entry.at) }
   claim if succeeds { @has_judged_pumping(old self, entry.event, entry.at) }
   claim if succeeds { @has_excused_no_flush(old self, entry.event, entry.at) }

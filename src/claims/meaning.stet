@@ -1,5 +1,6 @@
-// What an entry means for a fleet, in the words of `Fleet.record`'s claims. None of this runs, and
-// it calls none of the code that it judges. `before` is the fleet before the entry.
+// What an entry means for a fleet, in the words of `Fleet.record`'s claims. None of this runs. But
+// for `after_plain_delivery`, it calls none of the code that it judges. `before` is the fleet
+// before the entry.
 part of fleet
 
 // Whether an event had all of its effects, and no others.
@@ -367,6 +368,30 @@ spec fn Fleet.is_breaking(self, contact: Contact, id: EquipmentId, at: Moment) -
     and seal.at == at
     and seal.equipment == id
     and every load: LoadId { seal.loads.has(load) == @has_aboard(id, load) }
+}
+
+// Whether all but the totals and the time is just as a plain delivery would have left it. For a
+// last delivery, that's one of all that was aboard.
+spec fn Fleet.has_delivered_plainly(self, before: Fleet, delivery: Delivery, at: Moment) -> Bool {
+  opaque
+
+  before.after_plain_delivery(delivery, at) is some(plain)
+    and @ledger.aboard == plain.ledger.aboard
+    and identical(self, Fleet { ..plain, ledger: @ledger, latest: @latest })
+}
+
+// A claim can't make a call that edits, so this makes it on a copy. It calls the real `deliver`,
+// since the rule is that a last delivery does what that does. The other terms judge `deliver`.
+fn Fleet.after_plain_delivery(self, delivery: Delivery, at: Moment) -> Fleet? {
+  var after = copy self
+  if delivery.is_last {
+    liters = @ledger.aboard[try @ids.get(delivery.source)]
+    after.deliver(Delivery { ..delivery, liters, is_last: false }, at) catch _ { return none }
+  } else {
+    after.deliver(delivery, at) catch _ { return none }
+  }
+
+  after
 }
 
 // The terms below are only for the claims of `record`'s helpers.

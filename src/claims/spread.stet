@@ -1,5 +1,5 @@
-// Proves that a failure spreads from entry to entry as the spec says, and as far as the status.
-// None of this runs. Every load is followed as an origin, since its result may come at any time.
+// Proves that a failure spreads from entry to entry as the spec says. None of this runs. Every load
+// is followed as an origin, since its result may come at any time.
 part of fleet
 
 spec fn Fleet.has_on(self, id: EquipmentId, origin: Origin) -> Bool {
@@ -208,57 +208,4 @@ proof fn blending_is_a_contact(
   claim if after.are_blended(load, other) and not before.are_blended(load, other) {
     before.exposes(event, load, origin)
   }
-}
-
-// For proofs only. The harm, from the log to the status: however late a load's result comes,
-// another load is held if it was pumped through or into equipment that the failed one had wetted,
-// unless an adequate wash ran in full in between. Only a release lets it off, and only one that was
-// signed while that load had a standing failure, with no failed result or such contact since.
-pub fn no_later_load_is_missed(
-  given: Rules,
-  log: [Entry],
-  bad: LoadId,
-  common: EquipmentId,
-  victim: LoadId,
-  now: Moment,
-) -> ProofOnly<Bool> {
-  require victim != bad
-
-  claim if succeeds { result }
-
-  var fleet = Fleet.new(given)
-  spec var is_soiled = false
-  spec var is_touched = false
-  spec var is_signed = false
-  for entry in log {
-    invariant fleet.is_sound()
-    invariant if is_touched { 0 <= Int(victim) < fleet.loads.size }
-    invariant if is_soiled { fleet.has_on(common, :failed_load(bad)) }
-    invariant if is_touched { fleet.has_met(victim, :failed_load(bad)) }
-    invariant if fleet.failed.has(bad)
-        and not is_signed
-        and fleet.has_met(victim, :failed_load(bad)) {
-      fleet.has_open_exposure(victim, :failed_load(bad))
-    }
-
-    spec event = entry.event
-    spec before = fleet
-    spec is_used = before.runs_through(event, common) or before.wets(event, common)
-    fleet.record(entry)
-    spec is_pumped = is_soiled and before.pumps(event, victim) and event is not :discard(_)
-    spec is_touched = is_touched or (is_pumped and is_used)
-    spec is_signed = (is_signed or before.releases(event, victim))
-      and fleet.failed.has(bad)
-      and not before.reports(event, bad, :failed)
-      and not (is_pumped and before.wets(event, common))
-    spec is_soiled = (is_soiled and not before.washes_out(event, entry.at, common))
-      or (before.wets(event, common) and before.pumps(event, bad))
-  }
-
-  holds = fleet.status(now).holds
-  proof_only(
-    if is_touched and fleet.failed.has(bad) and not is_signed {
-      holds.any(hold => hold.load == fleet.loads.key_at(Int(victim)))
-    }
-  )
 }

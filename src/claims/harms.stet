@@ -2,6 +2,59 @@
 // its own note of what the entries said. None of this runs.
 part of fleet
 
+// The spec's main rule: however late a load's result comes, another load is held if it was pumped
+// through or into equipment that the failed one had wetted, unless an adequate wash ran in full in
+// between. Only a release lets it off, and only one that was signed while that load had a standing
+// failure, with no failed result or such contact since.
+pub fn no_later_load_is_missed(
+  given: Rules,
+  log: [Entry],
+  bad: LoadId,
+  common: EquipmentId,
+  victim: LoadId,
+  now: Moment,
+) -> ProofOnly<Bool> {
+  require victim != bad
+
+  claim if succeeds { result }
+
+  var fleet = Fleet.new(given)
+  spec var is_soiled = false
+  spec var is_touched = false
+  spec var is_signed = false
+  for entry in log {
+    invariant fleet.is_sound()
+    invariant if is_touched { 0 <= Int(victim) < fleet.loads.size }
+    invariant if is_soiled { fleet.has_on(common, :failed_load(bad)) }
+    invariant if is_touched { fleet.has_met(victim, :failed_load(bad)) }
+    invariant if fleet.failed.has(bad)
+        and not is_signed
+        and fleet.has_met(victim, :failed_load(bad)) {
+      fleet.has_open_exposure(victim, :failed_load(bad))
+    }
+
+    spec event = entry.event
+    spec before = fleet
+    spec is_used = before.runs_through(event, common) or before.wets(event, common)
+    fleet.record(entry)
+    spec is_pumped = is_soiled and before.pumps(event, victim) and event is not :discard(_)
+    spec is_touched = is_touched or (is_pumped and is_used)
+    spec is_signed = (is_signed or before.releases(event, victim))
+      and fleet.failed.has(bad)
+      and not before.reports(event, bad, :failed)
+      and not (is_pumped and before.wets(event, common))
+    spec is_soiled = (is_soiled and not before.washes_out(event, entry.at, common))
+      or (before.wets(event, common) and before.pumps(event, bad))
+  }
+
+  holds = fleet.status(now).holds
+  proof_only(
+    if is_touched and fleet.failed.has(bad) and not is_signed {
+      holds.any(hold => hold.load == fleet.loads.key_at(Int(victim)))
+    }
+  )
+}
+
 // Once any of a load has been delivered, or none is left aboard, no more is loaded under its name.
 pub fn no_spent_name_is_loaded(given: Rules, log: [Entry], name: Text) -> ProofOnly<Bool> {
   claim if succeeds { result }
@@ -401,27 +454,4 @@ pub fn a_last_delivery_is_a_plain_one(
     status == Status { ..expected, totals: status.totals }
       and if last.liters >= whole.liters { status.totals == expected.totals }
   )
-}
-
-// Whether all but the totals and the time is just as a plain delivery would have left it. For a
-// last delivery, that's one of all that was aboard.
-spec fn Fleet.has_delivered_plainly(self, before: Fleet, delivery: Delivery, at: Moment) -> Bool {
-  opaque
-
-  before.after_plain_delivery(delivery, at) is some(plain)
-    and @ledger.aboard == plain.ledger.aboard
-    and identical(self, Fleet { ..plain, ledger: @ledger, latest: @latest })
-}
-
-// A claim can't make a call that edits, so this makes it on a copy.
-fn Fleet.after_plain_delivery(self, delivery: Delivery, at: Moment) -> Fleet? {
-  var after = copy self
-  if delivery.is_last {
-    liters = @ledger.aboard[try @ids.get(delivery.source)]
-    after.deliver(Delivery { ..delivery, liters, is_last: false }, at) catch _ { return none }
-  } else {
-    after.deliver(delivery, at) catch _ { return none }
-  }
-
-  after
 }
