@@ -140,7 +140,7 @@ no files and no clock. From a module in src/:
       tankers.status(now).holds.map(hold => hold.load)
     }
 
-src/events.stet lists the events and refusals, and src/status.stet what a status holds. For
+src/events.stet lists the events and refusals, and src/fleet/status.stet what a status holds. For
 `deliver last`, give the `Delivery` `is_last: true`. `log_file.each_entry` reads a log's text, and
 `report.text` writes a status.
 

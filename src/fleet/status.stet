@@ -273,20 +273,6 @@ fn Fleet.listing(self, id: LoadId, traced: Trace) -> Released? {
   Released { load: @load_name(id), product: @loads.value_at(Int(id)).product, release }
 }
 
-fn Fleet.compartments_with(self, load: LoadId) -> List<Text> {
-  claim result
-    == range_list(0, @vessels.size)
-      .filter(place => @vessels[place].contents.loads.has(load))
-      .map(place => @rules.equipment[place].name)
-
-  var names = List<Text>()
-  for place, vessel in @vessels {
-    if vessel.contents.loads.has(load) { names.push(@name_of(place)) }
-  }
-
-  names
-}
-
 // Whether a load has any cause. A release cleans nothing, so it makes no difference here.
 fn Fleet.is_suspect(self, id: LoadId, traced: Trace) -> Bool {
   claim if @is_traced_by(traced) { result == @has_cause(id) }
@@ -369,27 +355,9 @@ fn Fleet.open_breaches(self, id: LoadId, signed: read SignOff?) -> List<Cause> {
   open.sorted().map(breach => Cause.breach(@breaches[breach]))
 }
 
-// Whether all of this load's standing failures were known at the release.
-fn SignOff.knew_of(self, load: LoadId, failed: Failures) -> Bool {
-  failed.get(load) is some(standing) and standing.latest < @failure_count
-}
-
-// Whether a contact had both happened and become known by the release. A broken seal is known
-// before anything meets it.
-fn SignOff.covers(self, origin: Origin, position: Size, failed: Failures) -> Bool {
-  position < @contact_count and match origin {
-    :failed_load(load) => @knew_of(load, failed)
-    :broken_seal(_, _) => true
-  }
-}
-
 fn Fleet.contaminant(self, origin: Origin) -> Contaminant {
   match origin {
     :failed_load(id) => :failed_load(@load_name(id))
     :broken_seal(id, _) => :broken_seal(@name_of(id))
   }
 }
-
-fn Fleet.name_of(self, id: EquipmentId) -> Text { @rules.equipment[id].name }
-
-fn Fleet.load_name(self, id: LoadId) -> Text { @loads.key_at(Int(id)) }
