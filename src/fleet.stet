@@ -2,7 +2,7 @@
 // ask for its `status`. The parts in fleet/ have the code, by subject. Those in claims/ hold the
 // terms and proofs of claims, and never run.
 part fleet/lookups, fleet/movements, fleet/pumping, fleet/washes, fleet/seals
-part fleet/lab_results, fleet/releases, fleet/status
+part fleet/lab_results, fleet/releases, fleet/status, fleet/advice, fleet/holds
 part claims/breaches, claims/covers, claims/harms, claims/listings, claims/meaning, claims/spread
 
 import ./events { Delivery, Discard, Entry, Event, Load, Refusal, Transfer }
