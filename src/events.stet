@@ -74,7 +74,8 @@ pub spec fn Event.via(self) -> [Text] {
 
 pub spec fn Event.wets(self, name: Text) -> Bool { @via().has(name) or @into() == name }
 
-// Why an entry can't have happened.
+// Why an entry isn't recorded. Either it can't have happened, or taking it wouldn't be safe, as
+// with a late check of a seal or the release of a failed load.
 pub type Refusal =
   | out_of_order(latest: Moment)
   | unknown_equipment(Text)

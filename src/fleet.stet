@@ -68,11 +68,13 @@ pub fn Fleet.new(take rules: Rules) -> Fleet {
 
 pub fn Fleet.totals(self) -> Totals { @ledger.totals() }
 
-// The log says what did happen, so an entry is only refused if it's impossible.
+// Refuses an entry that can't have happened, and also some that can have but aren't safe to take,
+// such as a late check of a seal or the release of a failed load. `accepts` has the exact rule. A
+// pumping that skips a wash isn't refused. It's recorded, and its load is held.
 pub fn Fleet.record(edit self, entry: Entry) {
   spec is_in_order = if old @latest is some(latest) { latest <= entry.at }
 
-  claim succeeds == (is_in_order and (old self).is_possible(entry.event))
+  claim succeeds == (is_in_order and (old self).accepts(entry.event))
   claim if fails { identical(self, old self) }
   claim if succeeds { @latest == entry.at and @rules == old @rules }
   claim if succeeds and entry.event is :release(_, _) { @is_alike_but_for_sign_offs(old self) }

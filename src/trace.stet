@@ -39,7 +39,8 @@ pub type Origin = failed_load(LoadId) | broken_seal(equipment: EquipmentId, posi
 pub data Exposure { origins: Set<Origin>, place: EquipmentId, at: Moment, position: Size }
 
 pub data Trace {
-  suspects: Map<EquipmentId, Set<Origin>> = Map(),  // what's still on each, in order of arrival
+  // What's still on each piece of equipment, in order of arrival.
+  contamination: Map<EquipmentId, Set<Origin>> = Map(),
   exposures: Map<LoadId, List<Frozen<Exposure>>> = Map(),  // in order of time
 }
 
@@ -106,10 +107,11 @@ pub spec fn last_met(history: [Contact], count: Int, load: LoadId, origin: Origi
 }
 
 pub spec fn Trace.has_on(self, id: EquipmentId, origin: Origin) -> Bool {
-  @suspects.get(id) is some(origins) and origins.has(origin)
+  @contamination.get(id) is some(origins) and origins.has(origin)
 }
 
-pub spec fn Trace.has_met(self, position: Int, load: LoadId, origin: Origin) -> Bool {
+// Whether a load was exposed to an origin by the contact at this position.
+pub spec fn Trace.has_met_at(self, position: Int, load: LoadId, origin: Origin) -> Bool {
   opaque
 
   @exposures.get(load) is some(exposures) and any exposure in exposures {
@@ -119,9 +121,10 @@ pub spec fn Trace.has_met(self, position: Int, load: LoadId, origin: Origin) -> 
 
 // Whether equipment and loads are only listed if they have some origin.
 pub spec fn Trace.has_no_blanks(self) -> Bool {
-  (every _, origins in @suspects { not origins.is_empty() }) and every _, exposures in @exposures {
-    not exposures.is_empty() and every exposure in exposures { not exposure.origins.is_empty() }
-  }
+  (every _, origins in @contamination { not origins.is_empty() })
+    and every _, exposures in @exposures {
+      not exposures.is_empty() and every exposure in exposures { not exposure.origins.is_empty() }
+    }
 }
 
 // Whether this is the trace of the first `count` contacts.
@@ -132,7 +135,7 @@ pub spec fn Trace.follows(self, history: [Contact], count: Int, failed: Failures
     })
       and every load: LoadId {
         every position: Size {
-          @has_met(position, load, origin)
+          @has_met_at(position, load, origin)
             == (origin.counts(failed)
               and position < count
               and meets(history, position, load, origin))
@@ -155,7 +158,7 @@ pub fn follow(history: [Contact], failed: Failures) -> Trace {
         trace.expose(seal.loads, Exposure { origins, place: seal.equipment, at: seal.at, position })
         trace.contaminate([seal.equipment], origins)
       }
-      :washed_out(id) => trace.suspects.swap_remove(id)
+      :washed_out(id) => trace.contamination.swap_remove(id)
     }
   }
 
@@ -180,8 +183,8 @@ fn Trace.spread(edit self, pumping: Pumping, position: Size, failed: Failures) {
           and pumping.joined.has(load)
           and (old self).carries(pumping, origin, failed))
       every when: Size {
-        @has_met(when, load, origin)
-          == ((old self).has_met(when, load, origin) or (when == position and is_met))
+        @has_met_at(when, load, origin)
+          == ((old self).has_met_at(when, load, origin) or (when == position and is_met))
       }
     }
   }
@@ -193,13 +196,13 @@ fn Trace.spread(edit self, pumping: Pumping, position: Size, failed: Failures) {
       every origin: Origin {
         is_met = loads.has(load) and any id in wetted[..done] { (old self).has_on(id, origin) }
         every when: Size {
-          @has_met(when, load, origin)
-            == ((old self).has_met(when, load, origin) or (when == position and is_met))
+          @has_met_at(when, load, origin)
+            == ((old self).has_met_at(when, load, origin) or (when == position and is_met))
         }
       }
     }
 
-    origins = @suspects.get(place) else continue
+    origins = @contamination.get(place) else continue
     @expose(loads, Exposure { origins, place, at, position })
   }
 
@@ -224,12 +227,12 @@ fn Trace.carried_by(self, pumping: Pumping, failed: Failures) -> Set<Origin> {
     if failed.has(load) { origins.add(:failed_load(load)) }
   }
 
-  if pumping.route.source is some(source) and @suspects.get(source) is some(drawn) {
+  if pumping.route.source is some(source) and @contamination.get(source) is some(drawn) {
     origins.add_all(drawn)
   }
 
   for id in pumping.route.via {
-    if @suspects.get(id) is some(passed) { origins.add_all(passed) }
+    if @contamination.get(id) is some(passed) { origins.add_all(passed) }
   }
 
   origins
@@ -241,8 +244,8 @@ fn Trace.expose(edit self, loads: [LoadId], take exposure: Exposure) {
     every origin: Origin {
       is_met = loads.has(load) and (old exposure).origins.has(origin)
       every when: Size {
-        @has_met(when, load, origin)
-          == ((old self).has_met(when, load, origin)
+        @has_met_at(when, load, origin)
+          == ((old self).has_met_at(when, load, origin)
             or (when == (old exposure).position and is_met))
       }
     }
@@ -255,8 +258,8 @@ fn Trace.expose(edit self, loads: [LoadId], take exposure: Exposure) {
       every origin: Origin {
         is_met = loads[..done].has(load) and common.origins.has(origin)
         every when: Size {
-          @has_met(when, load, origin)
-            == ((old self).has_met(when, load, origin) or (when == common.position and is_met))
+          @has_met_at(when, load, origin)
+            == ((old self).has_met_at(when, load, origin) or (when == common.position and is_met))
         }
       }
     }
@@ -274,7 +277,7 @@ fn Trace.contaminate(edit self, ids: [EquipmentId], origins: Set<Origin>) {
     }
   }
 
-  for id in ids { @suspects.get_or_insert(id, Set()).add_all(origins) }
+  for id in ids { @contamination.get_or_insert(id, Set()).add_all(origins) }
 }
 
 pub proof fn later_contacts_change_nothing(history: [Contact], longer: [Contact], count: Int) {
@@ -315,7 +318,7 @@ pub proof fn no_contact_is_missed(
     and pumping.loads.has(victim)
   require every at in first..second { history[at] != :washed_out(common) }
 
-  claim follow(history, failed).has_met(second, victim, :failed_load(bad))
+  claim follow(history, failed).has_met_at(second, victim, :failed_load(bad))
 
   prove every count in first + 1..=second { is_on(history, count, common, :failed_load(bad)) }
 }

@@ -50,7 +50,7 @@ spec fn Fleet.has_tracked_exposures(self, before: Fleet, event: Event) -> Bool {
           and not before.releases(event, id)
           and (before.has_open_exposure(id, origin)
             or before.exposes(event, id, origin)
-            or (is_news and before.has_met(id, origin))))
+            or (is_news and before.has_ever_met(id, origin))))
     }
   }
 }
@@ -92,18 +92,19 @@ proof fn latest_contact_decides(fleet: Fleet, id: LoadId, traced: Trace, origin:
       and any exposure in exposures { fleet.is_open_in(id, exposure, origin) })
 
   last = fleet.last_met(id, origin)
-  prove if last >= 0 and origin.counts(fleet.failed) { traced.has_met(last, id, origin) }
+  prove if last >= 0 and origin.counts(fleet.failed) { traced.has_met_at(last, id, origin) }
 }
 
 proof fn exposed_if_met(fleet: Fleet, id: LoadId, traced: Trace) {
   require fleet.is_traced_by(traced)
 
-  claim traced.exposures.has(id)
-    == any origin: Origin { origin.counts(fleet.failed) and fleet.has_met(id, origin) }
+  claim traced.exposures.has(id) == any origin: Origin {
+    origin.counts(fleet.failed) and fleet.has_ever_met(id, origin)
+  }
 
   if traced.exposures.get(id) is some(exposures) {
     origin = exposures[0].origins.key_at(0)
-    prove traced.has_met(exposures[0].position, id, origin)
+    prove traced.has_met_at(exposures[0].position, id, origin)
   }
 }
 
@@ -124,5 +125,5 @@ proof fn loads_ignore_other_releases(one: Fleet, other: Fleet, id: LoadId, trace
   require identical(one.sign_offs.get(id), other.sign_offs.get(id))
 
   claim one.hold(id, traced) == other.hold(id, traced)
-  claim one.listing(id, traced) == other.listing(id, traced)
+  claim one.released_listing(id, traced) == other.released_listing(id, traced)
 }

@@ -26,10 +26,10 @@ pub fn no_later_load_is_missed(
     invariant fleet.is_sound()
     invariant if is_touched { 0 <= Int(victim) < fleet.loads.size }
     invariant if is_soiled { fleet.has_on(common, :failed_load(bad)) }
-    invariant if is_touched { fleet.has_met(victim, :failed_load(bad)) }
+    invariant if is_touched { fleet.has_ever_met(victim, :failed_load(bad)) }
     invariant if fleet.failed.has(bad)
         and not is_signed
-        and fleet.has_met(victim, :failed_load(bad)) {
+        and fleet.has_ever_met(victim, :failed_load(bad)) {
       fleet.has_open_exposure(victim, :failed_load(bad))
     }
 
@@ -288,7 +288,7 @@ pub fn no_contact_is_signed_away(
   spec var is_met = false
   spec var is_signed = false
   for entry in log {
-    invariant fleet.is_sound() and fleet.has_met(victim, origin) == is_met
+    invariant fleet.is_sound() and fleet.has_ever_met(victim, origin) == is_met
     invariant if is_met { 0 <= Int(victim) < fleet.loads.size }
     invariant if is_signed { origin.counts(fleet.failed) }
     invariant fleet.has_open_exposure(victim, origin)
@@ -370,8 +370,8 @@ pub fn no_breach_is_signed_away(
   proof_only(if is_unsigned { is_held })
 }
 
-// A release ends its own load's hold, and changes nothing else in the status but that load's
-// listing.
+// A release ends its own load's hold, and changes nothing else in the status but whether that load
+// is listed as released.
 pub fn a_release_changes_nothing_else(
   take fleet: Fleet,
   load: Text,
@@ -395,7 +395,8 @@ pub fn a_release_changes_nothing_else(
   prove every position in 0..fleet.loads.size {
     if fleet.loads.key_at(position) != load {
       fleet.hold(LoadId(position), traced) == before.hold(LoadId(position), traced)
-        and fleet.listing(LoadId(position), traced) == before.listing(LoadId(position), traced)
+        and fleet.released_listing(LoadId(position), traced)
+          == before.released_listing(LoadId(position), traced)
     }
   } by {
     loads_ignore_other_releases(fleet, before, LoadId(position), traced)

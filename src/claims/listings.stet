@@ -11,7 +11,7 @@ spec fn Fleet.is_traced_by(self, traced: Trace) -> Bool {
 // Whether a load has any cause, whether or not a release covers it.
 spec fn Fleet.has_cause(self, id: LoadId) -> Bool {
   @failed.has(id)
-    or (any origin: Origin { origin.counts(@failed) and @has_met(id, origin) })
+    or (any origin: Origin { origin.counts(@failed) and @has_ever_met(id, origin) })
     or any breach: BreachId { has_breach(@loads, id, breach) }
 }
 
@@ -117,5 +117,5 @@ spec fn Fleet.is_cured_by(
   now: Moment,
 ) -> Bool {
   @vessels[id].surface.is_cured_by(@rules, product, strength, now)
-    and if traced.suspects.has(id) { strength >= @rules.after_failure }
+    and if traced.contamination.has(id) { strength >= @rules.after_failure }
 }

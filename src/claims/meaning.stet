@@ -54,8 +54,8 @@ spec fn Fleet.is_spent(self, name: Str) -> Bool {
     and not (@loads.value_at(position).deliveries.is_empty() and @is_aboard(LoadId(position)))
 }
 
-// Whether this event can happen next.
-spec fn Fleet.is_possible(self, event: Event) -> Bool {
+// Whether this event, coming next, is recorded and not refused.
+spec fn Fleet.accepts(self, event: Event) -> Bool {
   has_route = (if event.into() is some(into) { @is_compartment(into) })
     and (if event.source() is some(source) {
       @is_compartment(source) and event.liters() + @unmetered(event) <= @ledger.aboard[@ids[source]]

@@ -15,7 +15,9 @@ spec fn Fleet.last_met(self, load: LoadId, origin: Origin) -> Int {
   trace.last_met(@contacts, @contacts.size, load, origin)
 }
 
-spec fn Fleet.has_met(self, load: LoadId, origin: Origin) -> Bool { @last_met(load, origin) >= 0 }
+spec fn Fleet.has_ever_met(self, load: LoadId, origin: Origin) -> Bool {
+  @last_met(load, origin) >= 0
+}
 
 // True of a new fleet, and kept by each public method, so it's true of any fleet that a caller has.
 spec fn Fleet.is_sound(self) -> Bool {
@@ -40,7 +42,7 @@ spec fn Fleet.has_traced(self, id: EquipmentId, load: LoadId, origin: Origin) ->
       and if origin == :failed_load(load) {
         @has_on(id, origin)
       } else {
-        @has_met(load, origin) or not @has_on(id, origin)
+        @has_ever_met(load, origin) or not @has_on(id, origin)
       }
   }
 }
@@ -101,7 +103,7 @@ spec fn Fleet.has_spread_to_loads(self, before: Fleet, event: Event) -> Bool {
 }
 
 spec fn Fleet.is_step_from(self, before: Fleet, event: Event, at: Moment) -> Bool {
-  before.is_possible(event)
+  before.accepts(event)
     and @rules == before.rules
     and identical(@ids, before.ids)
     and @has_recorded(before, event, at)
@@ -186,7 +188,7 @@ proof fn contents_stay_traced(before: Fleet, after: Fleet, event: Event, at: Mom
       every origin: Origin { after.has_traced(id, load, origin) }
     }
   } by {
-    prove if before.has_met(load, origin) { after.has_met(load, origin) }
+    prove if before.has_ever_met(load, origin) { after.has_ever_met(load, origin) }
     prove if before.has_aboard(id, load) and before.wets(event, id) { before.joins(event, load) }
   }
 }
@@ -204,7 +206,7 @@ proof fn blending_is_a_contact(
   require load != other, before.has_traced_contents()
   require after.rules == before.rules, after.has_moved_loads(before, event)
 
-  claim if before.are_blended(load, other) { before.has_met(load, origin) }
+  claim if before.are_blended(load, other) { before.has_ever_met(load, origin) }
   claim if after.are_blended(load, other) and not before.are_blended(load, other) {
     before.exposes(event, load, origin)
   }

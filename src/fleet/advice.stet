@@ -3,7 +3,8 @@ part of fleet
 
 fn Fleet.advice(self, id: EquipmentId, product: Product, traced: Trace, now: Moment) -> Advice {
   spec vessel = @vessels[id]
-  spec is_clean = not traced.suspects.has(id) and vessel.surface.is_fit(@rules, product, now, false)
+  spec is_clean =
+    not traced.contamination.has(id) and vessel.surface.is_fit(@rules, product, now, false)
 
   // No load is sent into equipment that's contaminated or unfit, or on top of another product or
   // a load with a cause, even a released one. All other equipment may be used.
@@ -27,14 +28,14 @@ fn Fleet.advice(self, id: EquipmentId, product: Product, traced: Trace, now: Mom
 
   contents = @vessels[id].contents
   var need = @vessels[id].surface.need(@rules, product, now)
-  if traced.suspects.has(id) and (need?.wash else rules.no_wash) <= @rules.after_failure {
+  if traced.contamination.has(id) and (need?.wash else rules.no_wash) <= @rules.after_failure {
     need = Need { wash: @rules.after_failure, reason: :contaminated }
   }
 
   cure = need.map(least => @vessels[id].surface.cure(@rules, product, least, now))
   may_top_up = need is none
     and contents.products.all(aboard => aboard == product)
-    and not contents.loads.any(load => @is_suspect(load, traced))
+    and not contents.loads.any(load => @is_suspect_load(load, traced))
   Advice {
     product,
     must_empty: not contents.loads.is_empty() and not may_top_up,

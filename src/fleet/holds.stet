@@ -65,21 +65,23 @@ fn Fleet.hold(self, id: LoadId, traced: Trace) -> Hold? {
 fn Fleet.released(self, traced: Trace) -> List<Released> {
   claim if @is_traced_by(traced) { @are_released_right(result) }
   claim every listed in result {
-    @loads.position(listed.load) is some(position) and @listing(LoadId(position), traced) == listed
+    @loads.position(listed.load) is some(position)
+      and @released_listing(LoadId(position), traced) == listed
   }
 
   claim every position in 0..@loads.size {
-    if @listing(LoadId(position), traced) is some(listed) { result.has(listed) }
+    if @released_listing(LoadId(position), traced) is some(listed) { result.has(listed) }
   }
 
   var released = List<Released>()
   for position in 0..@loads.size {
     invariant every listed in released {
-      @loads.position(listed.load) is some(earlier) and @listing(LoadId(earlier), traced) == listed
+      @loads.position(listed.load) is some(earlier)
+        and @released_listing(LoadId(earlier), traced) == listed
     }
 
     invariant every earlier in 0..position {
-      if @listing(LoadId(earlier), traced) is some(listed) { released.has(listed) }
+      if @released_listing(LoadId(earlier), traced) is some(listed) { released.has(listed) }
     }
 
     invariant if @is_traced_by(traced) {
@@ -96,25 +98,26 @@ fn Fleet.released(self, traced: Trace) -> List<Released> {
         }
     }
 
-    if @listing(LoadId(position), traced) is some(listed) { released.push(listed) }
+    if @released_listing(LoadId(position), traced) is some(listed) { released.push(listed) }
   }
 
   released
 }
 
-fn Fleet.listing(self, id: LoadId, traced: Trace) -> Released? {
+// Returns none unless the load has causes, a release covers them all, and some of it is aboard.
+fn Fleet.released_listing(self, id: LoadId, traced: Trace) -> Released? {
   claim if @is_traced_by(traced) { (result is not none) == @is_released(id) }
 
   signed = @sign_offs.get(id)
   release = (try signed).release
   is_listed =
-    @is_suspect(id, traced) and @has_some_of(id) and @causes(id, signed, traced).is_empty()
+    @is_suspect_load(id, traced) and @has_some_of(id) and @causes(id, signed, traced).is_empty()
   if not is_listed { return none }
   Released { load: @load_name(id), product: @loads.value_at(Int(id)).product, release }
 }
 
 // Whether a load has any cause. A release cleans nothing, so it makes no difference here.
-fn Fleet.is_suspect(self, id: LoadId, traced: Trace) -> Bool {
+fn Fleet.is_suspect_load(self, id: LoadId, traced: Trace) -> Bool {
   claim if @is_traced_by(traced) { result == @has_cause(id) }
 
   proof if @is_traced_by(traced) { exposed_if_met(self, id, traced) }

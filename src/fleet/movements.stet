@@ -3,7 +3,7 @@
 part of fleet
 
 fn Fleet.load(edit self, load: Load, at: Moment) {
-  claim succeeds == (old self).is_possible(:load(load))
+  claim succeeds == (old self).accepts(:load(load))
   claim if fails { identical(self, old self) }
   claim if succeeds { @has_recorded(old self, :load(load), at) }
   claim if succeeds { @has_judged_pumping(old self, :load(load), at) }
@@ -33,7 +33,7 @@ fn Fleet.check_name(self, load: Load) {
 }
 
 fn Fleet.transfer(edit self, transfer: Transfer, at: Moment) {
-  claim succeeds == (old self).is_possible(:transfer(transfer))
+  claim succeeds == (old self).accepts(:transfer(transfer))
   claim if fails { identical(self, old self) }
   claim if succeeds { @has_recorded(old self, :transfer(transfer), at) }
   claim if succeeds { @has_judged_pumping(old self, :transfer(transfer), at) }
@@ -54,7 +54,7 @@ fn Fleet.transfer(edit self, transfer: Transfer, at: Moment) {
 fn Fleet.deliver(edit self, delivery: Delivery, at: Moment) {
   require not delivery.is_last
 
-  claim succeeds == (old self).is_possible(:deliver(delivery))
+  claim succeeds == (old self).accepts(:deliver(delivery))
   claim if fails { identical(self, old self) }
   claim if succeeds { @has_recorded(old self, :deliver(delivery), at) }
   claim if succeeds { @has_judged_pumping(old self, :deliver(delivery), at) }
@@ -74,7 +74,7 @@ fn Fleet.deliver(edit self, delivery: Delivery, at: Moment) {
 fn Fleet.deliver_last(edit self, delivery: Delivery, at: Moment) {
   require delivery.is_last
 
-  claim succeeds == (old self).is_possible(:deliver(delivery))
+  claim succeeds == (old self).accepts(:deliver(delivery))
   claim if fails { identical(self, old self) }
   claim if succeeds { @has_recorded(old self, :deliver(delivery), at) }
   claim if succeeds { @has_judged_pumping(old self, :deliver(delivery), at) }
@@ -111,7 +111,7 @@ fn note_delivery(edit loads: Map<Text, LoadRecord>, blend: Blend, delivery: Deli
 }
 
 fn Fleet.discard(edit self, discard: Discard, at: Moment) {
-  claim succeeds == (old self).is_possible(:discard(discard))
+  claim succeeds == (old self).accepts(:discard(discard))
   claim if fails { identical(self, old self) }
   claim if succeeds { @has_recorded(old self, :discard(discard), at) }
   claim if succeeds { @has_judged_pumping(old self, :discard(discard), at) }

@@ -111,7 +111,7 @@ fn Fleet.equipment_status(self, id: EquipmentId, traced: Trace, now: Moment) -> 
     liters: @ledger.aboard[id],
     loads: @vessels[id].contents.loads.map(load => @load_name(load)),
     seal: @vessels[id].seal.number(),
-    contaminant: traced.suspects.get(id).map(origins => @contaminant(origins.key_at(0))),
+    contaminant: traced.contamination.get(id).map(origins => @contaminant(origins.key_at(0))),
     advice: Product.all.map(product => @advice(id, product, traced, now)),
   }
 }

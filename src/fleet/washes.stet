@@ -2,7 +2,7 @@
 part of fleet
 
 fn Fleet.start_wash(edit self, equipment: Str, wash: Str, at: Moment) {
-  claim succeeds == (old self).is_possible(:start_wash(equipment, wash))
+  claim succeeds == (old self).accepts(:start_wash(equipment, wash))
   claim if fails { identical(self, old self) }
   claim if succeeds { @has_recorded(old self, :start_wash(equipment, wash), at) }
   claim if succeeds {
@@ -17,7 +17,7 @@ fn Fleet.start_wash(edit self, equipment: Str, wash: Str, at: Moment) {
 }
 
 fn Fleet.end_wash(edit self, equipment: Str, at: Moment) {
-  claim succeeds == (old self).is_possible(:end_wash(equipment))
+  claim succeeds == (old self).accepts(:end_wash(equipment))
   claim if fails { identical(self, old self) }
   claim if succeeds { @has_recorded(old self, :end_wash(equipment), at) }
   claim if succeeds { @has_judged_pumping(old self, :end_wash(equipment), at) }
