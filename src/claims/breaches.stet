@@ -219,8 +219,48 @@ spec fn Fleet.has_judged_flow(self, before: Fleet, flow: Blend, route: Route, at
     }
 }
 
-// For a load or a transfer. `drawn` is the fleet once the flow has been drawn.
-proof fn breaches_are_shared(
+spec fn Fleet.are_fit_for(self, ids: [EquipmentId], flow: Blend, at: Moment) -> Bool {
+  every id, vessel in @vessels {
+    if ids.has(id) { vessel.is_fit_for(flow, @rules, at) }
+  }
+}
+
+// Whether a flow has just the loads and products that this event, coming next, pumps.
+spec fn Fleet.pumps_just(self, event: Event, flow: Blend) -> Bool {
+  (every load: LoadId { flow.loads.has(load) == @pumps(event, load) })
+    and every product: Product { flow.products.has(product) == @pumps_product(event, product) }
+}
+
+// Whether a route wets just what this event does.
+spec fn Fleet.wets_just(self, event: Event, route: Route) -> Bool {
+  every id in 0..@vessels.size { @wets(event, id) == (route.via.has(id) or route.into == id) }
+}
+
+// Whether all that decides what equipment is fit for is the same in both.
+spec fn Fleet.is_as_fit_as(self, other: Fleet) -> Bool {
+  @rules == other.rules and every id, was in other.vessels {
+    @vessels[id].surface == was.surface and identical(@vessels[id].last_loads, was.last_loads)
+  }
+}
+
+// The same as `has_excused_no_flush`, once the flow has been drawn.
+spec fn Fleet.has_excused_no_vessel(
+  self,
+  before: Fleet,
+  event: Event,
+  flow: Blend,
+  at: Moment,
+) -> Bool {
+  @vessels.size == before.vessels.size and every id, was in before.vessels {
+    if before.wets(event, id) {
+      @vessels[id].has_excused_no_flush(was, flow, before.rules, at)
+    }
+  }
+}
+
+// Takes what `pump` claims of a flow and a route, and says it of the load or the transfer that they
+// came from. `drawn` is the fleet once the flow has been drawn.
+proof fn filling_is_judged(
   before: Fleet,
   drawn: Fleet,
   after: Fleet,
@@ -229,14 +269,10 @@ proof fn breaches_are_shared(
   route: Route,
   at: Moment,
 ) {
-  require drawn.rules == before.rules, after.rules == before.rules, identical(after.ids, before.ids)
-  require drawn.breaches == before.breaches
+  require after.rules == before.rules, identical(after.ids, before.ids)
+  require drawn.is_as_fit_as(before), drawn.breaches == before.breaches
   require event.into() is some(name) and before.ids.get(name) is some(into) and route.into == into
-  require every load: LoadId { flow.loads.has(load) == before.pumps(event, load) }
-  require every product: Product {
-    flow.products.has(product) == before.pumps_product(event, product)
-  }
-
+  require before.pumps_just(event, flow), before.wets_just(event, route)
   require every breach: BreachId {
     flow.breaches.has(breach) == before.pumps_breach(event, breach)
   }
@@ -247,7 +283,7 @@ proof fn breaches_are_shared(
     }
   }
 
-  require drawn.is_in_breach(flow, route, at) == before.pumps_in_breach(event, at)
+  require after.has_excused_no_vessel(before, event, flow, at)
   require after.has_judged_flow(drawn, flow, route, at)
   require every id, equipment in before.rules.equipment {
     (was, contents) = (before.vessels[id].contents, after.vessels[id].contents)
@@ -261,7 +297,10 @@ proof fn breaches_are_shared(
   }
 
   claim after.has_judged_pumping(before, event, at)
+  claim after.has_excused_no_flush(before, event, at)
 
+  breach_is_judged_alike(before, drawn, event, flow, route, at)
+  flush_is_judged_alike(before, after, event, flow, at)
   if before.is_consistent() and before.has_shared_breaches() and route.into is some(into) {
     (was, contents) = (before.vessels[into].contents, after.vessels[into].contents)
     prove is_on_record(drawn.loads, flow) and is_on_record(drawn.loads, was)
@@ -294,21 +333,8 @@ proof fn breach_is_judged_alike(
   route: Route,
   at: Moment,
 ) {
-  require drawn.rules == before.rules
-  require every id, was in before.vessels {
-    drawn.vessels[id].surface == was.surface
-      and identical(drawn.vessels[id].last_loads, was.last_loads)
-  }
-
-  require every id in 0..before.vessels.size {
-    before.wets(event, id) == (route.via.has(id) or route.into == id)
-  }
-
-  require every load: LoadId { flow.loads.has(load) == before.pumps(event, load) }
-  require every product: Product {
-    flow.products.has(product) == before.pumps_product(event, product)
-  }
-
+  require drawn.is_as_fit_as(before), before.wets_just(event, route)
+  require before.pumps_just(event, flow)
   require event is not :discard(_)
   require if event.into() is some(name) {
     before.ids.get(name) is some(into)
@@ -332,17 +358,8 @@ proof fn breach_is_judged_alike(
 }
 
 proof fn flush_is_judged_alike(before: Fleet, after: Fleet, event: Event, flow: Blend, at: Moment) {
-  require after.vessels.size == before.vessels.size
-  require every load: LoadId { flow.loads.has(load) == before.pumps(event, load) }
-  require every product: Product {
-    flow.products.has(product) == before.pumps_product(event, product)
-  }
-
-  require every id, was in before.vessels {
-    if before.wets(event, id) {
-      after.vessels[id].has_excused_no_flush(was, flow, before.rules, at)
-    }
-  }
+  require before.pumps_just(event, flow)
+  require after.has_excused_no_vessel(before, event, flow, at)
 
   claim after.has_excused_no_flush(before, event, at)
 
@@ -353,11 +370,5 @@ proof fn flush_is_judged_alike(before: Fleet, after: Fleet, event: Event, flow: 
 
   prove every id, vessel in before.vessels {
     vessel.is_fit_for(flow, before.rules, at) == before.is_fit_for(event, at, id)
-  }
-}
-
-spec fn Fleet.are_fit_for(self, ids: [EquipmentId], flow: Blend, at: Moment) -> Bool {
-  every id, vessel in @vessels {
-    if ids.has(id) { vessel.is_fit_for(flow, @rules, at) }
   }
 }

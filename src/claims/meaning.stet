@@ -396,6 +396,25 @@ fn Fleet.after_plain_delivery(self, delivery: Delivery, at: Moment) -> Fleet? {
 
 // The terms below are only for the claims of `record`'s helpers.
 
+// Whether an event was accepted just if it should be, and then had all of its effects, or else had
+// none. The helpers that `record` hands an entry to claim this.
+spec fn Fleet.has_handled(
+  self,
+  before: Fleet,
+  event: Event,
+  at: Moment,
+  is_accepted: Bool,
+) -> Bool {
+  is_accepted == before.accepts(event)
+    and if is_accepted {
+      @has_recorded(before, event, at)
+        and @has_judged_pumping(before, event, at)
+        and @has_excused_no_flush(before, event, at)
+    } else {
+      identical(self, before)
+    }
+}
+
 // Whether two lists of loads differ in nothing but their breaches.
 spec fn are_same_loads(loads: Map<Text, LoadRecord>, before: Map<Text, LoadRecord>) -> Bool {
   loads.size == before.size and every position in 0..loads.size {

@@ -3,11 +3,7 @@
 part of fleet
 
 fn Fleet.load(edit self, load: Load, at: Moment) {
-  claim succeeds == (old self).accepts(:load(load))
-  claim if fails { identical(self, old self) }
-  claim if succeeds { @has_recorded(old self, :load(load), at) }
-  claim if succeeds { @has_judged_pumping(old self, :load(load), at) }
-  claim if succeeds { @has_excused_no_flush(old self, :load(load), at) }
+  claim @has_handled(old self, :load(load), at, succeeds)
 
   (into, via) = (@find_compartment(load.into), @find_pumps_and_hoses(load.via))
   @check_name(load)
@@ -15,11 +11,13 @@ fn Fleet.load(edit self, load: Load, at: Moment) {
   id = LoadId(@loads.position_or_insert(load.name, LoadRecord { product: load.product }))
   flow = Blend { loads: Set.of([id]), products: Set.of([load.product]) }
   route = Route { via, into }
-  proof breach_is_judged_alike(old self, self, :load(load), flow, route, at)
   spec drawn = self
   @pump(flow, route, at)
-  proof breaches_are_shared(old self, drawn, self, :load(load), flow, route, at)
-  proof flush_is_judged_alike(old self, self, :load(load), flow, at)
+  proof filling_is_judged(old self, drawn, self, :load(load), flow, route, at)
+
+  // Every load aboard is on record, even a new one. These steps spare a long search for that.
+  prove @has_moved_loads(old self, :load(load)) and @has_listed_loads(old self, :load(load), at)
+  prove if (old self).is_consistent() { @is_consistent() }
 }
 
 // A name that's loaded again is more of the same load, as when one farm fills two compartments.
@@ -33,32 +31,22 @@ fn Fleet.check_name(self, load: Load) {
 }
 
 fn Fleet.transfer(edit self, transfer: Transfer, at: Moment) {
-  claim succeeds == (old self).accepts(:transfer(transfer))
-  claim if fails { identical(self, old self) }
-  claim if succeeds { @has_recorded(old self, :transfer(transfer), at) }
-  claim if succeeds { @has_judged_pumping(old self, :transfer(transfer), at) }
-  claim if succeeds { @has_excused_no_flush(old self, :transfer(transfer), at) }
+  claim @has_handled(old self, :transfer(transfer), at, succeeds)
 
   (source, into) = (@find_compartment(transfer.source), @find_compartment(transfer.into))
   via = @find_pumps_and_hoses(transfer.via)
   if source == into { fail Refusal.into_itself(transfer.source) }
   @ledger.transfer(source, into, transfer.liters) catch e { fail refusal_for(e, transfer.source) }
   (flow, route) = (@draw(source), Route { source, via, into })
-  proof breach_is_judged_alike(old self, self, :transfer(transfer), flow, route, at)
   spec drawn = self
   @pump(flow, route, at)
-  proof breaches_are_shared(old self, drawn, self, :transfer(transfer), flow, route, at)
-  proof flush_is_judged_alike(old self, self, :transfer(transfer), flow, at)
+  proof filling_is_judged(old self, drawn, self, :transfer(transfer), flow, route, at)
 }
 
 fn Fleet.deliver(edit self, delivery: Delivery, at: Moment) {
   require not delivery.is_last
 
-  claim succeeds == (old self).accepts(:deliver(delivery))
-  claim if fails { identical(self, old self) }
-  claim if succeeds { @has_recorded(old self, :deliver(delivery), at) }
-  claim if succeeds { @has_judged_pumping(old self, :deliver(delivery), at) }
-  claim if succeeds { @has_excused_no_flush(old self, :deliver(delivery), at) }
+  claim @has_handled(old self, :deliver(delivery), at, succeeds)
 
   (source, via) = (@find_compartment(delivery.source), @find_pumps_and_hoses(delivery.via))
   @ledger.deliver(source, delivery.liters) catch e { fail refusal_for(e, delivery.source) }
@@ -74,11 +62,7 @@ fn Fleet.deliver(edit self, delivery: Delivery, at: Moment) {
 fn Fleet.deliver_last(edit self, delivery: Delivery, at: Moment) {
   require delivery.is_last
 
-  claim succeeds == (old self).accepts(:deliver(delivery))
-  claim if fails { identical(self, old self) }
-  claim if succeeds { @has_recorded(old self, :deliver(delivery), at) }
-  claim if succeeds { @has_judged_pumping(old self, :deliver(delivery), at) }
-  claim if succeeds { @has_excused_no_flush(old self, :deliver(delivery), at) }
+  claim @has_handled(old self, :deliver(delivery), at, succeeds)
   claim if succeeds { @has_delivered_plainly(old self, delivery, at) }
 
   source = @find_compartment(delivery.source)
@@ -111,11 +95,7 @@ fn note_delivery(edit loads: Map<Text, LoadRecord>, blend: Blend, delivery: Deli
 }
 
 fn Fleet.discard(edit self, discard: Discard, at: Moment) {
-  claim succeeds == (old self).accepts(:discard(discard))
-  claim if fails { identical(self, old self) }
-  claim if succeeds { @has_recorded(old self, :discard(discard), at) }
-  claim if succeeds { @has_judged_pumping(old self, :discard(discard), at) }
-  claim if succeeds { @has_excused_no_flush(old self, :discard(discard), at) }
+  claim @has_handled(old self, :discard(discard), at, succeeds)
 
   (source, via) = (@find_compartment(discard.source), @find_pumps_and_hoses(discard.via))
   @ledger.discard(source, discard.liters) catch e { fail refusal_for(e, discard.source) }

@@ -16,10 +16,7 @@ fn Seal.note_pumping(edit self) {
 
 // If nobody checked the old seal, then a new one may be hiding an opened hatch.
 fn Fleet.seal(edit self, equipment: Str, number: Text, at: Moment) {
-  claim succeeds == (old self).accepts(:seal(equipment, number))
-  claim if fails { identical(self, old self) }
-  claim if succeeds { @has_recorded(old self, :seal(equipment, number), at) }
-  claim if succeeds { @has_judged_pumping(old self, :seal(equipment, number), at) }
+  claim @has_handled(old self, :seal(equipment, number), at, succeeds)
 
   id = @find(equipment)
   if @vessels[id].seal is :on(earlier, is_checked) {
@@ -32,12 +29,7 @@ fn Fleet.seal(edit self, equipment: Str, number: Text, at: Moment) {
 
 // A seal that the log doesn't know of is as bad as a broken one, since anyone may have put it on.
 fn Fleet.check_seal(edit self, equipment: Str, found: Text?, at: Moment) {
-  claim succeeds == (old self).accepts(:check_seal(equipment, found))
-  claim if fails { identical(self, old self) }
-  claim if succeeds { @has_recorded(old self, :check_seal(equipment, found), at) }
-  claim if succeeds {
-    @has_judged_pumping(old self, :check_seal(equipment, found), at)
-  }
+  claim @has_handled(old self, :check_seal(equipment, found), at, succeeds)
 
   id = @find(equipment)
   match @vessels[id].seal {

@@ -2,12 +2,7 @@
 part of fleet
 
 fn Fleet.start_wash(edit self, equipment: Str, wash: Str, at: Moment) {
-  claim succeeds == (old self).accepts(:start_wash(equipment, wash))
-  claim if fails { identical(self, old self) }
-  claim if succeeds { @has_recorded(old self, :start_wash(equipment, wash), at) }
-  claim if succeeds {
-    @has_judged_pumping(old self, :start_wash(equipment, wash), at)
-  }
+  claim @has_handled(old self, :start_wash(equipment, wash), at, succeeds)
 
   id = @find(equipment)
   strength = rules.strength_of(@rules.washes, wash) else fail Refusal.unknown_wash(wash)
@@ -17,10 +12,7 @@ fn Fleet.start_wash(edit self, equipment: Str, wash: Str, at: Moment) {
 }
 
 fn Fleet.end_wash(edit self, equipment: Str, at: Moment) {
-  claim succeeds == (old self).accepts(:end_wash(equipment))
-  claim if fails { identical(self, old self) }
-  claim if succeeds { @has_recorded(old self, :end_wash(equipment), at) }
-  claim if succeeds { @has_judged_pumping(old self, :end_wash(equipment), at) }
+  claim @has_handled(old self, :end_wash(equipment), at, succeeds)
 
   id = @find(equipment)
   finished = @vessels[id].surface.end_wash(at) catch _ { fail Refusal.not_being_washed(equipment) }
