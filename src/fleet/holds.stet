@@ -1,6 +1,26 @@
 // Which loads are held and why, and which are listed as released.
 part of fleet
 
+// What `describe` gives for each load that it gives anything for, in order of loading.
+inline fn Fleet.filter_map_loads<T>(self, describe: fn(LoadId) -> T?) -> List<T> {
+  var found = List<T>()
+  for position in 0..@loads.size {
+    invariant every item in found {
+      any earlier in 0..position { identical(describe(LoadId(earlier)), some(item)) }
+    }
+
+    invariant every earlier in 0..position {
+      if describe(LoadId(earlier)) is some(item) {
+        any kept in found { identical(kept, item) }
+      }
+    }
+
+    if describe(LoadId(position)) is some(item) { found.push(item) }
+  }
+
+  found
+}
+
 fn Fleet.holds(self, traced: Trace) -> List<Hold> {
   claim if @is_traced_by(traced) { @are_holds_right(result) }
   claim every hold in result {
@@ -11,32 +31,7 @@ fn Fleet.holds(self, traced: Trace) -> List<Hold> {
     if @hold(LoadId(position), traced) is some(hold) { result.has(hold) }
   }
 
-  var holds = List<Hold>()
-  for position in 0..@loads.size {
-    invariant every hold in holds {
-      @loads.position(hold.load) is some(earlier) and @hold(LoadId(earlier), traced) == hold
-    }
-
-    invariant every earlier in 0..position {
-      if @hold(LoadId(earlier), traced) is some(hold) { holds.has(hold) }
-    }
-
-    invariant if @is_traced_by(traced) {
-      (every earlier in 0..position {
-        if @is_held(LoadId(earlier)) { holds.any(hold => hold.load == @loads.key_at(earlier)) }
-      })
-        and every hold in holds {
-          @loads.position(hold.load) is some(earlier)
-            and @is_held(LoadId(earlier))
-            and @is_explained_by(LoadId(earlier), hold.causes)
-            and @is_located_by(LoadId(earlier), hold)
-        }
-    }
-
-    if @hold(LoadId(position), traced) is some(hold) { holds.push(hold) }
-  }
-
-  holds
+  @filter_map_loads(id => @hold(id, traced))
 }
 
 fn Fleet.hold(self, id: LoadId, traced: Trace) -> Hold? {
@@ -73,35 +68,7 @@ fn Fleet.released(self, traced: Trace) -> List<Released> {
     if @released_listing(LoadId(position), traced) is some(listed) { result.has(listed) }
   }
 
-  var released = List<Released>()
-  for position in 0..@loads.size {
-    invariant every listed in released {
-      @loads.position(listed.load) is some(earlier)
-        and @released_listing(LoadId(earlier), traced) == listed
-    }
-
-    invariant every earlier in 0..position {
-      if @released_listing(LoadId(earlier), traced) is some(listed) { released.has(listed) }
-    }
-
-    invariant if @is_traced_by(traced) {
-      (every earlier in 0..position {
-        if @is_released(LoadId(earlier)) {
-          released.any(listed => listed.load == @loads.key_at(earlier))
-        }
-      })
-        and every listed in released {
-          @loads.position(listed.load) is some(earlier)
-            and @is_released(LoadId(earlier))
-            and listed.product == @loads.value_at(earlier).product
-            and listed.release == @sign_offs.get(LoadId(earlier))?.release
-        }
-    }
-
-    if @released_listing(LoadId(position), traced) is some(listed) { released.push(listed) }
-  }
-
-  released
+  @filter_map_loads(id => @released_listing(id, traced))
 }
 
 // Returns none unless the load has causes, a release covers them all, and some of it is aboard.

@@ -71,11 +71,13 @@ pub fn Fleet.status(self, now: Moment) -> Status {
     }
   }
 
-  // What's proved of the trace and of the advice holds of what's returned.
+  // Just the right loads are held, and just the right ones are listed as released.
   claim if succeeds {
     @are_holds_right(result.holds) and @are_released_right(result.released)
   }
 
+  // What's proved of the trace and of the advice holds of what's returned. The next claim doesn't
+  // cover this, since it would be true of an `equipment_status` that gave the wrong advice.
   claim if succeeds {
     found = trace.follow(@contacts, @failed)
     every id in 0..@vessels.size {
@@ -83,6 +85,7 @@ pub fn Fleet.status(self, now: Moment) -> Status {
     }
   }
 
+  // This names the source of each part, so that harms.stet can compare two fleets' statuses.
   claim if succeeds {
     found = trace.follow(@contacts, @failed)
     result.at == now
