@@ -2,6 +2,11 @@
 // its own note of what the entries said. None of this runs.
 part of fleet
 
+// Whether a status tells the dispatcher to hold this load.
+spec fn Fleet.is_among_holds(self, load: LoadId, status: Status) -> Bool {
+  status.holds.any(hold => @loads.position(hold.load) == Int(load))
+}
+
 // The spec's main rule: however late a load's result comes, another load is held if it was pumped
 // through or into equipment that the failed one had wetted, unless an adequate wash ran in full in
 // between. Only a release lets it off, and only one that was signed while that load had a standing
@@ -47,12 +52,9 @@ pub fn no_later_load_is_missed(
       or (before.wets(event, common) and before.pumps(event, bad))
   }
 
-  holds = fleet.status(now).holds
-  proof_only(
-    if is_touched and fleet.failed.has(bad) and not is_signed {
-      holds.any(hold => hold.load == fleet.loads.key_at(Int(victim)))
-    }
-  )
+  status = fleet.status(now)
+  spec is_held = fleet.is_among_holds(victim, status)
+  proof_only(if is_touched and fleet.failed.has(bad) and not is_signed { is_held })
 }
 
 // Once any of a load has been delivered, or none is left aboard, no more is loaded under its name.
@@ -136,7 +138,7 @@ pub fn no_unfinished_wash_is_missed(
 
   status = fleet.status(now)
   spec is_offered = status.equipment[washed].advice.any(advice => advice.wash is none)
-  spec is_held = status.holds.any(hold => fleet.loads.position(hold.load) == Int(victim))
+  spec is_held = fleet.is_among_holds(victim, status)
   proof_only(not (is_unfinished and is_offered) and if is_touched { is_held })
 }
 
@@ -185,7 +187,7 @@ pub fn no_swapped_seal_is_missed(
   }
 
   status = fleet.status(now)
-  spec is_held = status.holds.any(hold => fleet.loads.position(hold.load) == Int(victim))
+  spec is_held = fleet.is_among_holds(victim, status)
   proof_only(
     (if is_soiled { status.equipment[sealed].contaminant is not none })
       and if is_touched { is_held }
@@ -306,7 +308,7 @@ pub fn no_contact_is_signed_away(
   }
 
   status = fleet.status(now)
-  spec is_held = status.holds.any(hold => fleet.loads.position(hold.load) == Int(victim))
+  spec is_held = fleet.is_among_holds(victim, status)
   proof_only(if is_met and origin.counts(fleet.failed) and not is_signed { is_held })
 }
 
@@ -336,7 +338,7 @@ pub fn no_failed_blend_is_released(
   }
 
   status = fleet.status(now)
-  spec is_held = status.holds.any(hold => fleet.loads.position(hold.load) == Int(victim))
+  spec is_held = fleet.is_among_holds(victim, status)
   spec is_listed = status.released.any(listed => fleet.loads.position(listed.load) == Int(victim))
   proof_only(
     if fleet.are_blended(victim, bad) and fleet.failed.has(bad) { is_held and not is_listed }
@@ -366,8 +368,7 @@ pub fn no_breach_is_signed_away(
   }
 
   status = fleet.status(now)
-  spec is_held = status.holds.any(hold => fleet.loads.position(hold.load) == Int(victim))
-  proof_only(if is_unsigned { is_held })
+  proof_only(if is_unsigned { fleet.is_among_holds(victim, status) })
 }
 
 // A release ends its own load's hold, and changes nothing else in the status but whether that load
