@@ -251,17 +251,6 @@ pub spec fn Surface.is_cured_by(
     and every residue in @residues { @owed(rules, residue, product, now + wash.takes) <= strength }
 }
 
-// A product's own fresh residue makes a surface unfit for another load of it, if the table says so.
-pub proof fn fresh_residue_counts(surface: Surface, before: Surface, rules: Rules, now: Moment) {
-  claim every product: Product {
-    if surface.has_carried(before, now)
-        and surface.has_fresh_residue(product)
-        and surface.is_fit(rules, product, now, false) {
-      rules.lets_repeat(product)
-    }
-  }
-}
-
 // Returns none if the surface is fit for the product. `is_same_load` says that the load is the one
 // that was in it last, which the table doesn't ask to be separated from itself.
 pub fn Surface.need(
@@ -316,8 +305,32 @@ pub fn Surface.cure(self, rules: Rules, product: Product, least: Need, now: Mome
   }
 }
 
-// For proofs only: once a wash has run in full, a surface that needed one is fit if that wash was
-// as strong as the one that it needed, and not otherwise.
+// The three proofs below never run, and nothing calls them. Each checks something of its own.
+
+// Running a wash makes a surface fit just if `is_cured_by` says that it would. That's the wash
+// that a status advises, started at once and run for just the time that it takes.
+pub fn cure_is_right(
+  take surface: Surface,
+  rules: Rules,
+  product: Product,
+  tried: Strength,
+  start: Moment,
+  end: Moment,
+) -> Bool {
+  require weakest_wash <= tried <= rules.washes.size
+  require end - start == rules.wash(tried).takes, end == start + rules.wash(tried).takes
+  require end < end + rules.wash(tried).lasts
+
+  claim succeeds and result == (old surface).is_cured_by(rules, product, tried, start)
+
+  surface.start_wash(tried, rules.wash(tried), start)
+  _ = surface.end_wash(end)
+  surface.need(rules, product, end) is none
+}
+
+// Once a wash has run in full, a surface that needed one is fit if that wash was as strong as the
+// one that it needed, and not otherwise. Unlike `cure_is_right`, this covers a wash that ends late,
+// and it judges the wash that `need` names, which is the one that a hold says was skipped.
 pub fn needed_wash_is_right(
   take surface: Surface,
   rules: Rules,
@@ -338,22 +351,15 @@ pub fn needed_wash_is_right(
   (surface.need(rules, product, end) is none) == (tried >= need.wash)
 }
 
-// For proofs only: running a wash makes a surface fit just if `is_cured_by` says that it would.
-pub fn cure_is_right(
-  take surface: Surface,
-  rules: Rules,
-  product: Product,
-  tried: Strength,
-  start: Moment,
-  end: Moment,
-) -> Bool {
-  require weakest_wash <= tried <= rules.washes.size
-  require end - start == rules.wash(tried).takes, end == start + rules.wash(tried).takes
-  require end < end + rules.wash(tried).lasts
-
-  claim succeeds and result == (old surface).is_cured_by(rules, product, tried, start)
-
-  surface.start_wash(tried, rules.wash(tried), start)
-  _ = surface.end_wash(end)
-  surface.need(rules, product, end) is none
+// A product's own fresh residue makes a surface unfit for another load of it, if the table says so.
+// Other claims say that a pumping leaves a fresh residue. Only this one ties that to being unfit,
+// so without it `has_fresh_residue` could be too weak and they'd all still hold.
+pub proof fn fresh_residue_counts(surface: Surface, before: Surface, rules: Rules, now: Moment) {
+  claim every product: Product {
+    if surface.has_carried(before, now)
+        and surface.has_fresh_residue(product)
+        and surface.is_fit(rules, product, now, false) {
+      rules.lets_repeat(product)
+    }
+  }
 }

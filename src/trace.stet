@@ -299,7 +299,9 @@ pub proof fn later_contacts_change_nothing(history: [Contact], longer: [Contact]
 }
 
 // The harm: whatever else happened, a load is exposed if it went through equipment that a failed
-// load had wetted, unless that was washed out in between.
+// load had wetted, unless that was washed out in between. `no_later_load_is_missed` only says that
+// such a load is held, which any cause would do. This adds that the trace has that very pumping as
+// a contact with that failed load, whatever releases there were.
 pub proof fn no_contact_is_missed(
   history: [Contact],
   failed: Failures,
