@@ -108,6 +108,14 @@ proof fn exposed_if_met(fleet: Fleet, id: LoadId, traced: Trace) {
   }
 }
 
+proof fn listed_if_contaminated(fleet: Fleet, id: EquipmentId, traced: Trace) {
+  require fleet.is_traced_by(traced)
+
+  claim traced.contamination.has(id) == fleet.is_contaminated(id)
+
+  if traced.contamination.get(id) is some(origins) { prove traced.has_on(id, origins.key_at(0)) }
+}
+
 // Whether all that a status is made from is the same in both, other than the releases.
 spec fn Fleet.is_alike_but_for_sign_offs(self, other: Fleet) -> Bool {
   @rules == other.rules

@@ -97,6 +97,12 @@ pub fn Fleet.status(self, now: Moment) -> Status {
 
   @check_order(now)
   traced = trace.follow(@contacts, @failed)
+
+  // This step spares a long search.
+  prove every id in 0..@vessels.size { traced.contamination.has(id) == @is_contaminated(id) } by {
+    listed_if_contaminated(self, id, traced)
+  }
+
   equipment = List.filled_by(@vessels.size, id => @equipment_status(id, traced, now))
   Status {
     at: now,
