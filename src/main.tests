@@ -4,6 +4,7 @@ import ./helpers { dated, example_rules, lines_under, morning_washes, usable_for
 
 const example_log: [u8] = embed "../example/log.txt"
 const example_report: [u8] = embed "../example/report.txt"
+const readme: [u8] = embed "../README.md"
 
 const at_noon: Str = "rules log --at 2027-01-04T12:00:00Z"
 
@@ -24,6 +25,10 @@ test "the example gives its report" with scenarios {
   with_tool(() => {
     expect run_command(at_noon) == CommandResult { stdout: example_report.utf8_lossy() }
   })
+}
+
+test "README.md shows the example's report" {
+  expect readme.utf8_lossy().contains("```text\n{example_report.utf8_lossy()}```")
 }
 
 test "an empty log gets a report, in which nothing is usable" with scenarios {
