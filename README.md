@@ -212,8 +212,8 @@ The owner has decided that these stay as they are.
   or the start of a wash, or where the pumping took no seal off, holds no load that had all left.
 
 **Washes and residue**
-- What a load picks up from a dirty hose isn't counted in its compartment. Milk that came through
-  whey or wash chemicals is held, but its compartment only counts as having had milk.
+- What a load picks up from a dirty hose isn't counted in its compartment. Milk from a hose with
+  whey or wash chemicals in it is held, but its compartment only counts as having had milk.
 - A hose that fills a contaminated compartment stays clean, as if nothing could flow back into it.
 - A wash whose end is logged days late still counts, and is in date from then.
 - The report doesn't say when a wash will lapse. What's usable now may not be a minute later, and a
